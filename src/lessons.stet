@@ -1,0 +1,56 @@
+// What one lesson does with each of its word forms.
+import ./spelling
+
+pub type Role = taught | practiced | reviewed
+
+pub data Mention {
+  line: Int,  // the first line that has the form
+  is_taught: Bool = false,
+  is_practiced: Bool = false,
+  is_reviewed: Bool = false,
+}
+
+pub fn Mention.has_role(self, role: Role) -> Bool {
+  match role {
+    :taught => @is_taught
+    :practiced => @is_practiced
+    :reviewed => @is_reviewed
+  }
+}
+
+pub data Lesson {
+  path: Text,                 // the unit's folder, a slash and the file's name
+  forms: Map<Text, Mention>,  // in the order that they first appear
+}
+
+pub fn Lesson.parse(path: Str, text: Str) -> Lesson {
+  var forms = Map<Text, Mention>()
+  for index, line in spelling.lines_without_notes(text) {
+    (role, words) = split_label(line)
+    for form in spelling.forms_in(words) {
+      edit mention = forms.get_or_insert(form, Mention { line: index + 1 })
+      match role {
+        :taught => mention.is_taught = true
+        :practiced => mention.is_practiced = true
+        :reviewed => mention.is_reviewed = true
+      }
+    }
+  }
+
+  Lesson { path, forms }
+}
+
+// Returns what a line does with its words, and the line without the label that says so.
+fn split_label(line: Str) -> (Role, Str) {
+  (label, some(words)) = line.cut(':') else return (:practiced, line)
+  match label.trim().lower_ascii() {
+    "teach" => (:taught, words)
+    "practice" => (:practiced, words)
+    "review" => (:reviewed, words)
+    else => (:practiced, line)
+  }
+}
+
+pub fn Lesson.teaches(self, form: Str) -> Bool {
+  @forms.get(form) is some(mention) and mention.is_taught
+}

@@ -1,0 +1,22 @@
+test "a lesson teaches, reviews and practices" {
+  text = """
+    # The wolf and the dog
+    Teach: ᏩᏯ, ᎩᏟ  # wolf, dog
+     review : ᎣᏏᏲ
+    ᎹᎵ: ᎣᏏᏲ, ᏩᏯ!
+    practice:ᎠᎹ
+    """
+  expect Lesson.parse("1/a.txt", text).forms.entry_list().map(entry => (entry.key, entry.value))
+    == [
+      ("ᏩᏯ", Mention { line: 2, is_taught: true, is_practiced: true }),
+      ("ᎩᏟ", Mention { line: 2, is_taught: true }),
+      ("ᎣᏏᏲ", Mention { line: 3, is_reviewed: true, is_practiced: true }),
+      ("ᎹᎵ", Mention { line: 4, is_practiced: true }),
+      ("ᎠᎹ", Mention { line: 5, is_practiced: true }),
+    ]
+}
+
+test "only a line that begins with the label teaches" {
+  lesson = Lesson.parse("1/a.txt", "# teach: a\nwe teach: b\nteaches: c\nteach: d\re")
+  expect ["a", "b", "c", "d", "e"].filter(form => lesson.teaches(form)) == ["d"]
+}

@@ -1,0 +1,55 @@
+// Finds the word forms in what people write. A form is always a piece of the text, exactly as it
+// was typed: nothing is folded to one case or normalized.
+import unicode
+
+type CharKind =
+  | letter  // makes a word
+  | sign    // is part of a word, but isn't one by itself, as a tone number is
+  | joiner  // is part of a word only in its middle, as in o-si-yo or a:ma
+  | other
+
+fn kind_of(c: Char) -> CharKind {
+  // An apostrophe may be a glottal stop. Taking it for a quotation mark would alter the spelling.
+  if c is '\'' | '’' { return :sign }
+  if c is '-' | '\u{2010}' | '\u{2011}' | ':' | '·' | '?' { return :joiner }
+
+  // These are invisible.
+  if c is '\u{ad}' | '\u{200c}' | '\u{200d}' | '\u{2060}' { return :joiner }
+
+  match unicode.category(c) {
+    :uppercase_letter | :lowercase_letter | :titlecase_letter | :modifier_letter => :letter
+    :other_letter | :private_use => :letter
+    :nonspacing_mark | :spacing_mark | :enclosing_mark | :modifier_symbol => :sign
+    :decimal_number | :letter_number | :other_number => :sign
+    else => :other
+  }
+}
+
+pub fn forms_in(text: Str) -> List<Str> {
+  var forms = List<Str>()
+  var start: Size = 0, end: Size = 0  // These span the word so far, without a joiner at its end.
+  var has_letter = false
+  for (at, c) in unicode.char_indices(text) {
+    kind = kind_of(c)
+    if kind is :letter | :sign {
+      if start == end { start = at }
+      end = at + c.utf8_size()
+      has_letter = has_letter or kind is :letter
+    } else if kind is :other or at != end {
+      if has_letter { forms.push(text[start..end]) }
+      (start, has_letter) = (end, false)
+    }
+  }
+
+  if has_letter { forms.push(text[start..end]) }
+  forms
+}
+
+// Returns a file's lines without their notes, which run from a # to the end of the line.
+pub fn lines_without_notes(text: Str) -> List<Text> {
+  text.trim_prefix("\u{feff}")
+    .replace("\r\n", "\n")
+    .replace("\r", "\n")
+    .split('\n')
+    .map(line => copy line.cut('#').0)
+}
