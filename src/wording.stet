@@ -1,0 +1,67 @@
+// How findings and problems are put into words.
+import printf
+import ./names
+import ./review { Finding, Review }
+import ./word_list { Word }
+
+// A file's name may have a line break or a terminal's escape in it.
+pub fn path(name: Str) -> Text { "\"{printf.replace_control_chars(name)}\"" }
+
+pub fn lesson(review: Review, at: Size) -> Text { path(review.lessons[at].path) }
+
+// A verb may have hundreds of forms, so a word is named by its first few.
+fn word_name(word: Word) -> Text {
+  word.first_items(3).join(" / ") + if word.size > 3 { " / …" } else { "" }
+}
+
+pub fn summary(review: Review) -> Text {
+  units = review.snapshot.units.size.with_noun("unit", "units")
+  "Checked {review.lessons.size.with_noun("lesson", "lessons")} in {units}."
+}
+
+pub fn finding(review: Review, found: Finding) -> Text {
+  match found {
+    :premature(early) => {
+      line = review.lessons[early.lesson].forms[early.form].line
+      taught = match early.taught_later {
+        some(at) => "not taught until {lesson(review, at)}"
+        none => "never taught"
+      }
+
+      "{early.form} in {lesson(review, early.lesson)}, line {line}: {taught}"
+    }
+    :gap(gap) => {
+      missing = "{word_name(gap.word)}: missing from"
+      length = gap.stretch.length().with_noun("lesson", "lessons")
+      after = lesson(review, gap.stretch.after)
+      if gap.stretch.until == review.lessons.size {
+        "{missing} the last {length}, after {after}"
+      } else {
+        "{missing} {length} between {after} and {lesson(review, gap.stretch.until)}"
+      }
+    }
+  }
+}
+
+// Returns what may have made the findings wrong or incomplete.
+pub fn problems(review: Review) -> List<Text> {
+  snapshot = review.snapshot
+  var all = snapshot.unread.map(each => "{path(each.path)} can't be read: {each.reason}")
+  if snapshot.word_list is none {
+    all.push("No forms are linked, without {word_list.file_name}")
+  }
+
+  for entry in review.list.bad_entries {
+    place = "{word_list.file_name}, line {entry.line}"
+    all.push("{place}: {path(entry.text)} isn't one word form, so it isn't linked")
+  }
+
+  for at in 1..snapshot.units.size {
+    (first, second) = (snapshot.units[at - 1][..], snapshot.units[at][..])
+    if names.unit_number(first) == names.unit_number(second) {
+      all.push("{path(first)} and {path(second)} have the same number, and are taken in that order")
+    }
+  }
+
+  all
+}
