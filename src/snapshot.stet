@@ -38,6 +38,18 @@ pub fn Snapshot.read(curriculum: Path) -> Snapshot {
   snapshot
 }
 
+// Inodes are left out of this, since some network and FAT disks make up new ones as they go.
+pub fn Snapshot.looks_like(self, other: Snapshot) -> Bool {
+  @units == other.units
+    and @word_list == other.word_list
+    and @unread == other.unread
+    and @left_out == other.left_out
+    and @lessons.size == other.lessons.size
+    and every at, file in @lessons {
+      file.path == other.lessons[at].path and file.text == other.lessons[at].text
+    }
+}
+
 fn visible(top: io.Folder, path: Str) -> List<io.Entry> {
   top.list(path).filter(entry => not names.is_hidden(entry.name))
 }

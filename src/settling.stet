@@ -1,0 +1,107 @@
+// Waits for the curriculum to change, and then for the changes to finish.
+//
+// The system's events only say when to look. What's there always comes from reading the whole
+// folder, so an event that's lost or out of order can delay a report but can't make it wrong.
+import file_watch
+import io
+import system
+import tasks
+import unix
+import ./names
+import ./snapshot { Snapshot }
+
+// A pause this long ends a burst of events, such as those of one save.
+const lull = 100ms
+
+// How often to look for changes that cause no event, as when another machine edits a shared disk.
+const look_every = 1m
+
+// How long to wait for more of a half-written file. Some editors never close the files they save.
+const writer_patience = 1m
+
+pub unique type Settler {
+  curriculum: Path,
+  quiet: Duration,  // how long nothing has to happen before a reshuffle counts as finished
+  events: file_watch.TreeWatch,
+  being_written: Set<Text> = Set(),  // the files that have been written to, and not closed since
+}
+
+pub fn Settler.start(curriculum: Path, quiet: Duration) -> Settler {
+  Settler { curriculum, quiet, events: watch(curriculum) }
+}
+
+// Returns the curriculum once it has looked the same at both ends of a quiet period, with no event
+// from the start of the first look to the end of the second. So it's never a mix of two moments.
+pub fn Settler.next_settled(edit self) -> Snapshot {
+  loop {
+    if @hears_change(if @being_written.is_empty() { lull } else { writer_patience }) { continue }
+    @being_written.clear()
+    first = Snapshot.read(@curriculum)
+    if @hears_change(@quiet) { continue }
+    second = Snapshot.read(@curriculum)
+    if second.looks_like(first) and not @hears_change(lull) { return second }
+  }
+}
+
+// Returns once the curriculum may differ from `known`.
+pub fn Settler.wait_for_change(edit self, known: Snapshot) {
+  while not @hears_change(look_every) {
+    if not Snapshot.read(@curriculum).looks_like(known) {
+      // The path may lead to another folder by now, which the old watch wouldn't follow.
+      @events = watch(@curriculum)
+      return
+    }
+  }
+}
+
+// Waits up to `time` for an event that matters, and returns whether there was one.
+fn Settler.hears_change(edit self, time: Duration) -> Bool {
+  deadline = Clock.monotonic() + time
+  loop {
+    left = deadline - Clock.monotonic()
+    if left <= 0s { return false }
+    changes = tasks.limit_waits(left, () => @events.next_skipping(is_skipped)) else []
+    if tasks.is_canceled() { fail io.error(@curriculum, :canceled) }
+    for change in changes { @note(change) }
+    if changes.any(matters) { return true }
+  }
+}
+
+fn Settler.note(edit self, change: unix.Change) {
+  path = system.decode_file_name(change.name)
+  match change.kind {
+    :written => if names.is_text_file(path) { @being_written.add(path) }
+    :closed_after_write => _ = @being_written.swap_remove(path)
+    // No close will be reported under this name, or below it.
+    :removed | :moved_away | :moved_here => {
+      @being_written.retain(open => open != path and not open.starts_with("{path}/"))
+    }
+    :events_lost => @being_written.clear()
+    // The whole folder has gone. A restore or a sync may be about to put another in its place.
+    :watch_ended => {
+      _ = tasks.sleep(@quiet)
+      @being_written.clear()
+      @events = watch(@curriculum)
+    }
+    :created | :metadata_changed | :unreadable => {}
+  }
+}
+
+fn watch(curriculum: Path) -> file_watch.TreeWatch {
+  file_watch.watch_tree_filtered(curriculum, [], is_skipped)
+}
+
+// A snapshot only has what's in the top folder and directly in its units.
+fn is_skipped(path: [u8], _is_folder: Bool) -> Bool {
+  match system.decode_file_name(path).split('/').list() {
+    [name] => names.is_hidden(name)
+    [folder, name] => not names.is_unit(folder) or names.is_hidden(name)
+    else => true
+  }
+}
+
+// Writing to a recording or a picture mustn't hold up the report.
+fn matters(change: unix.Change) -> Bool {
+  change.kind is not :written | :closed_after_write
+    or names.is_text_file(system.decode_file_name(change.name))
+}

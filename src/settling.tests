@@ -1,0 +1,116 @@
+import system { Disks, FakeDisk }
+import unix { FakeWatch }
+
+fn disk() -> FakeDisk {
+  var fake = FakeDisk.new()
+  for path in ["1/a.txt", "2/b.txt"] { fake.files["c/{path}"] = copy "old".bytes }
+  fake
+}
+
+with Fs, Disk, Disks, FileInfo, FileControl = disk(), Watch = FakeWatch.new()
+
+fn pause(time: Duration) { _ = tasks.sleep(time) }
+
+// Starts with a settled curriculum, and lets a writer act. Returns the lessons when they've settled
+// again, and the whole seconds that took.
+fn settled_after(writer: concurrent fn() fails io.Error) -> (Text, Int) {
+  var settler = Settler.start("c", 10s)
+  known = settler.next_settled()
+  began = Clock.monotonic()
+  (settled, _) = tasks.all(
+    () => {
+      settler.wait_for_change(known)
+      files = settler.next_settled().lessons.map(file => "{file.path}={file.text else "?"}")
+      (files.join(" "), (Clock.monotonic() - began).seconds())
+    },
+    () => writer(),
+  )
+  settled
+}
+
+test "a reshuffle has finished when nothing has moved for the quiet period" {
+  settled = settled_after(() => {
+    io.rename("c/1", "c/parked")
+    pause(9s)
+    io.rename("c/2", "c/1")
+    pause(9s)
+    io.rename("c/parked", "c/2")
+  })
+
+  expect settled == ("1/b.txt=old 2/a.txt=old", 28)
+}
+
+test "a move that's undone at once still counts as part of the reshuffle" {
+  settled = settled_after(() => {
+    io.save("c/1/a.txt", "new")
+    pause(5s)
+    io.rename("c/1", "c/3")
+    io.rename("c/3", "c/1")
+  })
+
+  expect settled == ("1/a.txt=new 2/b.txt=old", 15)
+}
+
+test "a half-written lesson is waited for" {
+  settled = settled_after(() => {
+    file = io.open_to_write("c/1/a.txt")
+    file.write_at(0, "half")
+    pause(30s)
+    file.write_at(4, "+half")
+    file.close()
+  })
+
+  expect settled == ("1/a.txt=half+half 2/b.txt=old", 40)
+}
+
+test "a lesson that's never closed isn't waited for forever" {
+  settled = settled_after(() => {
+    file = io.open_to_write("c/1/a.txt")
+    file.write_at(0, "new")
+    pause(1h)
+    file.close()
+  })
+
+  expect settled == ("1/a.txt=new 2/b.txt=old", 70)
+}
+
+test "an editor's own files, drafts and recordings hold nothing up" {
+  io.make_folders("c/Drafts")
+  settled = settled_after(() => {
+    io.save("c/1/a.txt", "new")
+    recording = io.open_to_write("c/1/a.wav")
+    for _ in 0..20 {
+      pause(1s)
+      io.save("c/1/.a.txt.swp", "x")
+      io.save("c/Drafts/c.txt", "x")
+      recording.add("x")
+    }
+  })
+
+  expect settled == ("1/a.txt=new 2/b.txt=old", 10)
+}
+
+test "changes that cause no event are found, and waited for too" {
+  settled = settled_after(() => {
+    Fs.files["c/1/a.txt"] = copy "new".bytes
+    pause(65s)
+    Fs.files["c/2/b.txt"] = copy "new".bytes
+  })
+
+  expect settled == ("1/a.txt=new 2/b.txt=new", 80)
+}
+
+test "a curriculum that's replaced whole is followed" {
+  Fs.files["restored/5/e.txt"] = copy "new".bytes
+  settled = settled_after(() => {
+    io.rename("c", "c.old")
+    pause(1s)
+    io.rename("restored", "c")
+  })
+
+  expect settled == ("5/e.txt=new", 20)
+}
+
+test "a curriculum that has gone for good is a failure" {
+  expect settled_after(() => io.rename("c", "elsewhere")) fails io.Error { reason: :missing, .. }
+}
