@@ -1,19 +1,39 @@
 // words scan CURRICULUM
+// words watch CURRICULUM --reports FOLDER
 import cli
 import io
 import ./reports
 import ./review { Review }
 import ./snapshot { Snapshot }
+import ./watcher
 
 // Finds words that lessons use before they're taught, and long gaps in their practice.
 type Command =
-  | scan(curriculum: cli.File, Scan)  // print every finding, once
+  | scan(curriculum: cli.File, Scan)       // print every finding, once
+  | watch(curriculum: cli.File, Watching)  // keep reports up to date as lessons change
+
+const usual_gap = 10
 
 data Scan {
-  gap: Size = 10,  // report a word that's missing from more lessons in a row than this
+  gap: Size = usual_gap,  // report a word that's missing from more lessons in a row than this
 }
 
+data Watching {
+  reports: cli.File,          // where to keep the reports, outside the curriculum
+  gap: Size = usual_gap,      // report a word that's missing from more lessons in a row than this
+  settle: QuietPeriod = 10s,  // how long nothing has to change before a reshuffle is judged
+}
+
+type QuietPeriod = Duration where it > 0s
+
 Command is cli.Cli
+
+Watching is cli.Cli {
+  reports as "--reports FOLDER"
+  gap as "--gap LESSONS"
+  settle as "--settle TIME"
+}
+
 Scan is cli.Cli { gap as "--gap LESSONS" }
 
 const found_something: u8 = 1
@@ -26,9 +46,32 @@ fn scan(curriculum: Path, options: Scan) -> u8 {
   if review.findings.is_empty() { 0 } else { found_something }
 }
 
+fn watch(curriculum: Path, folder: Path, options: Watching) -> u8 {
+  // A mistyped name shouldn't leave a reports folder behind.
+  _ = io.Folder.open_to_read(curriculum)
+  if io.is_within(folder, curriculum) {
+    return cli.report(cli.invalid("words", "--reports has to be outside the curriculum"))
+  }
+
+  io.make_folders(folder)
+
+  // The system releases the lock however this process ends.
+  _lock = io.lock("{folder}/", 0s) catch io.Error { reason: :busy, .. } {
+    return io.report(could_not_check, "words: another watcher is using {folder.display()}")
+  }
+
+  watcher.run(curriculum, folder, watcher.Options {
+    longest_gap: options.gap,
+    quiet: options.settle,
+  })
+
+  0
+}
+
 fn run(command: Command) -> u8 {
   match command {
     :scan(curriculum, options) => scan(curriculum.path(), options)
+    :watch(curriculum, options) => watch(curriculum.path(), options.reports.path(), options)
   }
 }
 

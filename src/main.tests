@@ -1,5 +1,8 @@
 // These tests run the real main on a simulated machine.
-import server/scenarios { CommandResult, run_command, write_file }
+import io
+import server/scenarios {
+  CommandResult, read_file, run_command, set_disk_fault, start_command, wait, write_file,
+}
 
 // Runs a test on a machine with a curriculum in c, which has no findings.
 fn with_curriculum(scene: fn()) {
@@ -62,5 +65,71 @@ test "a scan that couldn't read everything ends with 2" with scenarios {
     expect run_command("scan x")
       == CommandResult { exit_code: 2, stderr: "words: \"x\": no such file or folder\n" }
     expect run_command("scan c --gap -1").exit_code == 2
+  })
+}
+
+const watch_command = "watch c --reports r"
+
+fn saved(name: Str) -> Text { read_file("r/{name}") else "(missing)" }
+
+test "the watcher says where each word is taught, practiced and reviewed" with scenarios {
+  with_curriculum(() => {
+    _ = start_command(watch_command)
+    wait(15s)
+    write_file("c/2 Stories/2 day.txt", "review: ᏩᏯ\nᎠᏂᏩᏯ ᎠᎹ")
+    io.rename("c/1 Animals/2 dog.txt", "c/2 Stories/3 dog.txt")
+    wait(15s)
+    expect saved("words.txt") == """
+      Checked 4 lessons in 2 units.
+
+      ᏩᏯ / ᎠᏂᏩᏯ
+        taught: "1 Animals/1 wolf.txt"
+        practiced: "2 Stories/1 night.txt", "2 Stories/2 day.txt"
+        reviewed: "2 Stories/2 day.txt"
+
+      ᎩᏟ
+        taught: "2 Stories/3 dog.txt"
+        practiced: "2 Stories/1 night.txt"
+        reviewed: nowhere
+
+      ᎠᎹ
+        taught: nowhere
+        practiced: "2 Stories/2 day.txt"
+        reviewed: nowhere
+
+      """
+    expect saved("findings.txt") == run_command("scan c").stdout
+  })
+}
+
+test "the watcher refuses to write among the lessons, or beside another watcher" with scenarios {
+  with_curriculum(() => {
+    inside = run_command("watch c --reports c/r")
+    expect inside.exit_code == 2 and inside.stderr.contains("outside the curriculum")
+    expect run_command("watch x --reports r").exit_code == 2
+    expect not io.exists("c/r") and not io.exists("r")
+
+    first = start_command(watch_command)
+    wait(1s)
+    second = run_command(watch_command)
+    expect second.exit_code == 2 and second.stderr.contains("another watcher")
+    expect first.exit_code() is none
+  })
+}
+
+test "the watcher outlasts a full disk, and stops when the curriculum has gone" with scenarios {
+  with_curriculum(() => {
+    running = start_command(watch_command)
+    wait(15s)
+    write_file("c/2 Stories/2 day.txt", "ᎠᎹ")
+    set_disk_fault(:full)
+    wait(1m)
+    expect running.stderr().contains("out of date") and not saved("findings.txt").contains("ᎠᎹ")
+    set_disk_fault(:ok)
+    wait(1m)
+    expect saved("findings.txt").contains("ᎠᎹ")
+
+    io.rename("c", "elsewhere")
+    expect running.wait_for_exit(1m) == 2 and running.stderr().contains("no such file or folder")
   })
 }

@@ -1,4 +1,5 @@
 // Lays out what people read.
+import ./lessons { Role }
 import ./review { Finding, Review }
 import ./wording
 
@@ -25,6 +26,21 @@ pub fn all_findings(review: Review) -> Text {
   }
 
   add_list(edit out, "Not checked", review.snapshot.left_out.map(name => wording.path(name)))
+  out
+}
+
+// Says where each word is taught, practiced and reviewed.
+pub fn word_index(review: Review) -> Text {
+  var out = "{wording.summary(review)}\n"
+  paths = List.filled_by(review.lessons.size, at => wording.lesson(review, at))
+  for word in review.usage.words(review.list) {
+    out.add("\n{word.join(" / ")}\n")
+    for role in Role.all {
+      found = review.usage.lessons_with(word, role).map(at => paths[at][..])
+      out.add("  {role.name}: {if found.is_empty() { "nowhere" } else { found.join(", ") }}\n")
+    }
+  }
+
   out
 }
 
