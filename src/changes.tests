@@ -1,0 +1,56 @@
+import ./samples { reviewed }
+
+// Gives each present lesson's earlier position, with a ! if it was moved, or + for a new one.
+fn traced(before: [Str], after: [Str]) -> Text {
+  changes = Changes.between(reviewed(before), reviewed(after))
+  List
+    .filled_by(after.size, at => match changes.was_at[at] {
+      some(was) => if changes.stayed[at] { "{was}" } else { "{was}!" }
+      none => "+"
+    })
+    .join(" ")
+}
+
+test "a lesson that's dragged past the others is the one that moved" {
+  expect traced(["1/1=a", "1/2=b"], ["1/2=b", "2/1=a"]) == "1 0!"
+  expect traced(["1/1=a", "1/2=b", "2/1=c"], ["2/1=c", "3/1=a", "3/2=b"]) == "2 0! 1!"
+}
+
+test "renumbering moves nothing" {
+  four = ["1/1=a", "1/2=b", "1/3=c", "1/4=d"]
+  expect traced(four, ["1/1=new", "1/2=a", "1/3=b", "1/4=c", "1/5=d"]) == "+ 0 1 2 3"
+  expect traced(four, ["1/1=b", "1/2=c", "1/3=d", "1/4=a"]) == "1 2 3 0!"
+  expect traced(four, ["1/1=d", "1/2=a", "1/3=b", "1/4=c"]) == "3! 0 1 2"
+}
+
+test "a lesson is followed through an edit, a move or both" {
+  expect traced(["1/x@1=a b"], ["1/x@2=c d"]) == "0"
+  expect traced(["1/x@1=a b"], ["2/y@2=a b"]) == "0"
+  expect traced(["1/x@1=a b"], ["2/y@1=a b c"]) == "0"
+  expect traced(["1/1 wolf@1=a b"], ["2/7 wolf@2=a b c"]) == "0"
+}
+
+test "an inode that's used again doesn't make two lessons one" {
+  expect traced(["1/x@1=a b"], ["2/y@1=c d"]) == "+"
+  expect traced(["1/x@1=a b", "1/y@2=a c"], ["1/x@3=a b d", "1/y@1=a c d"]) == "0 1"
+}
+
+test "a copy is a new lesson, even if the original is then edited" {
+  expect traced(["1/x@1=a b"], ["1/copy@2=a b", "1/x@1=a b"]) == "+ 0"
+  expect traced(["1/x@1=a b"], ["1/copy@2=a b", "1/x@1=a b c"]) == "+ 0"
+}
+
+fn rises(values: [u8]) -> Bool {
+  every at in 1..values.size { values[at - 1] < values[at] }
+}
+
+type Values = List<u8> where it.size <= 8
+
+test "no rising subsequence is longer than the one that's found" (values: Values) {
+  found = longest_rising(values.map(value => Size(value))).reversed()
+  expect found.is_sorted() and rises(found.map(at => values[at]))
+  for mask in 0..(1 << values.size) {
+    picked = List.filled_by(values.size, at => at).filter(at => ((mask >> at) & 1) == 1)
+    expect picked.size <= found.size or not rises(picked.map(at => values[at]))
+  }
+}
