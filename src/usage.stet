@@ -13,21 +13,8 @@ pub fn Usage.of(lessons: [Lesson]) -> Usage {
   Usage { mentions }
 }
 
-// Returns the words that the lessons have, in the order that they first appear. A form that's on no
-// line of the list is a word by itself.
-pub fn Usage.words(self, list: WordList) -> List<Word> {
-  var words = List<Word>(), seen = Set<Size>()
-  for form, _ in @mentions {
-    if list.positions_of(form).is_empty() { words.push([form]) }
-    for at in list.positions_of(form) {
-      if seen.has(at) { continue }
-      seen.add(at)
-      words.push(list.words[at])
-    }
-  }
-
-  words
-}
+// Returns the words that the lessons have, in the order that they first appear.
+pub fn Usage.words(self, list: WordList) -> List<Word> { list.words_with(@mentions.keys()) }
 
 // Returns the lessons that have any of the word's forms, in order. With a role, it's only those
 // that have one in that role.

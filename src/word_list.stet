@@ -41,7 +41,22 @@ pub fn WordList.parse(text: Str) -> WordList {
 }
 
 // Returns the positions in `words` of the lines that have the form.
-pub fn WordList.positions_of(self, form: Str) -> [Size] { @positions.get(form) else [] }
+fn WordList.positions_of(self, form: Str) -> [Size] { @positions.get(form) else [] }
+
+// Returns each word that has one of these forms. A form that's on no line is a word by itself.
+pub fn WordList.words_with(self, forms: [Text]) -> List<Word> {
+  var found = List<Word>(), seen = Set<Size>()
+  for form in forms {
+    if @positions_of(form).is_empty() { found.push([form]) }
+    for at in @positions_of(form) {
+      if seen.has(at) { continue }
+      seen.add(at)
+      found.push(@words[at])
+    }
+  }
+
+  found
+}
 
 pub fn WordList.links(self, a: Str, b: Str) -> Bool {
   a == b or @positions_of(a).any(at => @positions_of(b).has(at))

@@ -1,0 +1,201 @@
+// Tells which findings are new since the last review, and which changes brought each one about.
+import ./changes { Change, Changes }
+import ./gaps { Gap, Stretch }
+import ./premature { Premature }
+import ./review { Finding, Review }
+import ./word_list { Word }
+
+pub type Origin =
+  | carried_over(Size)  // its position among the earlier findings
+  | caused_by(List<Change>)
+
+// Two reviews side by side. `was` is always a position in the earlier one, and `at` in the later.
+pub type Comparison {
+  before: read Review,
+  after: read Review,
+  changes: read Changes,
+  // The positions of the earlier findings.
+  old_premature: Map<(Size, Text), Size>,
+  old_gaps: Map<Word, List<(Stretch, Size)>>,
+}
+
+pub fn Comparison.of(before: Review, after: Review, changes: Changes) -> Comparison {
+  var old_premature = Map<(Size, Text), Size>(), old_gaps = Map<Word, List<(Stretch, Size)>>()
+  for index, finding in before.findings {
+    match finding {
+      :premature(early) => old_premature[(early.lesson, early.form)] = index
+      :gap(gap) => old_gaps.get_or_insert(gap.word, []).push((gap.stretch, index))
+    }
+  }
+
+  Comparison { before, after, changes, old_premature, old_gaps }
+}
+
+pub fn Comparison.origin(self, finding: Finding) -> Origin {
+  match finding {
+    :premature(early) => {
+      if @changes.was_at[early.lesson] is some(was)
+          and @old_premature.get((was, early.form)) is some(index) {
+        return :carried_over(index)
+      }
+
+      :caused_by(@premature_causes(early))
+    }
+    :gap(gap) => {
+      old_words = @before.list.words_with(gap.word)
+      if @earlier_gap(gap.stretch, old_words) is some(index) { return :carried_over(index) }
+      :caused_by(@gap_causes(gap, old_words))
+    }
+  }
+}
+
+// The form may be new to the lesson, and each lesson that had taught it in time no longer does.
+fn Comparison.premature_causes(self, early: Premature) -> List<Change> {
+  var causes = List<Change>()
+  was = @changes.was_at[early.lesson]
+  match was {
+    none => causes.push(:added(early.lesson))
+    some(old_at) => if not @before.lessons[old_at].forms.has(early.form) {
+      causes.push(:edited(early.lesson))
+    }
+  }
+
+  reach = was else @anchor_before(early.lesson)
+  for word in @before.list.words_with([early.form]) {
+    for teacher in @before.usage.lessons_with(word, :taught) {
+      if teacher <= reach { causes.append(@why_not_taught(teacher, word, early)) }
+    }
+  }
+
+  causes
+}
+
+fn Comparison.why_not_taught(self, teacher: Size, word: Word, early: Premature) -> List<Change> {
+  at = @changes.now_at[teacher] else return [:removed(teacher)]
+  var causes = List<Change>()
+  still_taught = word.filter(form => @after.lessons[at].teaches(form))
+  if still_taught.is_empty() {
+    causes.push(:edited(at))
+  } else if not still_taught.any(form => @after.list.links(form, early.form)) {
+    causes.push(:list_edited)
+  }
+
+  if at > early.lesson { causes.append(@arrival(at) + @arrival(early.lesson)) }
+  causes
+}
+
+// A gap isn't new if it has the same ends as before, however it has grown between them, or if it's
+// what remains of a gap that was at least as long.
+fn Comparison.earlier_gap(self, stretch: Stretch, old_words: [Word]) -> Size? {
+  candidates = old_words.flat_map(word => copy (@old_gaps.get(word) else []))
+  ends = @old_ends(stretch)
+  same = candidates.first_where(((old_stretch, _)) => old_stretch == ends)
+    else candidates.first_where(((old_stretch, _)) => {
+      old_stretch.length() >= stretch.length()
+        and @changes.was_at[stretch.after + 1..stretch.until].count(
+          was => was is some(old_at) and old_stretch.after < old_at < old_stretch.until
+        ) > @after.longest_gap
+    })
+
+  same?.1
+}
+
+// Returns where the two ends of a stretch were, if both were there and in that order.
+fn Comparison.old_ends(self, stretch: Stretch) -> Stretch? {
+  after = try @changes.was_at[stretch.after]
+  until = try (@changes.was_at.get(stretch.until) else some(@before.lessons.size))
+  if after < until { Stretch { after, until } } else { none }
+}
+
+fn Comparison.gap_causes(self, gap: Gap, old_words: [Word]) -> List<Change> {
+  // If the lessons would have this gap under the old list too, the list isn't to blame.
+  unchanged = old_words.first_where(word => {
+    gaps.of_word(word, @after.usage, @after.lessons.size, @after.longest_gap).has(gap.stretch)
+  })
+
+  var causes: List<Change> = if unchanged is none { [:list_edited] } else { [] }
+  word = unchanged else gap.word
+
+  (low, high) = @old_span(gap.stretch)
+  if not @before.usage.lessons_with(word, :taught).any(was => was <= low) {
+    causes.append(@why_taught(word, gap.stretch))
+  }
+
+  causes.append(@lost_practice(word, gap.stretch, low, high))
+
+  // Lessons that were put into the gap are only blamed if it took them to make it a long one.
+  var inserted = List<Change>()
+  for at in gap.stretch.after + 1..gap.stretch.until {
+    if not (@changes.was_at[at] is some(was) and low < was < high) { inserted.append(@arrival(at)) }
+  }
+
+  if causes.is_empty() or gap.stretch.length() - inserted.size <= @after.longest_gap {
+    causes.append(inserted)
+  }
+
+  causes
+}
+
+// Returns the earlier positions between which a stretch lay. Those are the nearest lessons that
+// have stayed, unless the stretch was moved in one piece.
+fn Comparison.old_span(self, stretch: Stretch) -> (Int, Int) {
+  if @old_ends(stretch) is some(ends)
+      and not @changes.stayed[stretch.after..min(stretch.until + 1, @after.lessons.size)].has(true)
+      and not @changes.now_at[ends.after..ends.until].any(
+        at => at is some(now) and @changes.stayed[now]
+      ) {
+    return (ends.after, ends.until)
+  }
+
+  (@anchor_before(stretch.after), @anchor_after(stretch.until))
+}
+
+// The word hadn't been taught by the start of the stretch, and now it has.
+fn Comparison.why_taught(self, word: Word, stretch: Stretch) -> List<Change> {
+  at = @after.usage.lessons_with(word, :taught).first() else panic("only a taught word has gaps")
+  was = @changes.was_at[at] else return [:added(at)]
+  if not word.any(form => @before.lessons[was].teaches(form)) { return [:edited(at)] }
+  @arrival(if @changes.stayed[at] { stretch.after } else { at })
+}
+
+// Returns what became of the lessons that had kept the word in practice there.
+fn Comparison.lost_practice(
+  self,
+  word: Word,
+  stretch: Stretch,
+  low: Int,
+  high: Int,
+) -> List<Change> {
+  var causes = List<Change>()
+  for was in @before.usage.lessons_with(word) {
+    was_inside = low < was < high
+    match @changes.now_at[was] {
+      none => if was_inside { causes.push(:removed(was)) }
+      some(at) => if stretch.after < at < stretch.until {
+        causes.push(:edited(at))
+      } else if was_inside {
+        causes.append(@arrival(at))
+      }
+    }
+  }
+
+  causes
+}
+
+// Returns the change that put a lesson where it is, unless it has stayed there.
+fn Comparison.arrival(self, at: Size) -> List<Change> {
+  if @changes.stayed[at] { return [] }
+  if @changes.was_at[at] is none { [:added(at)] } else { [:moved(at)] }
+}
+
+// Returns the earlier position of the last lesson up to `at` that has stayed, or -1.
+fn Comparison.anchor_before(self, at: Size) -> Int {
+  found = @changes.stayed[..at + 1].find_last_where(stayed => stayed) else return -1
+  @changes.was_at[found] else panic("a lesson that stayed was there before")
+}
+
+// The same for the first one from `at` on, or else the earlier number of lessons.
+fn Comparison.anchor_after(self, at: Size) -> Int {
+  found = @changes.stayed[at..].find(true) else return @before.lessons.size
+  @changes.was_at[at + found] else panic("a lesson that stayed was there before")
+}
