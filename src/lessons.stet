@@ -51,6 +51,8 @@ fn split_label(line: Str) -> (Role, Str) {
   }
 }
 
+pub fn Lesson.unit(self) -> Str { @path.cut('/').0 }
+
 pub fn Lesson.teaches(self, form: Str) -> Bool {
   @forms.get(form) is some(mention) and mention.is_taught
 }

@@ -1,0 +1,46 @@
+import ./samples { reviewed }
+
+// Gives the cause of each finding after the curriculum has been in each of these states.
+fn told(states: [List<Str>]) -> List<Text> {
+  var history = History.begin(reviewed(states[0]))
+  for at in 1..states.size {
+    history = history.next(reviewed(states[at]).snapshot, "day {at}")
+  }
+
+  history.causes.map(cause => match cause {
+    some(known) => "{if history.is_new(cause) { "new" } else { known.time }}: {known.changes}"
+    none => "unknown"
+  })
+}
+
+test "a finding keeps its cause until it's mended" {
+  start: List<Str> = ["1/a=teach: a", "1/b=a x"]
+  moved: List<Str> = ["1/b=a x", "2/a=teach: a"]
+  expect told([start, moved]) == [`new: "1/a" was moved to "2/a"`, "unknown"]
+  expect told([start, moved, moved]) == told([start, moved])
+  expect told([start, moved, ["1/b=a y", "2/a=teach: a"]])
+    == [`day 1: "1/a" was moved to "2/a"`, `new: "1/b" was edited`]
+  expect told([start, moved, start, ["1/b=a"]]) == [`new: "1/a" was taken out`]
+}
+
+test "what happens to a whole unit is one change" {
+  start: List<Str> = ["1/a=teach: a", "1/b=teach: a.", "2/c=a"]
+  expect told([start, ["2/c=a", "3/a=teach: a", "3/b=teach: a."]])
+    == [`new: the lessons in "1" were moved to "3"`]
+  expect told([start, ["2/c=a"]]) == [`new: the lessons in "1" were taken out`]
+  expect told([start, start + ["3/d=x", "3/e="]]) == [`new: the lessons in "3" were added`]
+}
+
+test "only the first few of many causes are named" {
+  start: List<Str> = ["1/a=teach: a", "2/a=teach: a", "3/a=teach: a", "4/a=teach: a", "5/b=a"]
+  expect told([start, ["5/b=a"]]) == [
+    `new: "1/a" was taken out, and "2/a" was taken out, and "3/a" was taken out, and 1 other change helped`,
+  ]
+}
+
+test "a lesson that can't be read isn't said to have been edited" {
+  history = History.begin(reviewed(["1/a=teach: a", "1/b=a"]))
+  var damaged = copy history.review.snapshot
+  damaged.lessons[0].text = none
+  expect history.next(damaged, "").causes[0]?.changes == `"1/a" can no longer be read`
+}
