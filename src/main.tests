@@ -72,6 +72,10 @@ const watch_command = "watch c --reports r"
 
 fn saved(name: Str) -> Text { read_file("r/{name}") else "(missing)" }
 
+fn without_causes(findings: Str) -> Text {
+  findings.split('\n').filter(line => not line.starts_with("    since ")).join("\n")
+}
+
 test "the watcher says where each word is taught, practiced and reviewed" with scenarios {
   with_curriculum(() => {
     _ = start_command(watch_command)
@@ -98,7 +102,7 @@ test "the watcher says where each word is taught, practiced and reviewed" with s
         reviewed: nowhere
 
       """
-    expect saved("findings.txt") == run_command("scan c").stdout
+    expect without_causes(saved("findings.txt")) == run_command("scan c").stdout
   })
 }
 
@@ -131,5 +135,64 @@ test "the watcher outlasts a full disk, and stops when the curriculum has gone" 
 
     io.rename("c", "elsewhere")
     expect running.wait_for_exit(1m) == 2 and running.stderr().contains("no such file or folder")
+  })
+}
+
+test "the report shows what's new first, with the change that caused it" with scenarios {
+  with_curriculum(() => {
+    write_file("c/2 Stories/2 day.txt", "ᎠᎹ")
+    running = start_command("{watch_command} --gap 1")
+    wait(1m)
+    write_file("c/2 Stories/3 noon.txt", "")
+    wait(1m)
+    io.rename("c/1 Animals/2 dog.txt", "c/2 Stories/2b dog.txt")
+    wait(1m)
+    report = """
+      2027-03-01 09:02. Checked 5 lessons in 2 units.
+
+      Used before they're taught: 2 (1 new)
+        New, because "1 Animals/2 dog.txt" was moved to "2 Stories/2b dog.txt":
+          ᎩᏟ in "2 Stories/1 night.txt", line 2: not taught until "2 Stories/2b dog.txt"
+        There already, with no known cause:
+          ᎠᎹ in "2 Stories/2 day.txt", line 1: never taught
+
+      Long gaps in practice: 1
+        Since 2027-03-01 09:01, because "2 Stories/3 noon.txt" was added:
+          ᏩᏯ / ᎠᏂᏩᏯ: missing from the last 3 lessons, after "2 Stories/1 night.txt"
+
+      """
+    expect saved("report.txt") == report and running.stdout().ends_with("{report}\n")
+    expect saved("findings.txt").contains("\n    since 2027-03-01 09:02, because \"1 Animals/2 dog")
+
+    // Saving a lesson unchanged prints nothing.
+    write_file("c/2 Stories/2 day.txt", "ᎠᎹ")
+    wait(1m)
+    expect running.stdout().count("Checked") == 3 and saved("report.txt").contains("(1 new)")
+  })
+}
+
+test "a reshuffle that ends well is never reported as wrong" with scenarios {
+  with_curriculum(() => {
+    running = start_command(watch_command)
+    wait(1m)
+    io.rename("c/1 Animals", "c/3 Animals")
+    wait(9s)
+    io.rename("c/2 Stories", "c/4 Stories")
+    wait(1m)
+    expect running.stdout().count("Used before they're taught: 0\n") == 2
+    expect running.stdout().count("Checked") == 2
+  })
+}
+
+test "the report stays short, and counts what it leaves out" with scenarios {
+  with_curriculum(() => {
+    _ = start_command(watch_command)
+    wait(1m)
+    for at in 0..9 { write_file("c/2 Stories/5-{at}.txt", "a b c d e f") }
+    wait(1m)
+    report = saved("report.txt")
+    expect report.contains("taught: 54 (54 new)") and report.count("never taught") == 16
+    expect report.count("    … and 2 more") == 4 and report.contains("\n  … and 30 more")
+    expect saved("findings.txt").count("never taught") == 54
   })
 }

@@ -1,7 +1,10 @@
 // Lays out what people read.
+import ./history { Cause, History }
 import ./lessons { Role }
 import ./review { Finding, Review }
 import ./wording
+
+pub const findings_file = "findings.txt"
 
 table Section | title: Str {
   premature   | "Used before they're taught"
@@ -15,18 +18,81 @@ fn section_of(finding: Finding) -> Section {
   }
 }
 
-pub fn all_findings(review: Review) -> Text {
+// Lists everything. With a history's causes, it gives each known one below its finding.
+pub fn all_findings(review: Review, causes: [Cause?] = []) -> Text {
   var out = "{wording.summary(review)}\n"
   add_list(edit out, "Problems", wording.problems(review))
   for section in Section.all {
-    out.add("\n{section.title}: {review.findings.count(each => section_of(each) == section)}\n")
-    for finding in review.findings {
-      if section_of(finding) == section { out.add("  {wording.finding(review, finding)}\n") }
+    positions = positions_in(section, review)
+    out.add("\n{section.title}: {positions.size}\n")
+    for at in positions {
+      out.add("  {wording.finding(review, review.findings[at])}\n")
+      if causes.get(at) is some(some(cause)) {
+        out.add("    since {cause.time}, because {cause.changes}\n")
+      }
     }
   }
 
   add_list(edit out, "Not checked", review.snapshot.left_out.map(name => wording.path(name)))
   out
+}
+
+fn positions_in(section: Section, review: Review) -> List<Size> {
+  var positions = List<Size>()
+  for at, finding in review.findings {
+    if section_of(finding) == section { positions.push(at) }
+  }
+
+  positions
+}
+
+// How many causes each section of the short report has, and how many findings each cause.
+const most_shown = 4
+
+// Shows the latest findings, under the changes that caused them.
+pub fn short_report(history: History, time: Str) -> Text {
+  review = history.review
+  var out = "{time}. {wording.summary(review)}\n"
+  add_list(edit out, "Problems", wording.problems(review), most_shown)
+  for section in Section.all { add_latest(edit out, section, history) }
+  add_list(
+    edit out,
+    "Not checked",
+    review.snapshot.left_out.map(name => wording.path(name)),
+    most_shown,
+  )
+  out
+}
+
+fn add_latest(edit out: Text, section: Section, history: History) {
+  positions = positions_in(section, history.review)
+  new_count = positions.count(at => history.is_new(history.causes[at]))
+  out.add(
+    "\n{section.title}: {positions.size}{if new_count > 0 { " ({new_count} new)" } else { "" }}\n"
+  )
+
+  var groups = positions.group_by(at => history.causes[at]).entry_list()
+  groups.sort_by_int(group => -(group.key?.round else 0))
+  for group in groups.first_items(most_shown) {
+    heading = match group.key {
+      some(cause) if history.is_new(cause) => "New, because {cause.changes}"
+      some(cause) => "Since {cause.time}, because {cause.changes}"
+      none => "There already, with no known cause"
+    }
+
+    out.add("  {heading}:\n")
+    for at in group.value.first_items(most_shown) {
+      out.add("    {wording.finding(history.review, history.review.findings[at])}\n")
+    }
+
+    add_rest(edit out, "    ", group.value.size - most_shown)
+  }
+
+  add_rest(
+    edit out,
+    "  ",
+    positions.size - groups.first_items(most_shown).sum(group => group.value.size),
+  )
 }
 
 // Says where each word is taught, practiced and reviewed.
@@ -44,7 +110,13 @@ pub fn word_index(review: Review) -> Text {
   out
 }
 
-fn add_list(edit out: Text, title: Str, items: [Text]) {
+fn add_list(edit out: Text, title: Str, items: [Text], most: Size? = none) {
+  shown = items.first_items(most else items.size)
   if not items.is_empty() { out.add("\n{title}: {items.size}\n") }
-  for item in items { out.add("  {item}\n") }
+  for item in shown { out.add("  {item}\n") }
+  add_rest(edit out, "  ", items.size - shown.size)
+}
+
+fn add_rest(edit out: Text, indent: Str, count: Int) {
+  if count > 0 { out.add("{indent}… and {count} more, in {findings_file}\n") }
 }
