@@ -2,7 +2,7 @@
 import ./causes { Comparison }
 import ./changes { Changes }
 import ./narration { Narrator }
-import ./review { Review }
+import ./review { Finding, Review }
 import ./snapshot { Snapshot }
 
 pub data Cause { round: Int, time: Text, changes: Text }
@@ -15,10 +15,10 @@ pub type History {
 }
   claim @causes.size == @review.findings.size
 
-pub fn History.begin(take review: Review) -> History {
-  var causes = List<Cause?>()
-  causes.grow_to(review.findings.size, none)
-  History { review, round: 0, causes }
+pub fn History.begin(take review: Review) -> History { History.resume(review, 0, _ => none) }
+
+pub fn History.resume(take review: Review, round: Int, cause_of: fn(Finding) -> Cause?) -> History {
+  History { causes: review.findings.map(finding => cause_of(finding)), review, round }
 }
 
 pub fn History.next(self, take snapshot: Snapshot, time: Str) -> History {

@@ -1,7 +1,8 @@
 // These tests run the real main on a simulated machine.
 import io
 import server/scenarios {
-  CommandResult, read_file, run_command, set_disk_fault, start_command, wait, write_file,
+  CommandResult, power_loss, read_file, run_command, set_disk_fault, start_command, wait,
+  write_file,
 }
 
 // Runs a test on a machine with a curriculum in c, which has no findings.
@@ -194,5 +195,45 @@ test "the report stays short, and counts what it leaves out" with scenarios {
     expect report.contains("taught: 54 (54 new)") and report.count("never taught") == 16
     expect report.count("    … and 2 more") == 4 and report.contains("\n  … and 30 more")
     expect saved("findings.txt").count("never taught") == 54
+  })
+}
+
+test "causes outlast a restart, and changes made meanwhile get theirs" with scenarios {
+  with_curriculum(() => {
+    _ = start_command(watch_command)
+    wait(1m)
+    write_file("c/2 Stories/2 day.txt", "ᎠᎹ")
+    wait(1m)
+    power_loss()
+    io.rename("c/1 Animals", "c/3 Animals")
+    _ = start_command(watch_command)
+    wait(1m)
+    report = saved("report.txt")
+    expect report.contains(`New, because the lessons in "1 Animals" were moved to "3 Animals":`)
+    expect report.contains(`Since 2027-03-01 09:01, because "2 Stories/2 day.txt" was added:`)
+  })
+}
+
+test "a damaged memory costs only the causes" with scenarios {
+  with_curriculum(() => {
+    write_file("r/.words-memory", "nonsense")
+    write_file("c/2 Stories/2 day.txt", "ᎠᎹ")
+    running = start_command(watch_command)
+    wait(1m)
+    expect running.stderr().contains("is damaged")
+    expect saved("findings.txt") == run_command("scan c").stdout
+  })
+}
+
+test "whatever fails as the reports are saved, the finding and its cause survive" with scenarios {
+  with_curriculum(() => {
+    running = start_command(watch_command)
+    wait(15s)
+    io.rename("c/1 Animals", "c/3 Animals")
+    simulate(() => wait(15s))
+    if running.exit_code() is not none { _ = start_command(watch_command) }
+    wait(2m)
+    expect without_causes(saved("findings.txt")) == run_command("scan c").stdout
+    expect saved("findings.txt").count(`because the lessons in "1 Animals" were moved`) == 2
   })
 }

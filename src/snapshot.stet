@@ -21,7 +21,11 @@ pub data Snapshot {
   left_out: List<Text> = [],  // what's neither a unit, a lesson nor the list
 }
 
-// Fails if the folder itself can't be read. Anything in it that can't be is listed in `unread`.
+// Whether a failure says something about the disk or the machine, and nothing about the file.
+pub fn is_outage(reason: system.FsError) -> Bool { reason is :other | :busy | :too_many | :changed }
+
+// Fails in an outage, or if the folder itself can't be read. Anything else that can't be read is
+// listed in `unread`.
 pub fn Snapshot.read(curriculum: Path) -> Snapshot {
   top = io.Folder.open_to_read(curriculum)
   var snapshot = Snapshot {}
@@ -81,7 +85,7 @@ fn Snapshot.read_text(edit self, top: io.Folder, path: Str) -> Text? {
 }
 
 fn Snapshot.note_unread(edit self, path: Str, failure: io.Error) {
-  if failure.reason is :canceled { fail failure }
+  if failure.reason is :canceled or is_outage(failure.reason) { fail failure }
   @unread.push(Unread { path, reason: explain(failure.reason) })
 }
 

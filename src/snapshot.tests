@@ -42,3 +42,9 @@ test "what can't be read is named, and a lesson keeps its place" {
 test "a missing curriculum isn't taken for an empty one" {
   expect Snapshot.read("c") fails io.Error { reason: :missing, .. }
 }
+
+test "a failing disk isn't taken for a fault in a lesson" {
+  put(["1/a.txt"])
+  Fs.read.answer_next(:failed(:other))
+  expect Snapshot.read("c") fails io.Error { reason: :other, .. }
+}

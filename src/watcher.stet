@@ -4,40 +4,76 @@ import system
 import tasks
 import zone
 import ./history { History }
+import ./memory
 import ./reports
 import ./review { Review }
 import ./settling { Settler }
+import ./snapshot
 
 pub data Options { longest_gap: Size, quiet: Duration }
 
 const retry_after = 30s
 
+type Watcher {
+  folder: Path,
+  longest_gap: Size,
+  local: zone.Zone,
+  settler: Settler,
+  published: History?,
+  printed_round: Int? = none,
+}
+
 // This only ends by failing, as it does when the curriculum has gone.
 pub fn run(curriculum: Path, folder: Path, options: Options) {
-  local = zone.local(system.time_zone())
-  var settler = Settler.start(curriculum, options.quiet)
-  Log.line("words: watching {curriculum.display()}, and reporting after {options.quiet} of quiet")
-  var published: History? = none, printed_round: Int? = none
-  loop {
-    snapshot = settler.next_settled()
-    time = minute(local.to_local(Clock.now()))
-    history = match published {
-      some(earlier) => earlier.next(snapshot, time)
-      none => History.begin(Review.of(snapshot, options.longest_gap))
-    }
-
-    report = reports.short_report(history, time)
-    publish(folder, history, report) catch e {
-      Log.line("words: the reports are out of date, and will be tried again: {e}")
-      _ = tasks.sleep(retry_after)
-      continue
-    }
-
-    if printed_round != history.round { Console.print(report) }
-    printed_round = history.round
-    settler.wait_for_change(history.review.snapshot)
-    published = history
+  var watcher = Watcher {
+    folder,
+    longest_gap: options.longest_gap,
+    local: zone.local(system.time_zone()),
+    settler: Settler.start(curriculum, options.quiet),
+    published: recall(folder, options.longest_gap),
   }
+
+  Log.line("words: watching {curriculum.display()}, and reporting after {options.quiet} of quiet")
+  loop {
+    watcher.judge_and_wait() catch e {
+      if snapshot.is_outage(e.reason) { wait_to_retry(e) } else { fail e }
+    }
+  }
+}
+
+fn Watcher.judge_and_wait(edit self) {
+  settled = @settler.next_settled()
+  time = minute(@local.to_local(Clock.now()))
+  history = match @published {
+    some(earlier) => earlier.next(settled, time)
+    none => History.begin(Review.of(settled, @longest_gap))
+  }
+
+  report = reports.short_report(history, time)
+  publish(@folder, history, report) catch e { return wait_to_retry(e) }
+  if @printed_round != history.round { Console.print(report) }
+  @printed_round = history.round
+  known = copy history.review.snapshot
+  @published = history
+  @settler.wait_for_change(known)
+}
+
+fn wait_to_retry(failure: io.Error) {
+  Log.line("words: the reports may be out of date, and will be tried again: {failure}")
+  _ = tasks.sleep(retry_after)
+}
+
+fn recall(folder: Path, longest_gap: Size) -> History? {
+  encoded = io.read("{folder}/{memory.file_name}") catch io.Error { reason: :missing, .. } {
+    return none
+  }
+
+  history = memory.decode(encoded, longest_gap)
+  if history is none {
+    Log.line("words: {memory.file_name} is damaged, so earlier causes are lost")
+  }
+
+  history
 }
 
 // Such as 2027-01-09 14:05.
@@ -47,6 +83,9 @@ fn minute(now: zone.LocalTime) -> Text {
 
 fn publish(folder: Path, history: History, report: Str) {
   io.make_folders(folder)
+
+  // This comes first, so that a cause that anyone has been shown is never forgotten.
+  io.save("{folder}/{memory.file_name}", memory.encode(history))
   io.save("{folder}/words.txt", reports.word_index(history.review))
   io.save("{folder}/{reports.findings_file}", reports.all_findings(history.review, history.causes))
   io.save("{folder}/report.txt", report)

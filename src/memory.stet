@@ -1,0 +1,45 @@
+// What the watcher keeps between runs: the lessons as it last judged them, and the known causes.
+// Findings aren't kept, so nothing here can make them differ from a fresh scan's.
+import bytes { Bytes }
+import crc
+import ./history { Cause, History }
+import ./review { Finding, Review }
+import ./snapshot { Snapshot }
+
+pub const file_name = ".words-memory"
+
+data Memory { snapshot: Snapshot, round: Int, causes: List<(FindingName, Cause)> }
+
+Memory is Bytes { is_saved = true }
+
+// This names the same finding even if the next run has another --gap.
+data FindingName { is_gap: Bool, lesson: Size, forms: List<Text> }
+
+fn name_of(finding: Finding) -> FindingName {
+  match finding {
+    :premature(early) => FindingName { is_gap: false, lesson: early.lesson, forms: [early.form] }
+    :gap(gap) => FindingName { is_gap: true, lesson: gap.stretch.after, forms: gap.word }
+  }
+}
+
+pub fn encode(history: History) -> List<u8> {
+  var causes = List<(FindingName, Cause)>()
+  for at, finding in history.review.findings {
+    if history.causes[at] is some(cause) { causes.push((name_of(finding), cause)) }
+  }
+
+  var encoded =
+    bytes.encode(Memory { snapshot: history.review.snapshot, round: history.round, causes })
+  encoded.put_be32(crc.crc32(0, encoded))
+  encoded
+}
+
+// Returns none if the bytes have been damaged.
+pub fn decode(encoded: [u8], longest_gap: Size) -> History? {
+  checksum = try encoded.be32(encoded.size - 4)
+  body = encoded[..encoded.size - 4]
+  if checksum != crc.crc32(0, body) { return none }
+  Memory { snapshot, round, causes } = try bytes.try_decode<Memory>(body)
+  known = Map.of_pairs(causes)
+  History.resume(Review.of(snapshot, longest_gap), round, finding => known.get(name_of(finding)))
+}
