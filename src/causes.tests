@@ -1,4 +1,5 @@
-import ./samples { reviewed }
+import random
+import ./samples { Draft, list_text, random_lines, reviewed }
 
 // Gives the origin of each finding, with a gap of more than two lessons counting as long.
 fn explained(before: [Str], after: [Str], old_list: Str = "", list: Str = "") -> Text {
@@ -77,4 +78,134 @@ test "a gap that grows or shrinks isn't new, but one that loses an end is" {
   expect explained(long, long[..5] + ["1/ee=#5", "1/f=a"]) == "old"
   expect explained(long, long[..4] + ["1/e=a!", "1/f=a"]) == "old"
   expect explained(long, long[..5] + ["1/f=#5"]) == "edited 1/f"
+}
+
+// A lesson's id is its inode, and is in a note in its text. Its place is its path.
+data Placed { id: Int, place: Int, draft: Draft }
+data World { lessons: List<Placed> = [], lines: List<List<Text>> = [], next_id: Int = 0 }
+type Act = add | remove | rewrite | move | edit_list
+
+fn World.free_place(self, edit rng: random.Rng) -> Int {
+  loop {
+    place = rng.below(1000)
+    if not @lessons.any(lesson => lesson.place == place) { return place }
+  }
+}
+
+// Returns what was done, in the words that `named` uses.
+fn World.act(edit self, act: Act, edit rng: random.Rng) -> Text {
+  if act is :edit_list {
+    @lines = random_lines(edit rng)
+    return "edit_list"
+  }
+
+  place = @free_place(edit rng)
+  if act is :add or @lessons.is_empty() {
+    @next_id += 1
+    @lessons.push(Placed { id: @next_id, place, draft: Draft.random(edit rng) })
+    return "add {@next_id}"
+  }
+
+  at = rng.below(@lessons.size)
+  done = "{act.name} {@lessons[at].id}"
+  if act is :remove { @lessons.remove(at) }
+  if act is :rewrite { @lessons[at].draft = Draft.random(edit rng) }
+  if act is :move { @lessons[at].place = place }
+  done
+}
+
+fn World.random(edit rng: random.Rng) -> World {
+  var world = World { lines: random_lines(edit rng) }
+  for _ in 0..rng.below(14) { _ = world.act(:add, edit rng) }
+  world
+}
+
+fn World.review(self, longest_gap: Size, renumber: Bool = false) -> Review {
+  var files = List<Text>()
+  for at, lesson in @lessons.sorted_by(each => each.place) {
+    files.push(
+      "1/{if renumber { at } else { lesson.place }}@{lesson.id}={lesson.draft.text()}#{lesson.id}"
+    )
+  }
+
+  reviewed(files.map(file => file[..]), list_text(@lines), longest_gap)
+}
+
+fn named(change: Change, before: Review, after: Review) -> Text {
+  match change {
+    :added(at) => "add {after.snapshot.lessons[at].inode}"
+    :removed(was) => "remove {before.snapshot.lessons[was].inode}"
+    :edited(at) => "rewrite {after.snapshot.lessons[at].inode}"
+    :moved(at) => "move {after.snapshot.lessons[at].inode}"
+    :list_edited => "edit_list"
+  }
+}
+
+// Returns the causes of each new finding.
+fn blamed(before: Review, after: Review) -> List<List<Text>> {
+  changes = Changes.between(before, after)
+  comparison = Comparison.of(before, after, changes)
+  after.findings.filter_map(finding => match comparison.origin(finding) {
+    :carried_over(_) => none
+    :caused_by(causes) => some(causes.map(change => named(change, before, after)))
+  })
+}
+
+test "every new finding is blamed on something, and only on what was really done" (seed: u64) {
+  var rng = random.new(seed)
+  for _ in 0..10 {
+    var world = World.random(edit rng), done = List<Text>()
+    longest_gap = rng.below(3)
+    before = world.review(longest_gap)
+    for _ in 0..rng.below(6) { done.push(world.act(Act.all[rng.below(5)], edit rng)) }
+
+    // A lesson that's moved and wholly rewritten at once is fairly told as one out and another in.
+    for id in 1..=world.next_id {
+      if done.has("move {id}") and done.has("rewrite {id}") { done += ["remove {id}", "add {id}"] }
+    }
+
+    // Putting another lesson at a lesson's path is just what many editors do to save it.
+    after = world.review(longest_gap)
+    for file in after.snapshot.lessons {
+      if before.snapshot.lessons.any(was => was.path == file.path and was.inode != file.inode) {
+        done.push("rewrite {file.inode}")
+      }
+    }
+
+    for causes in blamed(before, after) {
+      expect not causes.is_empty() and causes.all(cause => done.has(cause))
+    }
+  }
+}
+
+test "a lesson without the word isn't blamed for making it premature" (seed: u64) {
+  var rng = random.new(seed)
+  for _ in 0..10 {
+    var world = World.random(edit rng)
+    bystander = Placed {
+      id: -1,
+      place: -1,
+      draft: Draft { taught: ["z"], practiced: [], reviewed: [] },
+    }
+
+    world.lessons.push(bystander)
+    before = world.review(100)
+    world.lessons.pop()
+    for _ in 0..rng.below(6) { _ = world.act(Act.all[rng.below(5)], edit rng) }
+    world.lessons.push(Placed { ..bystander, place: 1000 })
+    expect blamed(before, world.review(100)).all(causes => not causes.has("move -1"))
+  }
+}
+
+test "a new finding has a cause even if every lesson is renumbered" (seed: u64) {
+  var rng = random.new(seed)
+  for _ in 0..10 {
+    var world = World.random(edit rng)
+    longest_gap = rng.below(3)
+    before = world.review(longest_gap)
+    expect blamed(before, world.review(longest_gap, renumber: true)).is_empty()
+    for _ in 0..rng.below(12) { _ = world.act(Act.all[rng.below(5)], edit rng) }
+    expect blamed(before, world.review(longest_gap, renumber: true))
+      .all(causes => not causes.is_empty())
+  }
 }

@@ -42,9 +42,11 @@ fn key(clue: Clue, file: LessonFile) -> ClueKey {
 
 const numbering = ascii_set("0123456789 .-_")
 
+// Returns a lesson's name without its number. One that's only a number is known by its whole path.
 fn title(path: Str) -> Str {
-  name = path.cut('/').1 else panic("a lesson is in a unit")
-  name[name.bytes.skip(0, numbering)..]
+  name = (path.cut('/').1 else panic("a lesson is in a unit")).cut_last('.').0
+  start = name.bytes.skip(0, numbering)
+  if start < name.size { name[start..] } else { path }
 }
 
 // Whether at least half of the forms in each lesson are in the other.

@@ -35,6 +35,10 @@ test "an inode that's used again doesn't make two lessons one" {
   expect traced(["1/x@1=a b", "1/y@2=a c"], ["1/x@3=a b d", "1/y@1=a c d"]) == "0 1"
 }
 
+test "lessons that are named only by numbers don't share a title" {
+  expect traced(["1/1.txt@1=a b"], ["2/5.txt@2=a b c"]) == "+"
+}
+
 test "a copy is a new lesson, even if the original is then edited" {
   expect traced(["1/x@1=a b"], ["1/copy@2=a b", "1/x@1=a b"]) == "+ 0"
   expect traced(["1/x@1=a b"], ["1/copy@2=a b", "1/x@1=a b c"]) == "+ 0"

@@ -1,5 +1,8 @@
 // These tests run the real main on a simulated machine.
 import io
+import random
+import tasks
+import ./samples { Draft, list_text, random_lines }
 import server/scenarios {
   CommandResult, power_loss, read_file, run_command, set_disk_fault, start_command, wait,
   write_file,
@@ -235,5 +238,40 @@ test "whatever fails as the reports are saved, the finding and its cause survive
     wait(2m)
     expect without_causes(saved("findings.txt")) == run_command("scan c").stdout
     expect saved("findings.txt").count(`because the lessons in "1 Animals" were moved`) == 2
+  })
+}
+
+// Saves, drags and deletes at random, with pauses both shorter and longer than the quiet period.
+fn meddle(seed: u64) {
+  var rng = random.new(seed)
+  for _ in 0..6 {
+    (unit, other) = (rng.below(4), rng.below(4))
+    (name, new_name) = (rng.below(3), rng.below(3))
+    act = rng.below(8)
+    text = Draft.random(edit rng).text()
+    list = list_text(random_lines(edit rng))
+    {
+      io.make_folders("c/{unit}")
+      match act {
+        0..=2 => io.save("c/{unit}/{name}.txt", text)
+        3 | 4 => io.rename("c/{unit}/{name}.txt", "c/{other}/{new_name}.txt")
+        5 => io.rename("c/{unit}", "c/{other}")
+        6 => io.remove("c/{unit}/{name}.txt")
+        else => io.save("c/word-forms.txt", list)
+      }
+    } catch io.Error { reason: :missing | :not_empty | :exists, .. } {}  // It was the other writer's.
+
+    _ = tasks.sleep(100ms * rng.below(130))
+  }
+}
+
+test "after several writers at once, the settled findings are a fresh scan's" (seeds: [u64; 3])
+    with scenarios {
+  with_curriculum(() => {
+    running = start_command("{watch_command} --gap 1")
+    _ = tasks.map(seeds, seed => meddle(seed))
+    wait(11s)
+    expect without_causes(saved("findings.txt")) == run_command("scan c --gap 1").stdout
+    expect running.exit_code() is none
   })
 }

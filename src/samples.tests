@@ -1,5 +1,6 @@
 // Small curricula for tests.
 import crc
+import random
 import ./review { Review }
 import ./snapshot { LessonFile, Snapshot }
 
@@ -17,3 +18,37 @@ pub fn reviewed(files: [Str], list: Str = "", longest_gap: Size = 100) -> Review
 
   Review.of(snapshot, longest_gap)
 }
+
+// With so few forms, they often meet.
+pub const forms: List<Str> = ["a", "A", "b", "c", "ᏩᏯ"]
+
+pub fn some_forms(edit rng: random.Rng, one_in: Int) -> List<Text> {
+  var picked = List<Text>()
+  for form in forms {
+    if rng.below(one_in) == 0 { picked.push(form) }
+  }
+
+  picked
+}
+
+pub data Draft { taught: List<Text>, practiced: List<Text>, reviewed: List<Text> }
+
+pub fn Draft.random(edit rng: random.Rng) -> Draft {
+  Draft {
+    taught: some_forms(edit rng, 7),
+    practiced: some_forms(edit rng, 6),
+    reviewed: some_forms(edit rng, 15),
+  }
+}
+
+pub fn Draft.text(self) -> Text {
+  "{@practiced.join(" ")}\nteach: {@taught.join(", ")}\nreview: {@reviewed.join(" ")}"
+}
+
+pub fn random_lines(edit rng: random.Rng) -> List<List<Text>> {
+  var lines = List<List<Text>>()
+  for _ in 0..rng.below(4) { lines.push(some_forms(edit rng, 3)) }
+  lines
+}
+
+pub fn list_text(lines: [List<Text>]) -> Text { lines.map(line => line.join(", ")).join("\n") }
