@@ -1,0 +1,63 @@
+#!/usr/bin/env python3
+"""Watches a curriculum far larger than a school's: 3,000 lessons with 900,000 words, and a list of
+100,000 forms. It runs in an empty folder, and prints how long each step takes."""
+import os
+import random
+import subprocess
+import time
+
+PROGRAM = os.environ["PROGRAM"]
+UNITS, LESSONS, WORDS, FORMS = 150, 20, 5000, 20
+rng = random.Random(1)
+
+
+def form(word, variant):
+    number = word * FORMS + variant
+    return "".join(chr(0x13A0 + number // 85**place % 85) for place in range(4))
+
+
+def read(path):
+    try:
+        with open(path, encoding="utf-8") as file:
+            return file.read()
+    except FileNotFoundError:
+        return ""
+
+
+def write(path, text):
+    os.makedirs(os.path.dirname(path), exist_ok=True)
+    with open(path, "w", encoding="utf-8") as file:
+        file.write(text)
+
+
+def step(name, expected):
+    began = time.monotonic()
+    while expected not in read("r/report.txt"):
+        assert watcher.poll() is None and time.monotonic() - began < 120, read("r/report.txt")
+        time.sleep(0.05)
+    print(f"{name}: {time.monotonic() - began:.1f} s", flush=True)
+    scanned = subprocess.run([PROGRAM, "scan", "c"], capture_output=True, encoding="utf-8").stdout
+    kept = [line for line in read("r/findings.txt").split("\n") if not line.startswith("    since ")]
+    assert "\n".join(kept) == scanned
+    assert len(read("r/report.txt").splitlines()) < 80
+
+
+write("c/word-forms.txt", "\n".join(", ".join(form(w, v) for v in range(FORMS)) for w in range(WORDS)))
+for at in range(UNITS * LESSONS):
+    taught = range(at * WORDS // (UNITS * LESSONS), (at + 1) * WORDS // (UNITS * LESSONS))
+    # Early words are the common ones.
+    story = (form(int(taught.stop * rng.random() ** 6), rng.randrange(FORMS)) for _ in range(300))
+    text = f"teach: {', '.join(form(word, 0) for word in taught)}\n{' '.join(story)}\n"
+    write(f"c/{at // LESSONS + 1}/{at % LESSONS + 1}.txt", text)
+
+command = [PROGRAM, "watch", "c", "--reports", "r", "--settle", "500ms"]
+watcher = subprocess.Popen(command, stdout=subprocess.DEVNULL)
+try:
+    step("first report", "taught: 0\n")
+    os.rename("c/1", "c/999")
+    step("the first unit moved to the end", 'New, because the lessons in "1" were moved to "999"')
+    os.remove("c/word-forms.txt")
+    step("the list removed", 'New, because "word-forms.txt" can no longer be read')
+finally:
+    watcher.kill()
+    watcher.wait()
