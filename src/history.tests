@@ -1,4 +1,5 @@
 import ./samples { reviewed }
+import ./snapshot { Unread }
 
 // Gives the cause of each finding after the curriculum has been in each of these states.
 fn told(states: [List<Str>]) -> List<Text> {
@@ -42,5 +43,12 @@ test "a lesson that can't be read isn't said to have been edited" {
   history = History.begin(reviewed(["1/a=teach: a", "1/b=a"]))
   var damaged = copy history.review.snapshot
   damaged.lessons[0].text = none
+  damaged.unread.push(Unread { path: "1/a", reason: "access is denied" })
   expect history.next(damaged, "").causes[0]?.changes == `"1/a" can no longer be read`
+}
+
+test "a list that has gone is said to have been taken out" {
+  history = History.begin(reviewed(["1/a=teach: a", "1/b=b"], "a, b"))
+  unlisted = Snapshot { ..history.review.snapshot, word_list: none }
+  expect history.next(unlisted, "").causes[0]?.changes == `"word-forms.txt" was taken out`
 }

@@ -78,8 +78,8 @@ fn Narrator.describe(self, change: Change) -> Text {
       to = if is_unit { @after.lessons[at].unit() } else { @after.lessons[at].path }
       "{subject(@before, was, is_unit)} moved to {wording.path(to)}"
     }
-    :edited(at) => edited(@after.lessons[at].path, @after.snapshot.lessons[at].text)
-    :list_edited => edited(word_list.file_name, @after.snapshot.word_list)
+    :edited(at) => @edited(@after.lessons[at].path, @after.snapshot.lessons[at].text)
+    :list_edited => @edited(word_list.file_name, @after.snapshot.word_list)
   }
 }
 
@@ -91,6 +91,14 @@ fn subject(review: Review, at: Size, is_unit: Bool) -> Text {
   }
 }
 
-fn edited(path: Str, text: Text?) -> Text {
-  "{wording.path(path)} {if text is none { "can no longer be read" } else { "was edited" }}"
+fn Narrator.edited(self, path: Str, text: Text?) -> Text {
+  outcome = if text is not none {
+    "was edited"
+  } else if @after.snapshot.unread.any(each => each.path == path) {
+    "can no longer be read"
+  } else {
+    "was taken out"
+  }
+
+  "{wording.path(path)} {outcome}"
 }

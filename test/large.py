@@ -57,7 +57,7 @@ try:
     os.rename("c/1", "c/999")
     step("the first unit moved to the end", 'New, because the lessons in "1" were moved to "999"')
     os.remove("c/word-forms.txt")
-    step("the list removed", 'New, because "word-forms.txt" can no longer be read')
+    step("the list removed", 'New, because "word-forms.txt" was taken out')
 finally:
     watcher.kill()
     watcher.wait()
