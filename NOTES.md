@@ -24,3 +24,37 @@ SPEC.md is a brief, so these were decided here. The teachers should confirm them
 5. A reshuffle isn't judged until it has finished.
 6. Once things have settled, the watcher's findings are those of a fresh scan.
 7. Each new finding names the change that caused it, and not one that had nothing to do with it.
+
+## Other rules
+Words
+- A form is a run of letters, accents, digits and apostrophes with at least one letter. One hyphen,
+  colon, middle dot, question mark or invisible joiner inside it is part of it, as in `a:ma`.
+- A name, or English outside a `#` note, is a word like any other, and has to be taught.
+- The labels `teach:`, `review:` and `practice:` may be in any case. A review teaches nothing.
+- An entry of the list that isn't one form, such as a phrase, is reported and links nothing.
+- Teaching a word again, practicing it or reviewing it ends a gap. A word never taught has no gaps.
+
+Files
+- A name that begins with `.` or `~`, ends with `~` or is wrapped in `#` is ignored without a word.
+- Units with the same number are reported, and go by the rest of their names.
+- Links aren't followed. A lesson that can't be read is reported, and counts as an empty lesson.
+- A control character in a file's name is shown as �.
+
+Causes
+- A finding keeps the cause that it first had until it's mended. One that's there at the watcher's
+  first look has none. It's marked as new until the curriculum next changes.
+- A gap isn't new if it has only grown between the same two ends, or is what's left of a longer one.
+- A lesson that was only renumbered isn't blamed. If several renamings could explain the new order,
+  the fewest are blamed.
+- A lesson that's moved and mostly rewritten in one reshuffle is told as one taken out and another
+  added. One that's put at another's path may be told as an edit of it.
+- A cause names at most three changes, and counts the rest. Each section of the short report shows
+  at most four causes, with four findings each.
+
+Watching
+- The first report also waits for the quiet period.
+- A lesson that has been written to and is still open holds the report back for up to a minute more.
+- Changes that cause no event, as from another machine on a shared disk, are looked for each minute.
+- If the disk fails or the reports can't be saved, the watcher says so and tries again in 30 seconds.
+- If the curriculum's folder goes, and isn't back after the quiet period, the watcher exits with 2.
+- Only one watcher may use a reports folder. A damaged `.words-memory` is reported and replaced.

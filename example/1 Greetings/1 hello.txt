@@ -1,0 +1,4 @@
+# Hello, and thank you
+teach: ᎣᏏᏲ, ᏩᏙ
+
+ᎣᏏᏲ! ᏩᏙ.

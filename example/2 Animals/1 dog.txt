@@ -1,0 +1,5 @@
+# The dog
+teach: ᎩᏟ
+review: ᏩᏙ
+
+ᏏᏲ, ᎩᏟ!

@@ -1,0 +1,4 @@
+# The wolf
+teach: ᏩᏯ
+
+ᎣᏏᏲ, ᏩᏯ!

@@ -1,0 +1,3 @@
+# The dog meets the wolves
+ᎣᏏᏲ, ᎠᏂᏩᏯ!
+ᏏᏲ, ᎩᏟ!
