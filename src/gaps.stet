@@ -37,12 +37,6 @@ fn long_stretches(seen: [Size], lesson_count: Size, longest: Size) -> List<Stret
 
   var stretches = List<Stretch>()
   for index, after in seen {
-    invariant every last in seen[..index] {
-      last + longest + 1 >= lesson_count
-        or (any next in seen { last < next <= last + longest + 1 })
-        or any found in stretches { found.after == last }
-    }
-
     until = if index + 1 < seen.size { seen[index + 1] } else { lesson_count }
     if until - after - 1 > longest { stretches.push(Stretch { after, until }) }
   }

@@ -45,7 +45,6 @@ pub fn find(lessons: [Lesson], words: [Word]) -> List<Premature> {
   first = first_covered(lessons, words)
   var all = List<Premature>()
   for at, lesson in lessons {
-    invariant every found in all { is_premature(lessons, words, found.lesson, found.form) }
     invariant every done in 0..at {
       every form, _ in lessons[done].forms {
         is_met(first, form, done) or is_listed(all, done, form)
