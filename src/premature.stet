@@ -25,6 +25,16 @@ spec fn is_premature(lessons: [Lesson], words: [Word], at: Int, form: Str) -> Bo
     and every earlier in 0..=at { not covers(lessons[earlier], words, form) }
 }
 
+// Whether this is the first lesson that covers the form, or none because no lesson does.
+spec fn is_first_teacher(lessons: [Lesson], words: [Word], form: Str, teacher: Size?) -> Bool {
+  match teacher {
+    some(at) => at < lessons.size
+      and covers(lessons[at], words, form)
+      and every earlier in 0..at { not covers(lessons[earlier], words, form) }
+    none => every lesson in lessons { not covers(lesson, words, form) }
+  }
+}
+
 spec fn is_met(first: Firsts, form: Str, at: Int) -> Bool { first.has(form) and first[form] <= at }
 
 spec fn is_listed(all: [Premature], at: Int, form: Str) -> Bool {
@@ -34,6 +44,14 @@ spec fn is_listed(all: [Premature], at: Int, form: Str) -> Bool {
 pub fn find(lessons: [Lesson], words: [Word]) -> List<Premature> {
   // There are no false alarms.
   claim every found in result { is_premature(lessons, words, found.lesson, found.form) }
+
+  // "Not taught until" names the first lesson that would do, and "never taught" is true.
+  claim every found in result {
+    is_first_teacher(lessons, words, found.form, found.taught_later)
+  }
+
+  // Nothing is found twice.
+  claim result.all_distinct(found => (found.lesson, found.form))
 
   // Nothing is missed.
   claim every at in 0..lessons.size {
@@ -62,6 +80,8 @@ fn unmet_in(lesson: Lesson, at: Size, first: Firsts) -> List<Premature> {
     found.lesson == at and lesson.forms.has(found.form) and not is_met(first, found.form, at)
   }
 
+  claim every found in result { found.taught_later == first.get(found.form) }
+  claim result.all_distinct(found => (found.lesson, found.form))
   claim every form, _ in lesson.forms { is_met(first, form, at) or is_listed(result, at, form) }
 
   var unmet = List<Premature>()
