@@ -15,49 +15,211 @@ pub type WordList {
   pub readonly bad_entries: List<BadEntry> = [],
   positions: Map<Text, List<Size>> = Map(),  // where in `words` each form is
 }
+  claim is_index(@positions, @words)
+  claim @words.all_distinct(word => word)
+
+spec fn is_index(positions: Map<Text, List<Size>>, words: [Word]) -> Bool {
+  (every form, found in positions {
+    found.size > 0 and every at in found { at < words.size and words[at].has(form) }
+  })
+    and every at, word in words {
+      every form in word { positions.has(form) and positions[form].has(at) }
+    }
+}
+
+// Whether the form, spelled just so, is all that stands between two of the line's commas.
+pub spec fn is_entry(line: Str, form: Str) -> Bool {
+  is_one_form(form) and any piece in line.split(',') { unicode.trim(piece) == form }
+}
+
+// Whether the word has the line's forms, and no others.
+pub spec fn is_line(word: Word, line: Str) -> Bool {
+  every form: Text { word.has(form) == is_entry(line, form) }
+}
+
+// Whether these are the words of a list that has these lines.
+pub spec fn are_lines(words: [Word], lines: [Text]) -> Bool {
+  (every word in words {
+    any line in lines { is_line(word, line) }
+  })
+    and every line in lines {
+      is_line([], line) or any word in words { is_line(word, line) }
+    }
+}
 
 pub fn WordList.parse(text: Str) -> WordList {
-  var list = WordList {}
-  var seen = Set<Word>()
-  for index, line in spelling.lines_without_notes(text) {
-    var forms = Set<Text>()
-    for piece in line.split(',') {
-      entry = unicode.trim(piece)
-      if spelling.forms_in(entry) == [entry] {
-        forms.add(entry)
-      } else if not entry.is_empty() {
-        list.bad_entries.push(BadEntry { line: index + 1, text: entry })
-      }
+  // Each word has exactly the forms of one line, and no line's word is lost.
+  claim are_lines(result.words, spelling.lines_without_notes(text))
+
+  var words = List<Word>(), bad_entries = List<BadEntry>(), seen = Set<Word>()
+  lines = spelling.lines_without_notes(text)
+  for index, line in lines {
+    invariant every word in words {
+      any line_at in 0..index { is_line(word, lines[line_at]) }
     }
 
-    word = forms.keys()
+    invariant every done in 0..index {
+      is_line([], lines[done]) or any word in words { is_line(word, lines[done]) }
+    }
+
+    invariant words.all_distinct(word => word)
+    invariant every word in words { seen.has(word.sorted()) }
+    invariant every key in seen {
+      any word in words { word.sorted() == key }
+    }
+
+    word = read_line(line, index + 1, edit bad_entries)
+    prove every other in words {
+      if other.sorted() == word.sorted() { is_line(other, line) }
+    } by {
+      prove every form: Text { other.has(form) == other.sorted().has(form) }
+      prove every form: Text { word.has(form) == word.sorted().has(form) }
+    }
+
+    prove if seen.has(word.sorted()) {
+      any other in words { other.sorted() == word.sorted() }
+    }
+
+    prove if seen.has(word.sorted()) {
+      any other in words { is_line(other, line) }
+    }
+
     if word.is_empty() or seen.has(word.sorted()) { continue }
     seen.add(word.sorted())
-    for form in word { list.positions.get_or_insert(form, []).push(list.words.size) }
-    list.words.push(word)
+    words.push(word)
   }
 
-  list
+  WordList { positions: index_of(words), words, bad_entries }
+}
+
+fn read_line(line: Str, number: Int, edit bad_entries: List<BadEntry>) -> Word {
+  claim is_line(result, line)
+
+  var forms = Set<Text>()
+  pieces = line.split(',').list()
+  for at, piece in pieces {
+    invariant every form in forms { is_entry(line, form) }
+    invariant every done in 0..at {
+      if is_one_form(unicode.trim(pieces[done])) { forms.has(unicode.trim(pieces[done])) }
+    }
+
+    entry = unicode.trim(piece)
+    if is_one_form(entry) {
+      forms.add(entry)
+    } else if not entry.is_empty() {
+      bad_entries.push(BadEntry { line: number, text: entry })
+    }
+  }
+
+  forms.keys()
+}
+
+fn is_one_form(entry: Str) -> Bool { spelling.forms_in(entry) == [entry] }
+
+fn index_of(words: [Word]) -> Map<Text, List<Size>> {
+  claim is_index(result, words)
+
+  var positions = Map<Text, List<Size>>()
+  for at, word in words {
+    invariant is_index(positions, words[..at])
+
+    for form in word { positions.get_or_insert(form, []).push(at) }
+  }
+
+  positions
 }
 
 // Returns the positions in `words` of the lines that have the form.
 fn WordList.positions_of(self, form: Str) -> [Size] { @positions.get(form) else [] }
 
+// Whether it's one of the list's words, or else a form that's on no line.
+pub spec fn is_word(words: [Word], word: Word) -> Bool {
+  words.has(word) or (word.size == 1 and every listed in words { not listed.has(word[0]) })
+}
+
 // Returns each word that has one of these forms. A form that's on no line is a word by itself.
 pub fn WordList.words_with(self, forms: [Text]) -> List<Word> {
-  var found = List<Word>(), seen = Set<Size>()
-  for form in forms {
-    if @positions_of(form).is_empty() { found.push([form]) }
-    for at in @positions_of(form) {
-      if seen.has(at) { continue }
-      seen.add(at)
-      found.push(@words[at])
+  claim every word in result {
+    is_word(@words, word) and any form in forms { word.has(form) }
+  }
+
+  claim every word: Word {
+    if is_word(@words, word) and any form in forms { word.has(form) } { result.has(word) }
+  }
+
+  claim result.all_distinct(word => word)
+
+  ids = @ids_of(forms)
+  found = ids.keys().map(id => match id {
+    :listed(at) => @words[at]
+    :alone(form) => [form]
+  })
+
+  // These steps make the proof quick.
+  prove every at, word in @words {
+    if ids.has(:listed(at)) { found.has(word) }
+  }
+
+  prove every form in forms {
+    if ids.has(:alone(form)) {
+      any word in found { word.size == 1 and word[0] == form }
     }
   }
 
   found
 }
 
+type WordId = listed(Size) | alone(Text)
+
+fn WordList.ids_of(self, forms: [Text]) -> Set<WordId> {
+  claim every id in result {
+    match id {
+      :listed(at) => at < @words.size and any form in forms { @words[at].has(form) }
+      :alone(form) => forms.has(form) and not @positions.has(form)
+    }
+  }
+
+  claim every form in forms { has_ids_of(result, @positions, form) }
+
+  var ids = Set<WordId>()
+  for index, form in forms {
+    invariant every done in 0..index { has_ids_of(ids, @positions, forms[done]) }
+
+    found = @positions_of(form)
+    if found.is_empty() { ids.add(:alone(form)) }
+    spec earlier = ids
+    for step, at in found {
+      invariant every id in earlier { ids.has(id) }
+      invariant every done in 0..step { ids.has(:listed(found[done])) }
+
+      ids.add(:listed(at))
+    }
+  }
+
+  ids
+}
+
+spec fn has_ids_of(ids: Set<WordId>, positions: Map<Text, List<Size>>, form: Text) -> Bool {
+  if positions.has(form) {
+    every at in positions[form] { ids.has(:listed(at)) }
+  } else {
+    ids.has(:alone(form))
+  }
+}
+
 pub fn WordList.links(self, a: Str, b: Str) -> Bool {
+  claim result == (a == b or any word in @words { word.has(a) and word.has(b) })
+
   a == b or @positions_of(a).any(at => @positions_of(b).has(at))
+}
+
+// Two forms are linked just when one line of the file has both.
+// - Cutting the file into lines, and telling whether an entry is one form, are only tested.
+pub proof fn only_a_line_links(text: Str, a: Str, b: Str) {
+  require a != b
+
+  claim if WordList.parse(text) returns list {
+    list.links(a, b)
+      == any line in spelling.lines_without_notes(text) { is_entry(line, a) and is_entry(line, b) }
+  }
 }
