@@ -18,6 +18,14 @@ pub fn Mention.has_role(self, role: Role) -> Bool {
   }
 }
 
+// Claims use this, and not `has_role`. Without a role, any will do.
+pub spec fn Mention.is_in(self, role: Role?) -> Bool {
+  role is none
+    or (role == :taught and @is_taught)
+    or (role == :practiced and @is_practiced)
+    or (role == :reviewed and @is_reviewed)
+}
+
 pub data Lesson {
   path: Text,                 // the unit's folder, a slash and the file's name
   forms: Map<Text, Mention>,  // in the order that they first appear
@@ -55,4 +63,12 @@ pub fn Lesson.unit(self) -> Str { @path.cut('/').0 }
 
 pub fn Lesson.teaches(self, form: Str) -> Bool {
   @forms.get(form) is some(mention) and mention.is_taught
+}
+
+pub spec fn Lesson.has_form(self, form: Str, role: Role?) -> Bool {
+  @forms.has(form) and @forms[form].is_in(role)
+}
+
+pub spec fn Lesson.has_word(self, word: [Text], role: Role?) -> Bool {
+  any form in word { @has_form(form, role) }
 }
