@@ -110,7 +110,7 @@ fn Comparison.old_ends(self, stretch: Stretch) -> Stretch? {
 fn Comparison.gap_causes(self, gap: Gap, old_words: [Word]) -> List<Change> {
   // If the lessons would have this gap under the old list too, the list isn't to blame.
   unchanged = old_words.first_where(word => {
-    gaps.of_word(word, @after.usage, @after.lessons.size, @after.longest_gap).has(gap.stretch)
+    gaps.of_word(word, @after.lessons, @after.usage, @after.longest_gap).has(gap.stretch)
   })
 
   var causes: List<Change> = if unchanged is none { [:list_edited] } else { [] }

@@ -1,6 +1,7 @@
 // Finds the long stretches in which the children don't meet a word that they've been taught.
+import ./lessons { Lesson }
 import ./usage { Usage }
-import ./word_list { Word }
+import ./word_list { Word, WordList, is_word }
 
 // The word is in the lesson at `after`, and then in none before `until`, which is either its next
 // lesson or the number of lessons.
@@ -10,10 +11,91 @@ pub fn Stretch.length(self) -> Int { @until - @after - 1 }
 
 pub data Gap { word: Word, stretch: Stretch }
 
+pub spec fn is_taught_by(lessons: [Lesson], word: Word, last: Int) -> Bool {
+  any at, lesson in lessons { at <= last and lesson.has_word(word, :taught) }
+}
+
+// Whether the word has been taught, and is then missing from just these lessons, which are too
+// many.
+pub spec fn is_long_gap(lessons: [Lesson], word: Word, stretch: Stretch, longest: Int) -> Bool {
+  stretch.until <= lessons.size
+    and stretch.until - stretch.after - 1 > longest
+    and is_taught_by(lessons, word, stretch.after)
+    and lessons[stretch.after].has_word(word, none)
+    and (stretch.until == lessons.size or lessons[stretch.until].has_word(word, none))
+    and every at in stretch.after + 1..stretch.until { not lessons[at].has_word(word, none) }
+}
+
+// Returns the long gaps of every word, from the longest down.
+pub fn find(lessons: [Lesson], list: WordList, usage: Usage, longest: Size) -> List<Gap> {
+  proved require usage.is_of(lessons)
+
+  claim every gap: Gap {
+    result.has(gap)
+      == (is_word(list.words, gap.word) and is_long_gap(lessons, gap.word, gap.stretch, longest))
+  }
+
+  claim result.all_distinct(gap => gap)
+
+  var all = List<Gap>()
+  words = usage.words(list)
+  for index, word in words {
+    invariant every gap in all {
+      words[..index].has(gap.word) and is_long_gap(lessons, gap.word, gap.stretch, longest)
+    }
+
+    invariant every gap: Gap {
+      if words[..index].has(gap.word) and is_long_gap(lessons, gap.word, gap.stretch, longest) {
+        all.has(gap)
+      }
+    }
+
+    invariant all.all_distinct(gap => gap)
+
+    all.append(of_word(word, lessons, usage, longest).map(stretch => Gap { word, stretch }))
+  }
+
+  all.sort_by_int(gap => -gap.stretch.length())
+  all
+}
+
 // Returns the stretches of more than `longest` lessons without the word, once it has been taught.
-pub fn of_word(word: Word, usage: Usage, lesson_count: Size, longest: Size) -> List<Stretch> {
+pub fn of_word(word: Word, lessons: [Lesson], usage: Usage, longest: Size) -> List<Stretch> {
+  proved require usage.is_of(lessons)
+
+  claim every stretch: Stretch {
+    result.has(stretch) == is_long_gap(lessons, word, stretch, longest)
+  }
+
+  claim result.all_distinct(stretch => stretch)
+
+  seen = seen_since_taught(word, lessons, usage)
+  stretches = long_stretches(seen, lessons.size, longest)
+  prove every stretch: Stretch {
+    if is_long_gap(lessons, word, stretch, longest) { stretches.has(stretch) }
+  } by {
+    prove seen.has(stretch.after)
+    prove stretch.until == lessons.size or seen.has(stretch.until)
+    prove every at in seen { at <= stretch.after or at >= stretch.until }
+    prove any found in stretches { found.after == stretch.after }
+  }
+
+  stretches
+}
+
+fn seen_since_taught(word: Word, lessons: [Lesson], usage: Usage) -> List<Size> {
+  proved require usage.is_of(lessons)
+  claim every at: Size {
+    result.has(at)
+      == (at < lessons.size
+        and lessons[at].has_word(word, none)
+        and is_taught_by(lessons, word, at))
+  }
+
+  claim result.strictly_sorted((a, b) => a < b)
+
   taught_at = usage.lessons_with(word, :taught).first() else return []
-  long_stretches(usage.lessons_with(word).filter(at => at >= taught_at), lesson_count, longest)
+  usage.lessons_with(word).filter(at => at >= taught_at)
 }
 
 fn long_stretches(seen: [Size], lesson_count: Size, longest: Size) -> List<Stretch> {
@@ -35,8 +117,13 @@ fn long_stretches(seen: [Size], lesson_count: Size, longest: Size) -> List<Stret
       or any found in result { found.after == last }
   }
 
+  claim result.all_distinct(stretch => stretch)
+
   var stretches = List<Stretch>()
   for index, after in seen {
+    invariant every found in stretches { index == seen.size or found.after < seen[index] }
+    invariant stretches.all_distinct(stretch => stretch)
+
     until = if index + 1 < seen.size { seen[index + 1] } else { lesson_count }
     if until - after - 1 > longest { stretches.push(Stretch { after, until }) }
   }

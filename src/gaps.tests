@@ -3,7 +3,7 @@ import ./lessons { Lesson }
 // Each of the comma-separated texts is a lesson. The word has the forms a and b.
 fn found(texts: Str, longest: Size) -> Text {
   lessons = texts.split(',').map(text => Lesson.parse("", text))
-  stretches = of_word(["a", "b"], Usage.of(lessons), lessons.size, longest)
+  stretches = of_word(["a", "b"], lessons, Usage.of(lessons), longest)
   stretches.map(each => "{each.after}..{each.until}").join(" ")
 }
 

@@ -18,21 +18,13 @@ pub type Review {
   // The premature words in the order of their lessons, and then the gaps from the longest down.
   pub readonly findings: List<Finding>,
 }
+  claim @usage.is_of(@lessons)
 
 pub fn Review.of(take snapshot: Snapshot, longest_gap: Size) -> Review {
   parsed = snapshot.lessons.map(file => Lesson.parse(file.path, file.text else ""))
   list = WordList.parse(snapshot.word_list else "")
   index = Usage.of(parsed)
-
-  var all_gaps = List<Gap>()
-  for word in index.words(list) {
-    for stretch in gaps.of_word(word, index, parsed.size, longest_gap) {
-      all_gaps.push(Gap { word, stretch })
-    }
-  }
-
-  all_gaps.sort_by_int(gap => -gap.stretch.length())
   var findings = premature.find(parsed, list.words).map(found => Finding.premature(found))
-  for gap in take all_gaps { findings.push(:gap(gap)) }
+  for gap in take gaps.find(parsed, list, index, longest_gap) { findings.push(:gap(gap)) }
   Review { snapshot, longest_gap, lessons: parsed, list, usage: index, findings }
 }
