@@ -13,20 +13,20 @@ spec fn teaches(lesson: Lesson, form: Str) -> Bool {
 }
 
 // Whether the lesson teaches the form itself, or a form that's on one line of the list with it.
-spec fn covers(lesson: Lesson, words: [Word], form: Str) -> Bool {
+pub spec fn covers(lesson: Lesson, words: [Word], form: Str) -> Bool {
   teaches(lesson, form) or any word in words {
     word.has(form) and any other in word { teaches(lesson, other) }
   }
 }
 
-spec fn is_premature(lessons: [Lesson], words: [Word], at: Int, form: Str) -> Bool {
+pub spec fn is_premature(lessons: [Lesson], words: [Word], at: Int, form: Str) -> Bool {
   0 <= at < lessons.size
     and lessons[at].forms.has(form)
     and every earlier in 0..=at { not covers(lessons[earlier], words, form) }
 }
 
 // Whether this is the first lesson that covers the form, or none because no lesson does.
-spec fn is_first_teacher(lessons: [Lesson], words: [Word], form: Str, teacher: Size?) -> Bool {
+pub spec fn is_first_teacher(lessons: [Lesson], words: [Word], form: Str, teacher: Size?) -> Bool {
   match teacher {
     some(at) => at < lessons.size
       and covers(lessons[at], words, form)

@@ -1,11 +1,12 @@
 // Judges one snapshot of the curriculum. Every lesson is judged afresh each time, so nothing that
 // depended on a moved lesson can be overlooked.
-import ./gaps { Gap }
+import ./gaps { Gap, Stretch, is_long_gap, is_taught_by }
 import ./lessons { Lesson }
-import ./premature { Premature }
+import ./premature { Premature, covers, is_first_teacher, is_premature }
 import ./snapshot { Snapshot }
+import ./spelling
 import ./usage { Usage }
-import ./word_list { WordList }
+import ./word_list { Word, WordList, are_lines, is_word }
 
 pub type Finding = premature(Premature) | gap(Gap)
 
@@ -19,12 +20,94 @@ pub type Review {
   pub readonly findings: List<Finding>,
 }
   claim @usage.is_of(@lessons)
+  // The findings are exactly the premature uses and the long gaps, each once.
+  claim every finding: Finding {
+    @findings.has(finding) == is_true(finding, @lessons, @list.words, @longest_gap)
+  }
+  claim @findings.all_distinct(finding => finding)
+
+spec fn is_true(finding: Finding, all: [Lesson], words: [Word], longest_gap: Int) -> Bool {
+  match finding {
+    :premature(early) => is_premature(all, words, early.lesson, early.form)
+      and is_first_teacher(all, words, early.form, early.taught_later)
+    :gap(gap) => is_word(words, gap.word) and is_long_gap(all, gap.word, gap.stretch, longest_gap)
+  }
+}
 
 pub fn Review.of(take snapshot: Snapshot, longest_gap: Size) -> Review {
+  // What's judged is every lesson of the snapshot, in its order, and the snapshot's own list.
+  claim result.snapshot == old snapshot and result.longest_gap == longest_gap
+  claim result.lessons.size == result.snapshot.lessons.size
+  claim every at, file in result.snapshot.lessons {
+    identical(result.lessons[at], Lesson.parse(file.path, file.text else ""))
+  }
+
+  claim are_lines(
+    result.list.words,
+    spelling.lines_without_notes(result.snapshot.word_list else ""),
+  )
+
   parsed = snapshot.lessons.map(file => Lesson.parse(file.path, file.text else ""))
   list = WordList.parse(snapshot.word_list else "")
   index = Usage.of(parsed)
-  var findings = premature.find(parsed, list.words).map(found => Finding.premature(found))
-  for gap in take gaps.find(parsed, list, index, longest_gap) { findings.push(:gap(gap)) }
+  findings = findings_of(parsed, list, index, longest_gap)
   Review { snapshot, longest_gap, lessons: parsed, list, usage: index, findings }
+}
+
+fn findings_of(all: [Lesson], list: WordList, index: Usage, longest_gap: Size) -> List<Finding> {
+  proved require index.is_of(all)
+
+  claim every finding: Finding {
+    result.has(finding) == is_true(finding, all, list.words, longest_gap)
+  }
+
+  claim result.all_distinct(finding => finding)
+
+  too_soon = premature.find(all, list.words)
+  long = gaps.find(all, list, index, longest_gap)
+  too_soon.map(early => Finding.premature(early)) + long.map(gap => Finding.gap(gap))
+}
+
+// If no word is reported as premature, the children have been taught every word that they meet.
+pub proof fn no_report_means_no_surprise(review: Review, at: Size, form: Text) {
+  require at < review.lessons.size and review.lessons[at].forms.has(form)
+  require every finding in review.findings { finding is not :premature(_) }
+
+  claim is_taught_by(review.lessons, [form], at)
+    or any word in review.list.words { word.has(form) and is_taught_by(review.lessons, word, at) }
+
+  taught_later = review.lessons.find_where(lesson => covers(lesson, review.list.words, form))
+  prove not review.findings.has(:premature(Premature { lesson: at, form, taught_later }))
+  prove not is_premature(review.lessons, review.list.words, at, form)
+}
+
+// A writer is never sent to a lesson that the children have had already.
+pub proof fn teacher_comes_later(review: Review, early: Premature) {
+  require review.findings.has(:premature(early))
+
+  claim if early.taught_later is some(at) { early.lesson < at < review.lessons.size }
+}
+
+// Any run of too many lessons without a taught word lies inside a gap that's reported.
+pub proof fn no_word_is_dropped_unnoticed(review: Review, word: Word, start: Size, end: Size) {
+  require is_word(review.list.words, word) and is_taught_by(review.lessons, word, start - 1)
+  require start + review.longest_gap < end <= review.lessons.size
+  require every at in start..end { not review.lessons[at].has_word(word, none) }
+
+  claim any finding in review.findings {
+    finding is :gap(gap)
+      and gap.word == word
+      and gap.stretch.after < start
+      and end <= gap.stretch.until
+  }
+
+  decreases start + review.lessons.size - end
+
+  if not review.lessons[start - 1].has_word(word, none) {
+    no_word_is_dropped_unnoticed(review, word, start - 1, end)
+  } else if end < review.lessons.size and not review.lessons[end].has_word(word, none) {
+    no_word_is_dropped_unnoticed(review, word, start, end + 1)
+  } else {
+    prove review.findings.has(:gap(Gap { word, stretch: Stretch { after: start - 1, until: end } }))
+  }
 }
