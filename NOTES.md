@@ -29,6 +29,7 @@ SPEC.md is a brief, so these were decided here. The teachers should confirm them
 Words
 - A form is a run of letters, accents, digits and apostrophes with at least one letter. One hyphen,
   colon, middle dot, question mark or invisible joiner inside it is part of it, as in `a:ma`.
+- An apostrophe may be straight, or curled either way: `'`, `’` or `‘`.
 - A name, or English outside a `#` note, is a word like any other, and has to be taught.
 - The labels `teach:`, `review:` and `practice:` may be in any case. A review teaches nothing.
 - An entry of the list that isn't one form, such as a phrase, is reported and links nothing.

@@ -10,7 +10,8 @@ type CharKind =
 
 fn kind_of(c: Char) -> CharKind {
   // An apostrophe may be a glottal stop. Taking it for a quotation mark would alter the spelling.
-  if c is '\'' | '’' { return :sign }
+  // An editor that curls them types ‘ for one at the start of a word.
+  if c is '\'' | '’' | '‘' { return :sign }
   if c is '-' | '\u{2010}' | '\u{2011}' | ':' | '·' | '?' { return :joiner }
 
   // These are invisible.

@@ -1,3 +1,5 @@
+import random
+
 fn found(text: Str) -> Text { forms_in(text).join("|") }
 
 test found {
@@ -21,4 +23,100 @@ test "every letter of a text is in its forms, unaltered and in order" (text: Tex
 
 test "lines end in any system's way, and lose their notes" {
   expect lines_without_notes("\u{feff}a\r\nb # c\rd\n#e").join("|") == "a|b |d|"
+}
+
+// What NOTES.md says of each character, written out here so that it doesn't come from `kind_of`.
+const some_letters = "aAeáʔʼᏩᏯꮹᏸ"
+const marks = "\u{301}\u{323}3²˥´'’‘"
+const joiners = "-\u{2010}\u{2011}:·?\u{ad}\u{200c}\u{200d}\u{2060}"
+const separators = " \t\u{a0}\u{200b},.!;\"“”()/—…"
+
+fn is_in(set: Str, c: Char?) -> Bool { c is some(known) and set.char_list().has(known) }
+
+fn text_of(chars: [Char]) -> Text { chars.map(c => "{c}").join("") }
+
+// Blanks out whatever isn't part of a word, and keeps the pieces that have a letter.
+fn model_forms(chars: [Char]) -> List<Text> {
+  solid = some_letters + marks
+  kept = List.filled_by(chars.size, at => {
+    is_inside = is_in(solid, chars.get(at - 1)) and is_in(solid, chars.get(at + 1))
+    if is_in(solid, chars[at]) or (is_in(joiners, chars[at]) and is_inside) {
+      chars[at]
+    } else {
+      ' '
+    }
+  })
+
+  text_of(kept)
+    .split(' ')
+    .map(piece => copy piece)
+    .filter(piece => piece.char_list().any(c => is_in(some_letters, c)))
+}
+
+// Calls `check` with every text of up to `longest` of these characters.
+fn each_text(alphabet: Str, longest: Int, check: fn([Char])) {
+  choices = alphabet.char_list()
+  for size in 0..=longest {
+    for number in 0..choices.size.pow(size) {
+      check(List.filled_by(size, at => choices[number / choices.size.pow(at) % choices.size]))
+    }
+  }
+}
+
+test "every short arrangement of letters, marks, joiners and spaces splits as the model does" {
+  each_text("Ꮹ\u{301}- ", 6, chars => {
+    expect found(text_of(chars)) == model_forms(chars).join("|")
+  })
+}
+
+test "any mix of characters splits as the model does" (seed: u64) {
+  var rng = random.new(seed)
+  sets = [some_letters, some_letters, marks, joiners, separators].map(set => set.char_list())
+  chars = List.filled_by(rng.below(40), _ => {
+    set = sets[rng.below(sets.size)]
+    set[rng.below(set.size)]
+  })
+
+  expect found(text_of(chars)) == model_forms(chars).join("|")
+}
+
+fn chars_from(first: u32, last: u32) -> List<Char> {
+  List.filled_by(last - first + 1, at => Char.of(first + u32(at)) else panic("it's a character"))
+}
+
+test "no accent, tone number or apostrophe is dropped from either edge of a form" {
+  accents = chars_from(0x300, 0x36f) + chars_from(0x1dc0, 0x1dff)
+  tones = chars_from(0x2e5, 0x2e9) + "0123456789⁰¹²³⁴⁵⁶⁷⁸⁹₀₁₂₃₄₅₆₇₈₉".char_list()
+  for mark in marks.char_list() + accents + tones {
+    for form in ["{mark}ama", "ama{mark}", "a{mark}ma", "{mark}{mark}Ꮉ{mark}{mark}"] {
+      expect found(form) == form and found("“{form}”, {form}? -{form}-") == "{form}|{form}|{form}"
+    }
+
+    expect found("{mark}") == ""
+  }
+}
+
+test "every letter of the syllabary is a form by itself" {
+  for c in chars_from(0x13a0, 0x13f5) + chars_from(0x13f8, 0x13fd) + chars_from(0xab70, 0xabbf) {
+    expect found("{c}") == "{c}"
+  }
+}
+
+test "every short text is cut into lines and notes as a plain reader would cut it" {
+  each_text("a#\r\n", 6, chars => {
+    var lines: List<Text> = [""], is_note = false
+    for at, c in chars {
+      if c == '\n' and chars.get(at - 1) == '\r' { continue }
+      if c is '\r' | '\n' {
+        lines.push("")
+        is_note = false
+      } else if c == '#' {
+        is_note = true
+      } else if not is_note {
+        lines[lines.size - 1].push_char(c)
+      }
+    }
+
+    expect lines_without_notes(text_of(chars)) == lines
+  })
 }
