@@ -42,7 +42,7 @@ pub fn Comparison.origin(self, finding: Finding) -> Origin {
       :caused_by(@premature_causes(early))
     }
     :gap(gap) => {
-      old_words = @before.list.words_with(gap.word)
+      old_words = @earlier_words(gap.word)
       if @earlier_gap(gap.stretch, old_words) is some(index) { return :carried_over(index) }
       :caused_by(@gap_causes(gap, old_words))
     }
@@ -83,6 +83,16 @@ fn Comparison.why_not_taught(self, teacher: Size, word: Word, early: Premature) 
   if at > early.lesson { causes.append(@arrival(at) + @arrival(early.lesson)) }
   causes
 }
+
+// Returns what a word was under the earlier list. Sharing a form isn't enough, since a form may be
+// on two lines, and one of those words mustn't take over the other's gaps.
+fn Comparison.earlier_words(self, word: Word) -> List<Word> {
+  sharing = @before.list.words_with(word)
+  if sharing.first_where(other => has_same_forms(other, word)) is some(same) { return [same] }
+  sharing.filter(other => not @after.list.words_with(other).any(now => has_same_forms(now, other)))
+}
+
+fn has_same_forms(a: Word, b: Word) -> Bool { a == b or a.sorted() == b.sorted() }
 
 // A gap isn't new if it has the same ends as before, however it has grown between them, or if it's
 // what remains of a gap that was at least as long.

@@ -1,4 +1,5 @@
 import random
+import ./reshuffles { Shelf, continues }
 import ./samples { Draft, list_text, random_lines, reviewed }
 
 // Gives the origin of each finding, with a gap of more than two lessons counting as long.
@@ -78,6 +79,15 @@ test "a gap that grows or shrinks isn't new, but one that loses an end is" {
   expect explained(long, long[..5] + ["1/ee=#5", "1/f=a"]) == "old"
   expect explained(long, long[..4] + ["1/e=a!", "1/f=a"]) == "old"
   expect explained(long, long[..5] + ["1/f=#5"]) == "edited 1/f"
+}
+
+test "a word doesn't take over the gap of another that shares a form with it" {
+  both = "a, b\na, c"
+  start = ["1/a=teach: a", "1/b=#1", "1/c=c", "1/d=#2", "1/e=a"]
+  without = start[..2] + ["1/c=#3"] + start[3..]
+  expect explained(start, without, both, both) == "old; edited 1/c"
+  expect explained(without, without, "a, b", both) == "old; list"
+  expect explained(without, without, both, "c, a\nb, a, d") == "old; old"
 }
 
 // A lesson's id is its inode, and is in a note in its text. Its place is its path.
@@ -207,5 +217,32 @@ test "a new finding has a cause even if every lesson is renumbered" (seed: u64) 
     for _ in 0..rng.below(12) { _ = world.act(Act.all[rng.below(5)], edit rng) }
     expect blamed(before, world.review(longest_gap, renumber: true))
       .all(causes => not causes.is_empty())
+  }
+}
+
+test "a finding is carried over just when it was there before, and from its own earlier self" (
+  seed: u64,
+) {
+  var rng = random.new(seed)
+  for _ in 0..5 {
+    shelf = Shelf.random(edit rng)
+    next = shelf.reshuffled(edit rng)
+    (before, after) = (shelf.review(), next.review())
+    changes = Changes.between(before, after)
+    expect changes.was_at == next.cards.map(card => shelf.position(card.id))
+
+    comparison = Comparison.of(before, after, changes)
+    old_faults = before.findings.map(finding => shelf.fault(finding))
+    for finding in after.findings {
+      fault = next.fault(finding)
+      sources = old_faults.filter(earlier => continues(shelf, next, earlier, fault))
+      match comparison.origin(finding) {
+        :carried_over(index) => {
+          expect sources.has(old_faults[index])
+          expect old_faults[index] == fault or not sources.has(fault)
+        }
+        :caused_by(_) => { expect sources.is_empty() }
+      }
+    }
   }
 }

@@ -24,6 +24,14 @@ test "a finding keeps its cause until it's mended" {
   expect told([start, moved, start, ["1/b=a"]]) == [`new: "1/a" was taken out`]
 }
 
+test "words that share a form each keep their own cause" {
+  states: List<List<Str>> = [["1/a=teach: a", "1/b=b", "1/c=a"], ["1/a=teach: a", "1/b=", "1/c=a"]]
+  list = "a, c\na, b"
+  history = History.begin(reviewed(states[0], list, 0)).next(reviewed(states[1], list).snapshot, "")
+  expect history.causes.map(cause => cause?.changes) == [none, `"1/b" was edited`]
+  expect history.next(history.review.snapshot, "").causes == history.causes
+}
+
 test "what happens to a whole unit is one change" {
   start: List<Str> = ["1/a=teach: a", "1/b=teach: a.", "2/c=a"]
   expect told([start, ["2/c=a", "3/a=teach: a", "3/b=teach: a."]])

@@ -1,0 +1,130 @@
+// Random reshuffles in which the test knows what became of each lesson, and a plain account of the
+// findings that names lessons by id. It uses none of the code that follows or blames them.
+import random
+import ./review { Finding, Review }
+import ./samples { Draft, forms, list_text, random_lines, reviewed, some_forms }
+
+pub data Card { id: Int, name: Int, draft: Draft }
+
+pub data Shelf {
+  cards: List<Card>,
+  lines: List<List<Text>>,
+  longest_gap: Size,
+  last_number: Int = 0,
+}
+
+pub fn Shelf.random(edit rng: random.Rng) -> Shelf {
+  var shelf = Shelf { cards: [], lines: random_lines(edit rng), longest_gap: rng.below(3) }
+  for _ in 0..rng.below(12) { shelf.add(edit rng) }
+  shelf
+}
+
+fn Shelf.fresh_number(edit self) -> Int {
+  @last_number += 1
+  @last_number
+}
+
+fn Shelf.add(edit self, edit rng: random.Rng) {
+  id = @fresh_number()
+  @cards.insert(rng.below(@cards.size + 1), Card { id, name: id, draft: Draft.random(edit rng) })
+}
+
+// Drags some lessons in a row elsewhere, as when a whole unit is moved.
+fn Shelf.drag(edit self, from: Size, count: Size, edit rng: random.Rng) {
+  dragged = copy @cards[from..].first_items(count)
+  @cards.remove_range(from, from + dragged.size)
+  to = rng.below(@cards.size + 1)
+  for at, card in dragged {
+    @cards.insert(to + at, Card { ..card, name: @fresh_number() })
+  }
+}
+
+fn toggle(edit chosen: List<Text>, edit rng: random.Rng) {
+  form = forms[rng.below(forms.size)]
+  if chosen.find(form) is some(at) { chosen.remove(at) } else { chosen.push(form) }
+}
+
+// Makes up to four changes, and sometimes renumbers every lesson.
+pub fn Shelf.reshuffled(self, edit rng: random.Rng) -> Shelf {
+  var next = copy self
+  for _ in 0..rng.below(5) {
+    at = rng.below(max(next.cards.size, 1))
+    match if next.cards.is_empty() { 0 } else { rng.below(12) } {
+      0 | 1 => next.add(edit rng)
+      2 | 3 => next.cards.remove(at)
+      4 => next.cards[at].draft = Draft.random(edit rng)
+      5 => toggle(edit next.cards[at].draft.taught, edit rng)
+      6 => toggle(edit next.cards[at].draft.practiced, edit rng)
+      7 | 8 => next.drag(at, 1, edit rng)
+      9 => next.drag(at, 4, edit rng)
+      else => next.edit_list(edit rng)
+    }
+  }
+
+  if rng.below(5) == 0 {
+    for at in 0..next.cards.size { next.cards[at].name = next.fresh_number() }
+  }
+
+  next
+}
+
+fn Shelf.edit_list(edit self, edit rng: random.Rng) {
+  at = rng.below(@lines.size + 1)
+  if at == @lines.size { return @lines.push(some_forms(edit rng, 3)) }
+  match rng.below(4) {
+    0 => @lines.remove(at)
+    1 => @lines[at].reverse()
+    else => toggle(edit @lines[at], edit rng)
+  }
+}
+
+// Every lesson also teaches the same five words. Those cause no findings, and leave it so like its
+// earlier self that it can be followed through any move and edit.
+pub fn Shelf.review(self) -> Review {
+  files =
+    @cards.map(card => "1/{card.name}@{card.id}={card.draft.text()}\nteach: v w x y z #{card.id}")
+  reviewed(files.map(file => file[..]), list_text(@lines), @longest_gap)
+}
+
+pub fn Shelf.position(self, id: Int) -> Size? { @cards.find_where(card => card.id == id) }
+
+// Each word's forms are sorted here, since their order on a line means nothing.
+pub fn Shelf.words(self) -> List<List<Text>> {
+  alone = forms.filter(form => not @lines.any(line => line.has(form)))
+  @lines.map(line => line.sorted()) + alone.map(form => [copy form])
+}
+
+// A gap's `until` is none at the end of the curriculum.
+pub data Hole { word: List<Text>, after: Int, inside: List<Int>, until: Int? }
+pub type Fault = early(id: Int, form: Text) | hole(Hole)
+
+pub fn Shelf.fault(self, finding: Finding) -> Fault {
+  match finding {
+    :premature(early) => :early(@cards[early.lesson].id, early.form)
+    :gap(gap) => :hole(Hole {
+      word: gap.word.sorted(),
+      after: @cards[gap.stretch.after].id,
+      inside: @cards[gap.stretch.after + 1..gap.stretch.until].map(card => card.id),
+      until: @cards.get(gap.stretch.until)?.id,
+    })
+  }
+}
+
+// Whether a gap's word was `earlier`. A word that the list had already was only itself. Any other
+// may have come from a word that shared a form with it, and that's no longer there.
+pub fn was_word(before: Shelf, after: Shelf, earlier: List<Text>, word: List<Text>) -> Bool {
+  if before.words().has(word) { return earlier == word }
+  earlier.any(form => word.has(form)) and not after.words().has(earlier)
+}
+
+pub fn Hole.has_ends_of(self, other: Hole) -> Bool {
+  @after == other.after and @until == other.until
+}
+
+// Whether a finding is one that was there before the reshuffle, as NOTES.md tells that.
+pub fn continues(before: Shelf, after: Shelf, earlier: Fault, fault: Fault) -> Bool {
+  (:hole(old_hole), :hole(hole)) = (earlier, fault) else return earlier == fault
+  is_remnant = old_hole.inside.size >= hole.inside.size
+    and hole.inside.count(id => old_hole.inside.has(id)) > after.longest_gap
+  (hole.has_ends_of(old_hole) or is_remnant) and was_word(before, after, old_hole.word, hole.word)
+}
