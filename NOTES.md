@@ -45,6 +45,9 @@ Causes
 - A finding keeps the cause that it first had until it's mended. One that's there at the watcher's
   first look has none. It's marked as new until the curriculum next changes.
 - A gap isn't new if it has only grown between the same two ends, or is what's left of a longer one.
+  Two words that share a form each have their own gaps and causes.
+- A change is blamed if it brought a finding about, took away a lesson that taught the word in time,
+  or made a new gap what it is. So one may be named although another was enough by itself.
 - A lesson that was only renumbered isn't blamed. If several renamings could explain the new order,
   the fewest are blamed.
 - A lesson that's moved and mostly rewritten in one reshuffle is told as one taken out and another

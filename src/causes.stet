@@ -61,27 +61,46 @@ fn Comparison.premature_causes(self, early: Premature) -> List<Change> {
   }
 
   reach = was else @anchor_before(early.lesson)
-  for word in @before.list.words_with([early.form]) {
-    for teacher in @before.usage.lessons_with(word, :taught) {
-      if teacher <= reach { causes.append(@why_not_taught(teacher, word, early)) }
-    }
+  linked = @before.list.words_with([early.form]).join([])
+  for teacher in @before.usage.lessons_with(linked, :taught) {
+    if teacher <= reach { causes.append(@why_not_taught(teacher, linked, early)) }
   }
 
   causes
 }
 
-fn Comparison.why_not_taught(self, teacher: Size, word: Word, early: Premature) -> List<Change> {
+// `linked` has every form that the earlier list linked to the premature one.
+fn Comparison.why_not_taught(
+  self,
+  teacher: Size,
+  linked: [Text],
+  early: Premature,
+) -> List<Change> {
   at = @changes.now_at[teacher] else return [:removed(teacher)]
   var causes = List<Change>()
-  still_taught = word.filter(form => @after.lessons[at].teaches(form))
-  if still_taught.is_empty() {
-    causes.push(:edited(at))
-  } else if not still_taught.any(form => @after.list.links(form, early.form)) {
-    causes.push(:list_edited)
+  lesson = @after.lessons[at]
+  if not lesson.forms.any(
+    (form, mention) => mention.is_taught and @after.list.links(form, early.form)
+  ) {
+    causes.push(if linked.any(form => lesson.teaches(form)) { :list_edited } else { :edited(at) })
   }
 
-  if at > early.lesson { causes.append(@arrival(at) + @arrival(early.lesson)) }
+  if at > early.lesson { causes.append(@why_swapped(early.lesson, at)) }
   causes
+}
+
+// Returns the moves that put `first` before `second`. If both were moved, and one move was enough
+// by itself, the other is only blamed if it was too.
+fn Comparison.why_swapped(self, first: Size, second: Size) -> List<Change> {
+  both = @arrival(second) + @arrival(first)
+  if both.size < 2 { return both }
+  (some(first_was), some(second_was)) =
+    (@changes.was_at[first], @changes.was_at[second]) else return both
+  match (@anchor_before(first) < second_was, @anchor_after(second) > first_was) {
+    (true, false) => [:moved(first)]
+    (false, true) => [:moved(second)]
+    else => both
+  }
 }
 
 // Returns what a word was under the earlier list. Sharing a form isn't enough, since a form may be
@@ -102,12 +121,17 @@ fn Comparison.earlier_gap(self, stretch: Stretch, old_words: [Word]) -> Size? {
   same = candidates.first_where(((old_stretch, _)) => old_stretch == ends)
     else candidates.first_where(((old_stretch, _)) => {
       old_stretch.length() >= stretch.length()
-        and @changes.was_at[stretch.after + 1..stretch.until].count(
-          was => was is some(old_at) and old_stretch.after < old_at < old_stretch.until
-        ) > @after.longest_gap
+        and @overlap(old_stretch, stretch) > @after.longest_gap
     })
 
   same?.1
+}
+
+// Returns how many of a stretch's lessons were in an earlier one.
+fn Comparison.overlap(self, old_stretch: Stretch, stretch: Stretch) -> Int {
+  @changes.was_at[stretch.after + 1..stretch.until].count(
+    was => was is some(old_at) and old_stretch.after < old_at < old_stretch.until
+  )
 }
 
 // Returns where the two ends of a stretch were, if both were there and in that order.
@@ -128,20 +152,23 @@ fn Comparison.gap_causes(self, gap: Gap, old_words: [Word]) -> List<Change> {
 
   (low, high) = @old_span(gap.stretch)
   if not @before.usage.lessons_with(word, :taught).any(was => was <= low) {
-    causes.append(@why_taught(word, gap.stretch))
+    causes.append(@why_taught(word, gap.stretch, low, high))
   }
 
   causes.append(@lost_practice(word, gap.stretch, low, high))
 
-  // Lessons that were put into the gap are only blamed if it took them to make it a long one.
+  // Lessons that were put into the gap are only blamed if it took them to make it a long one, or
+  // to make it more than what's left of an earlier one.
   var inserted = List<Change>()
   for at in gap.stretch.after + 1..gap.stretch.until {
     if not (@changes.was_at[at] is some(was) and low < was < high) { inserted.append(@arrival(at)) }
   }
 
-  if causes.is_empty() or gap.stretch.length() - inserted.size <= @after.longest_gap {
-    causes.append(inserted)
-  }
+  if inserted.is_empty() { return causes }
+  rest = gap.stretch.length() - inserted.size
+  was_a_gap = @old_gaps.get(word) is some(earlier)
+    and earlier.any(((old_stretch, _)) => @overlap(old_stretch, gap.stretch) >= rest)
+  if causes.is_empty() or rest <= @after.longest_gap or was_a_gap { causes.append(inserted) }
 
   causes
 }
@@ -161,11 +188,38 @@ fn Comparison.old_span(self, stretch: Stretch) -> (Int, Int) {
 }
 
 // The word hadn't been taught by the start of the stretch, and now it has.
-fn Comparison.why_taught(self, word: Word, stretch: Stretch) -> List<Change> {
-  at = @after.usage.lessons_with(word, :taught).first() else panic("only a taught word has gaps")
+fn Comparison.why_taught(self, word: Word, stretch: Stretch, low: Int, high: Int) -> List<Change> {
+  teachers = @after.usage.lessons_with(word, :taught).filter(at => at <= stretch.after)
+  old_teachers = teachers.filter(at => @taught_before(at, word))
+
+  // If the stretch was moved past a teacher, the others make no difference.
+  if old_teachers.any(at => @changes.stayed[at]) { return @arrival(stretch.after) }
+
+  // Otherwise the teachers have changed, though the stretch may have had to come to them too.
+  has_come = teachers[0] < stretch.after
+    and @changes.was_at[stretch.after] is some(was)
+    and was < @anchor_before(teachers[0])
+  moves: List<Change> = if has_come { @arrival(stretch.after) } else { [] }
+
+  // One that has come forward out of the stretch is enough, and is blamed as lost practice.
+  if old_teachers.any(at => @changes.was_at[at] is some(was) and was < high) { return moves }
+
+  // The gap needs the lesson that it follows, so if that one teaches the word, it's enough too.
+  if teachers.has(stretch.after) { return @why_teacher(stretch.after, word, stretch, low) }
+  teachers.flat_map(at => @why_teacher(at, word, stretch, low)) + moves
+}
+
+// Returns what made this lesson teach the word in time for the stretch.
+fn Comparison.why_teacher(self, at: Size, word: Word, stretch: Stretch, low: Int) -> List<Change> {
   was = @changes.was_at[at] else return [:added(at)]
-  if not word.any(form => @before.lessons[was].teaches(form)) { return [:edited(at)] }
-  @arrival(if @changes.stayed[at] { stretch.after } else { at })
+  edits: List<Change> = if @taught_before(at, word) { [] } else { [:edited(at)] }
+  if was <= low { return edits }
+  is_swapped = @changes.was_at[stretch.after] is some(start) and start < was
+  edits + if is_swapped { @why_swapped(at, stretch.after) } else { @arrival(at) }
+}
+
+fn Comparison.taught_before(self, at: Size, word: Word) -> Bool {
+  @changes.was_at[at] is some(was) and word.any(form => @before.lessons[was].teaches(form))
 }
 
 // Returns what became of the lessons that had kept the word in practice there.

@@ -46,6 +46,19 @@ test "two changes that it took together are both named" {
   expect explained(["1/a=teach: a", "1/b=#"], ["1/b=#", "1/c=a"]) == "added 1/c and removed 1/a"
 }
 
+test "a move that did no harm isn't blamed along with one that did" {
+  start = ["1/b=teach: a", "1/d=a", "1/f=#1", "1/h=#2"]
+  expect explained(start, ["1/f=#1", "1/g=a", "1/h=#2", "1/i=teach: a"]) == "moved 1/i"
+  expect explained(["1/0=#1", "1/9=#2"] + start[..2], ["1/-=a", "1/0=#1", "1/5=teach: a", "1/9=#2"])
+    == "moved 1/-"
+}
+
+test "a teacher isn't blamed for an edit after which it still teaches the form" {
+  both = "a, b\na, c"
+  expect explained(["1/b=teach: b\nc", "1/d=a"], ["1/a=a", "1/b=teach: c\nb"], both, both)
+    == "moved 1/a; edited 1/b"
+}
+
 test "a finding isn't new because its lesson was renamed or edited" {
   expect explained(["1/a@1=x y"], ["2/b@1=\n\ny x z"]) == "old; old; edited 2/b"
 }
@@ -67,6 +80,22 @@ test "each way of opening a gap is named" {
 test "a gap isn't blamed on changes that it didn't need" {
   after = steady[..2] + ["1/e=#4"] + steady[3..]
   expect explained(steady, after, "a", "a, unused") == "removed 1/f"
+}
+
+test "a gap isn't blamed on a second teacher that made no difference" {
+  start = ["1/a=#1", "1/c=#2", "1/d=teach: a", "1/e=#3", "1/f=#4"]
+  expect explained(start, ["1/a=teach: a #1", "1/b=teach: a"] + start[1..2] + start[3..])
+    == "moved 1/b"
+}
+
+test "a lesson that was both moved and made to teach the word is blamed for both" {
+  start = ["1/b=a", "1/c=#1", "1/d=#2", "1/e=#3", "1/f=a!", "1/g@1=a."]
+  expect explained(start, ["1/a@1=teach: a"] + start[..5]) == "edited 1/a and moved 1/a"
+}
+
+test "lessons put into an old gap are blamed if they're why it's a new one" {
+  long = ["1/a=teach: a", "1/b=#1", "1/c=#2", "1/d=#3", "1/e=a", "1/f=a."]
+  expect explained(long, long[..4] + ["1/dd=#4", "1/f=a."]) == "removed 1/e and added 1/dd"
 }
 
 test "a gap inside a unit that was moved is blamed on the lesson that was taken out of it" {

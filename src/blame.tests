@@ -1,0 +1,239 @@
+// Checks causes by replaying a reshuffle with only some of its changes. A change had a part in a
+// finding if, after some choice of the other changes, making it brings the finding nearer.
+import random
+import ./causes { Comparison }
+import ./changes { Change, Changes }
+import ./reshuffles { Card, Fault, Hole, Shelf, continues, was_word }
+
+// These name lessons by id.
+type Step = added(Int) | removed(Int) | edited(Int) | moved(Int) | list_edited
+
+data Reshuffle { before: Shelf, after: Shelf, stayed: List<Int>, old_faults: List<Fault> }
+
+fn Reshuffle.step(self, change: Change) -> Step {
+  match change {
+    :added(at) => :added(@after.cards[at].id)
+    :removed(was) => :removed(@before.cards[was].id)
+    :edited(at) => :edited(@after.cards[at].id)
+    :moved(at) => :moved(@after.cards[at].id)
+    :list_edited => :list_edited
+  }
+}
+
+fn Reshuffle.steps(self) -> List<Step> {
+  var all: List<Step> = if @before.lines == @after.lines { [] } else { [:list_edited] }
+  for card in @before.cards {
+    if @after.position(card.id) is none { all.push(:removed(card.id)) }
+  }
+
+  for card in @after.cards {
+    was = @before.position(card.id) else {
+      all.push(:added(card.id))
+      continue
+    }
+
+    if not @stayed.has(card.id) { all.push(:moved(card.id)) }
+    if @before.cards[was].draft != card.draft { all.push(:edited(card.id)) }
+  }
+
+  all
+}
+
+// A reshuffle leaves two things open, so a replay has to choose them.
+data Reading {
+  // Between two lessons that stayed, this many of those that came go before those that left.
+  arrivals_first: Size,
+  old_word: List<Text>,  // what a gap's word was under the old list
+}
+
+fn Reshuffle.readings(self, fault: Fault) -> List<Reading> {
+  var old_words: List<List<Text>> = [[]]
+  if fault is :hole(hole) {
+    old_words += @before.words().filter(word => was_word(@before, @after, word, hole.word))
+  }
+
+  arrivals = @after.cards.size - @stayed.size
+  old_words.flat_map(old_word => List.filled_by(arrivals + 1, arrivals_first => Reading {
+    arrivals_first,
+    old_word,
+  }))
+}
+
+fn Reshuffle.replay(self, steps: [Step], arrivals_first: Size) -> Shelf {
+  old_runs = @before.cards.split_where(card => @stayed.has(card.id))
+  new_runs = @after.cards.split_where(card => @stayed.has(card.id))
+  var ids = List<Int>()
+  for at, old_run in old_runs {
+    came = new_runs[at].map(card => card.id)
+    split = min(arrivals_first, came.size)
+    ids += came[..split].filter(id => steps.has(:added(id)) or steps.has(:moved(id)))
+    ids += old_run
+      .map(card => card.id)
+      .filter(id => not steps.has(:removed(id)) and not steps.has(:moved(id)))
+    ids += came[split..].filter(id => steps.has(:added(id)) or steps.has(:moved(id)))
+    if @stayed.get(at) is some(id) { ids.push(id) }
+  }
+
+  cards = ids.map(id => {
+    source = if steps.has(:added(id)) or steps.has(:edited(id)) {
+      @after.cards
+    } else {
+      @before.cards
+    }
+
+    copy (source.first_where(card => card.id == id) else panic("it's in one or the other"))
+  })
+
+  Shelf {
+    ..@before,
+    cards,
+    lines: if steps.has(:list_edited) { @after.lines } else { @before.lines },
+  }
+}
+
+fn has_word(card: Card, word: [Text]) -> Bool {
+  word.any(form => {
+    card.draft.taught.has(form) or card.draft.practiced.has(form) or card.draft.reviewed.has(form)
+  })
+}
+
+fn is_taught(cards: [Card], word: [Text]) -> Bool {
+  cards.any(card => word.any(form => card.draft.taught.has(form)))
+}
+
+fn teachers_of(shelf: Shelf, form: Text) -> List<Int> {
+  linked = shelf.words().filter(word => word.has(form)).join([])
+  shelf.cards.filter(card => is_taught([card], linked)).map(card => card.id)
+}
+
+// Returns the lessons that teach a form in time for one that uses it, or none if it doesn't use it.
+fn timely_teachers(shelf: Shelf, id: Int, form: Text) -> List<Int>? {
+  at = try shelf.position(id)
+  if not has_word(shelf.cards[at], [form]) { return none }
+  teachers_of(shelf, form).filter(teacher => shelf.cards[..at + 1].any(card => card.id == teacher))
+}
+
+// Returns the long gap that begins after a lesson, if there is one.
+fn hole_after(shelf: Shelf, word: List<Text>, id: Int) -> Hole? {
+  at = try shelf.position(id)
+  if not has_word(shelf.cards[at], word) or not is_taught(shelf.cards[..at + 1], word) {
+    return none
+  }
+
+  rest = shelf.cards[at + 1..]
+  size = rest.find_where(card => has_word(card, word)) else rest.size
+  if size <= shelf.longest_gap { return none }
+  Hole { word, after: id, inside: rest[..size].map(card => card.id), until: rest.get(size)?.id }
+}
+
+// How much of the finding there would be if only these changes had been made. A use scores for
+// being there, and for each old teacher that no longer teaches it in time. A gap scores for each
+// lesson and each end that it has in common with the one found, and for being new.
+fn Reshuffle.extent(self, steps: [Step], reading: Reading, fault: Fault) -> Int {
+  shelf = @replay(steps, reading.arrivals_first)
+  match fault {
+    :early(id, form) => {
+      teachers = timely_teachers(shelf, id, form) else return 0
+      old_teachers = teachers_of(@before, form)
+      1 + old_teachers.count(teacher => not teachers.has(teacher))
+    }
+    :hole(hole) => shelf.cards
+        .filter_map(
+          card => hole_after(
+            shelf,
+            if steps.has(:list_edited) { hole.word } else { reading.old_word },
+            card.id,
+          )
+        )
+        .filter(found => found.inside.any(id => hole.inside.has(id)))
+        .map(found => {
+          is_new = not @old_faults.any(earlier => continues(@before, shelf, earlier, :hole(found)))
+          found.inside.count(id => hole.inside.has(id))
+            + [is_new, found.after == hole.after, found.until == hole.until].count(holds => holds)
+        })
+        .max()
+      else 0
+  }
+}
+
+// Whether a lesson with the word has gone from a stretch that was itself moved. A replay can't show
+// its part, since it would put the lesson back where the stretch used to be.
+fn Reshuffle.left_a_moved_stretch(self, step: Step, fault: Fault) -> Bool {
+  (:removed(id) | :moved(id), :hole(hole)) = (step, fault) else return false
+  (some(start), some(end)) = (
+    @before.position(hole.after),
+    hole.until.map(until => @before.position(until) else 0),
+  ) else return false
+  @steps().has(:moved(hole.after))
+    and start < end
+    and @before.cards[start..end + 1].all(card => not @stayed.has(card.id))
+    and @before.cards[start + 1..end].any(card => card.id == id and has_word(card, hole.word))
+}
+
+fn Reshuffle.had_a_part(self, step: Step, fault: Fault) -> Bool {
+  if @left_a_moved_stretch(step, fault) { return true }
+  others = @steps().filter(other => other != step)
+  for mask in 0..(1 << others.size) {
+    var chosen = List<Step>()
+    for at, other in others {
+      if ((mask >> at) & 1) == 1 { chosen.push(other) }
+    }
+
+    for reading in @readings(fault) {
+      if @extent(chosen + [step], reading, fault) > @extent(chosen, reading, fault) { return true }
+    }
+  }
+
+  false
+}
+
+// Whether these changes alone would bring the finding about, or the rest alone wouldn't.
+fn Reshuffle.account_for(self, blamed: [Step], fault: Fault) -> Bool {
+  rest = @steps().filter(step => not blamed.has(step))
+  @readings(fault).any(reading => {
+    if fault is :early(id, form) {
+      return timely_teachers(@replay(blamed, reading.arrivals_first), id, form)?.size == 0
+        or timely_teachers(@replay(rest, reading.arrivals_first), id, form)?.size != 0
+    }
+
+    @extent(blamed, reading, fault) > @extent([], reading, fault)
+      or @extent(rest, reading, fault) < @extent(@steps(), reading, fault)
+  })
+}
+
+test "each change that's blamed had a part in the finding, and together they explain it" (
+  seed: u64,
+) {
+  var rng = random.new(seed)
+  for _ in 0..5 {
+    shelf = Shelf.random(edit rng)
+    next = shelf.reshuffled(edit rng)
+    (before, after) = (shelf.review(), next.review())
+    changes = Changes.between(before, after)
+    reshuffle = Reshuffle {
+      before: shelf,
+      after: next,
+      stayed: next.cards
+        .map(card => card.id)
+        .filter(id => next.position(id) is some(at) and changes.stayed[at]),
+      old_faults: before.findings.map(finding => shelf.fault(finding)),
+    }
+
+    // Only a renamed lesson may be said to have moved, and those moves have to give the new order.
+    expect shelf.cards.all(
+      old_card => next.cards.all(
+        card => card.name != old_card.name or reshuffle.stayed.has(card.id)
+      )
+    )
+    expect reshuffle.replay(reshuffle.steps(), 0).cards.map(card => card.id)
+      == next.cards.map(card => card.id)
+
+    comparison = Comparison.of(before, after, changes)
+    for finding in after.findings {
+      :caused_by(causes) = comparison.origin(finding) else continue
+      (fault, blamed) = (next.fault(finding), causes.map(change => reshuffle.step(change)))
+      expect blamed.filter(step => not reshuffle.had_a_part(step, fault)) == []
+      expect not blamed.is_empty() and reshuffle.account_for(blamed, fault)
+    }
+  }
+}
