@@ -1,3 +1,6 @@
+import random
+import ./memory
+import ./reshuffles { Shelf, continues }
 import ./samples { reviewed }
 import ./snapshot { Unread }
 
@@ -59,4 +62,34 @@ test "a list that has gone is said to have been taken out" {
   history = History.begin(reviewed(["1/a=teach: a", "1/b=b"], "a, b"))
   unlisted = Snapshot { ..history.review.snapshot, word_list: none }
   expect history.next(unlisted, "").causes[0]?.changes == `"word-forms.txt" was taken out`
+}
+
+test "over many reshuffles and restarts, each finding keeps its own cause" (seed: u64) {
+  var rng = random.new(seed)
+  var shelf = Shelf.random(edit rng)
+  var history = History.begin(shelf.review())
+  for day in 1..=5 {
+    next = shelf.reshuffled(edit rng)
+    recalled = memory.decode(memory.encode(history), shelf.longest_gap) else panic("it's whole")
+    later =
+      (if rng.below(2) == 0 { recalled } else { history }).next(next.review().snapshot, "day {day}")
+    for at, finding in later.review.findings {
+      var old_causes = List<Cause?>()
+      for was, earlier in history.review.findings {
+        if continues(shelf, next, shelf.fault(earlier), next.fault(finding)) {
+          old_causes.push(history.causes[was])
+        }
+      }
+
+      cause = later.causes[at]
+      if old_causes.is_empty() {
+        expect later.is_new(cause) and cause?.time == "day {day}" and cause?.changes != ""
+      } else {
+        expect old_causes.has(cause)
+        expect not later.is_new(cause) or later.review.snapshot == history.review.snapshot
+      }
+    }
+
+    (shelf, history) = (next, later)
+  }
 }
