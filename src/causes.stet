@@ -18,6 +18,17 @@ pub type Comparison {
   old_premature: Map<(Size, Text), Size>,
   old_gaps: Map<Word, List<(Stretch, Size)>>,
 }
+  claim every (was, form), index in @old_premature { is_use(@before.findings, index, was, form) }
+  claim every finding in @before.findings {
+    if finding is :premature(early) { @old_premature.has((early.lesson, early.form)) }
+  }
+
+spec fn is_use(findings: [Finding], index: Int, lesson: Size?, form: Text) -> Bool {
+  0 <= index < findings.size
+    and findings[index] is :premature(early)
+    and lesson == early.lesson
+    and early.form == form
+}
 
 pub fn Comparison.of(before: Review, after: Review, changes: Changes) -> Comparison {
   var old_premature = Map<(Size, Text), Size>(), old_gaps = Map<Word, List<(Stretch, Size)>>()
@@ -32,6 +43,17 @@ pub fn Comparison.of(before: Review, after: Review, changes: Changes) -> Compari
 }
 
 pub fn Comparison.origin(self, finding: Finding) -> Origin {
+  // A premature use is old just when the same lesson had it before, and it's then given that one.
+  claim if finding is :premature(early) {
+    match result {
+      :carried_over(index) =>
+        is_use(@before.findings, index, @changes.was_at[early.lesson], early.form)
+      :caused_by(_) => every index in 0..@before.findings.size {
+        not is_use(@before.findings, index, @changes.was_at[early.lesson], early.form)
+      }
+    }
+  }
+
   match finding {
     :premature(early) => {
       if @changes.was_at[early.lesson] is some(was)
