@@ -33,6 +33,11 @@ pub fn Settler.start(curriculum: Path, quiet: Duration) -> Settler {
 // Returns the curriculum once it has looked the same at both ends of a quiet period, with no event
 // from the start of the first look to the end of the second. So it's never a mix of two moments.
 pub fn Settler.next_settled(edit self) -> Snapshot {
+  // It's the last reading that was made, and the last wait for a change heard none.
+  // - How long it waits, and what counts as a change, are only tested.
+  claim if succeeds { last Snapshot.read returned latest and latest == result }
+  claim if succeeds { last Settler.hears_change returned false }
+
   loop {
     if @hears_change(if @being_written.is_empty() { lull } else { writer_patience }) { continue }
     @being_written.clear()

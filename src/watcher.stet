@@ -22,9 +22,13 @@ type Watcher {
   published: History?,
   printed_round: Int? = none,
 }
+  claim if @published is some(history) { history.review.longest_gap == @longest_gap }
 
 // This only ends by failing, as it does when the curriculum has gone.
 pub fn run(curriculum: Path, folder: Path, options: Options) {
+  claim never uses files except [files.read, publish]
+  claim never uses publish except [Watcher.judge_and_wait]
+
   var watcher = Watcher {
     folder,
     longest_gap: options.longest_gap,
@@ -42,6 +46,13 @@ pub fn run(curriculum: Path, folder: Path, options: Options) {
 }
 
 fn Watcher.judge_and_wait(edit self) {
+  // The reports are only ever of the reading that has just settled, judged as a scan judges it.
+  claim before publish(_, history, _) {
+    last Settler.next_settled returned settled
+      and history.review.snapshot == settled
+      and history.review.longest_gap == old @longest_gap
+  }
+
   settled = @settler.next_settled()
   time = minute(@local.to_local(Clock.now()))
   history = match @published {
