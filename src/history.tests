@@ -43,6 +43,24 @@ test "what happens to a whole unit is one change" {
   expect told([start, start + ["3/d=x", "3/e="]]) == [`new: the lessons in "3" were added`]
 }
 
+test "a unit isn't said to have moved unless all of it did, and nothing else" {
+  start: List<Str> = ["1/a=teach: a", "1/b=#1", "1/c=#2", "2/c=a"]
+  told_singly: List<Text> = [`new: "1/a" was moved to "3/a"`]
+  expect told([start, ["1/c=#2", "2/c=a", "3/a=teach: a", "3/b=#1"]]) == told_singly
+  expect told([start, ["2/c=a", "3/a=teach: a", "3/b=#1", "3/c=#2", "3/d=#3"]]) == told_singly
+
+  // Nor is it said to have moved to where it was.
+  small_first: List<Str> = ["1/a=teach: a", "1/b=#1", "2/c=a", "2/d=#2", "2/e=#3"]
+  expect told([small_first, ["0/c=a", "0/d=#2", "0/e=#3", "1/x=teach: a", "1/y=#1"]])
+    == [`new: "1/a" was moved to "1/x"`]
+}
+
+test "a change is named once, however many teachers it concerns" {
+  start: List<Str> = ["1/a=teach: a", "1/b=teach: a.", "1/c=teach: a!", "1/d=a"]
+  expect told([start, ["0/d=a", "1/a=teach: a", "1/b=#", "1/c=teach: a!"]])
+    == [`new: "1/d" was moved to "0/d", and "1/b" was edited`]
+}
+
 test "only the first few of many causes are named" {
   start: List<Str> = ["1/a=teach: a", "2/a=teach: a", "3/a=teach: a", "4/a=teach: a", "5/b=a"]
   expect told([start, ["5/b=a"]]) == [

@@ -61,6 +61,21 @@ test "a scan prints every finding and problem" with scenarios {
   })
 }
 
+test "without options or a list, a long gap is over ten lessons and no forms are linked"
+    with scenarios {
+  with_curriculum(() => {
+    for at in 0..10 { write_file("c/3/{at}.txt", "") }
+    expect run_command("scan c").exit_code == 0
+    write_file("c/3/10.txt", "")
+    expect run_command("scan c").stdout.contains("Long gaps in practice: 2\n")
+
+    io.remove("c/word-forms.txt")
+    stdout = run_command("scan c").stdout
+    expect stdout.contains("No forms are linked, without word-forms.txt")
+    expect stdout.contains(`ᎠᏂᏩᏯ in "2 Stories/1 night.txt", line 2: never taught`)
+  })
+}
+
 test "a scan that couldn't read everything ends with 2" with scenarios {
   with_curriculum(() => {
     write_file("c/1 Animals/3 cat.txt", [0xff])

@@ -51,6 +51,18 @@ test "a move that's undone at once still counts as part of the reshuffle" {
   expect settled == ("1/a.txt=new 2/b.txt=old", 15)
 }
 
+test "a change just as the quiet period ends starts it again" {
+  // The two lulls make the period end between 10.1 and 10.2 seconds.
+  delay = 10s + 50ms * each(0..4)
+  settled = settled_after(() => {
+    io.rename("c/1", "c/3")
+    pause(delay)
+    io.rename("c/2", "c/4")
+  })
+
+  expect settled == ("3/a.txt=old 4/b.txt=old", 20)
+}
+
 test "a half-written lesson is waited for" {
   settled = settled_after(() => {
     file = io.open_to_write("c/1/a.txt")
@@ -72,6 +84,20 @@ test "a lesson that's never closed isn't waited for forever" {
   })
 
   expect settled == ("1/a.txt=new 2/b.txt=old", 70)
+}
+
+test "an open lesson that has gone isn't waited for" {
+  gone = each("c/1/a.txt", "c/1")
+  settled = settled_after(() => {
+    file = io.open_to_write("c/1/a.txt")
+    file.write_at(0, "new")
+    pause(1s)
+    io.rename(system.any_path(gone), "elsewhere")
+    pause(1h)
+    file.close()
+  })
+
+  expect settled == ("2/b.txt=old", 11)
 }
 
 test "an editor's own files, drafts and recordings hold nothing up" {
@@ -109,6 +135,23 @@ test "a curriculum that's replaced whole is followed" {
   })
 
   expect settled == ("5/e.txt=new", 20)
+}
+
+test "if the path leads to another folder, that one's events are heard from then on" {
+  Fs.files["school/c/1/a.txt"] = copy "old".bytes
+  Fs.files["restored/c/1/a.txt"] = copy "new".bytes
+  var settler = Settler.start("school/c", 10s)
+  known = settler.next_settled()
+  io.rename("school", "school.old")
+  io.rename("restored", "school")
+  settler.wait_for_change(known)
+  restored = settler.next_settled()
+  expect restored.lessons[0].text == "new"
+
+  began = Clock.monotonic()
+  io.save("school/c/1/a.txt", "newer")
+  settler.wait_for_change(restored)
+  expect Clock.monotonic() - began < 1s
 }
 
 test "a curriculum that has gone for good is a failure" {

@@ -44,6 +44,14 @@ pub fn Snapshot.read(curriculum: Path) -> Snapshot {
 
 // Inodes are left out of this, since some network and FAT disks make up new ones as they go.
 pub fn Snapshot.looks_like(self, other: Snapshot) -> Bool {
+  // Nothing else is left out, including any field that's added later.
+  claim result
+    == (Snapshot { ..self, lessons: [] } == Snapshot { ..other, lessons: [] }
+      and @lessons.size == other.lessons.size
+      and every at, file in @lessons {
+        LessonFile { ..file, inode: 0 } == LessonFile { ..other.lessons[at], inode: 0 }
+      })
+
   @units == other.units
     and @word_list == other.word_list
     and @unread == other.unread

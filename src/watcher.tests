@@ -1,0 +1,24 @@
+import system { Disks, FakeDisk }
+import unix { FakeWatch }
+
+with Fs, Disk, Disks, FileInfo, FileControl = FakeDisk.new(), Watch = FakeWatch.new()
+
+test "a disk that fails while the lessons are read is tried again, and costs no cause" {
+  Fs.files["c/1/a.txt"] = copy "teach: a".bytes
+  Fs.files["c/2/b.txt"] = copy "a".bytes
+  (_, report) = tasks.race(
+    () => run("c", "r", Options {
+      longest_gap: 10,
+      quiet: 10s,
+    }) catch io.Error { reason: :canceled, .. } {},
+    () => {
+      _ = tasks.sleep(15s)
+      io.rename("c/1", "c/3")
+      Fs.read.answer_next(:failed(:other))
+      _ = tasks.sleep(45s)
+      io.read_text("r/report.txt")
+    },
+  )
+
+  expect report.contains(`New, because "1/a.txt" was moved to "3/a.txt"`)
+}
