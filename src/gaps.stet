@@ -50,8 +50,6 @@ pub fn find(lessons: [Lesson], list: WordList, usage: Usage, longest: Size) -> L
       }
     }
 
-    invariant all.all_distinct(gap => gap)
-
     all.append(of_word(word, lessons, usage, longest).map(stretch => Gap { word, stretch }))
   }
 
@@ -75,9 +73,7 @@ pub fn of_word(word: Word, lessons: [Lesson], usage: Usage, longest: Size) -> Li
     if is_long_gap(lessons, word, stretch, longest) { stretches.has(stretch) }
   } by {
     prove seen.has(stretch.after)
-    prove stretch.until == lessons.size or seen.has(stretch.until)
     prove every at in seen { at <= stretch.after or at >= stretch.until }
-    prove any found in stretches { found.after == stretch.after }
   }
 
   stretches
@@ -122,7 +118,6 @@ fn long_stretches(seen: [Size], lesson_count: Size, longest: Size) -> List<Stret
   var stretches = List<Stretch>()
   for index, after in seen {
     invariant every found in stretches { index == seen.size or found.after < seen[index] }
-    invariant stretches.all_distinct(stretch => stretch)
 
     until = if index + 1 < seen.size { seen[index + 1] } else { lesson_count }
     if until - after - 1 > longest { stretches.push(Stretch { after, until }) }

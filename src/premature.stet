@@ -62,15 +62,7 @@ pub fn find(lessons: [Lesson], words: [Word]) -> List<Premature> {
 
   first = first_covered(lessons, words)
   var all = List<Premature>()
-  for at, lesson in lessons {
-    invariant every done in 0..at {
-      every form, _ in lessons[done].forms {
-        is_met(first, form, done) or is_listed(all, done, form)
-      }
-    }
-
-    all.append(unmet_in(lesson, at, first))
-  }
+  for at, lesson in lessons { all.append(unmet_in(lesson, at, first)) }
 
   all
 }

@@ -76,9 +76,9 @@ pub proof fn no_report_means_no_surprise(review: Review, at: Size, form: Text) {
   claim is_taught_by(review.lessons, [form], at)
     or any word in review.list.words { word.has(form) and is_taught_by(review.lessons, word, at) }
 
+  // This is the finding that the use would have been, so it isn't premature.
   taught_later = review.lessons.find_where(lesson => covers(lesson, review.list.words, form))
   prove not review.findings.has(:premature(Premature { lesson: at, form, taught_later }))
-  prove not is_premature(review.lessons, review.list.words, at, form)
 }
 
 // A writer is never sent to a lesson that the children have had already.

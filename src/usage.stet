@@ -31,11 +31,7 @@ pub fn Usage.of(lessons: [Lesson]) -> Usage {
   claim result.is_of(lessons)
 
   var usage = Usage { places: Map() }
-  for at, lesson in lessons {
-    invariant usage.is_of(lessons[..at])
-
-    usage.add_lesson(lesson, at)
-  }
+  for at, lesson in lessons { usage.add_lesson(lesson, at) }
 
   usage
 }

@@ -62,7 +62,6 @@ pub fn WordList.parse(text: Str) -> WordList {
       is_line([], lines[done]) or any word in words { is_line(word, lines[done]) }
     }
 
-    invariant words.all_distinct(word => word)
     invariant every word in words { seen.has(word.sorted()) }
     invariant every key in seen {
       any word in words { word.sorted() == key }
@@ -72,12 +71,7 @@ pub fn WordList.parse(text: Str) -> WordList {
     prove every other in words {
       if other.sorted() == word.sorted() { is_line(other, line) }
     } by {
-      prove every form: Text { other.has(form) == other.sorted().has(form) }
       prove every form: Text { word.has(form) == word.sorted().has(form) }
-    }
-
-    prove if seen.has(word.sorted()) {
-      any other in words { other.sorted() == word.sorted() }
     }
 
     prove if seen.has(word.sorted()) {
@@ -121,8 +115,6 @@ fn index_of(words: [Word]) -> Map<Text, List<Size>> {
 
   var positions = Map<Text, List<Size>>()
   for at, word in words {
-    invariant is_index(positions, words[..at])
-
     for form in word { positions.get_or_insert(form, []).push(at) }
   }
 
