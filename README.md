@@ -56,19 +56,43 @@ example/ is a small one. It only shows the format, and no speaker has checked it
 - An apostrophe is always part of a word, since it may be a glottal stop. Put speech in double quotes.
 
 ## What's proved, and what's tested
-These are proved, for any lessons and list once they've been read:
-- A form is found premature in a lesson exactly when neither that lesson nor an earlier one teaches
-  it, or teaches a form that shares a line of the list with it.
-- Given the lessons that a word appears in, every stretch without it that's too long is found, and
-  no other. Collecting those lessons, from the one that teaches it on, is only tested.
-- Updating the watcher's history with a reading of the folder gives the findings that judging that
-  reading afresh does.
+These are proved for every curriculum, whenever the program gives an answer. They start from the
+lessons in order, each with the forms that it teaches, practices and reviews, and from the lines of
+the list. They stop at the findings, before those are put into words.
+- **The findings are exactly the premature uses and the long gaps,** each once (src/review.stet).
+  - A form is premature in a lesson when neither that lesson nor an earlier one teaches it, or
+    teaches a form that shares a line of the list with it.
+  - "Not taught until" names the first lesson that does so, which is always a later one. "Never
+    taught" means that no lesson does.
+  - Any run of too many lessons without a word that has been taught lies inside a gap that's found.
+    Each gap lacks the word, and runs from one lesson with it to the next, or to the end.
+- **Two forms are linked just when one line of the list has both** between its commas, spelled the
+  same apart from spaces around them (src/word_list.stet). Cutting the file into lines, dropping
+  notes and telling whether an entry is one form are only tested.
+- The lessons that are looked up for a word, as taught, practiced or reviewed, are just those that
+  have one of its forms in that role (src/usage.stet).
+- **The watcher only saves reports for the latest reading that has settled,** and its history can't
+  make the findings differ from those of judging that reading afresh (src/watcher.stet and
+  src/history.stet). When a reading counts as settled is only tested.
+- A premature use counts as old just when the same lesson had it before, and is then matched with
+  that very finding (src/causes.stet). Telling which lesson is the same one is only tested.
+
+The program may only write in the reports folder. The limits in package.stet say so, and they're
+checked as it's built and as it runs.
 
 The rest is only tested:
-- Splitting text into forms without altering them, reading the list, the order of lessons, and what
-  the reports print. The findings are also compared with a slow model's on random curricula.
-- Causes, by examples and on random reshuffles.
-- Waiting for a reshuffle to finish, and that the settled findings equal a scan's. Those run on a
+- **Spelling.** Splitting text into forms is compared with a plain model, on every short arrangement
+  of letters, marks, joiners and spaces, and on random text. Accents, tone numbers and apostrophes
+  are tried at both edges of a form.
+- **Reading and printing.** Random files, with forms that differ only by a capital or a mark, have to
+  give a model's findings and index, line for line. That covers labels, notes, line numbers and the
+  order of lessons. The short report is tested by examples.
+- **Causes,** on random reshuffles. A finding has to be called old just when it was there before, and
+  to keep its cause through later reshuffles and restarts. Each reshuffle is also replayed with only
+  some of its changes, to see that each blamed change had a part in the finding. That doesn't show
+  that every change with a part is named. Lessons that are hard to follow, and the wording of a
+  cause, are mostly left to examples.
+- **Waiting** for a reshuffle to finish, and that the settled findings equal a scan's. Those run on a
   simulated machine, with several writers at once, failing disks and power cuts, and on real kernel
   events in test/watch.sh.
-- Size. With 3,000 lessons and 900,000 words, test/large.py gets each report in 1 to 4 seconds.
+- **Size.** With 3,000 lessons and 900,000 words, test/large.py gets each report in 1 to 4 seconds.
