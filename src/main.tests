@@ -76,6 +76,19 @@ test "without options or a list, a long gap is over ten lessons and no forms are
   })
 }
 
+test "a line break pasted from a word processor ends a label, a note and a line of the list"
+    with scenarios {
+  with_curriculum(() => {
+    write_file("c/word-forms.txt", "ᏩᏯ, waya\u{2028}ᎠᏂᏩᏯ, aniwaya")
+    write_file("c/2 Stories/1 night.txt", "teach: ᎠᎹ\u{2028}aniwaya # wolves\u{b}ᎣᏏᏲ")
+    expect run_command("scan c").stdout.contains("""
+      Used before they're taught: 2
+        aniwaya in "2 Stories/1 night.txt", line 2: never taught
+        ᎣᏏᏲ in "2 Stories/1 night.txt", line 3: never taught
+      """)
+  })
+}
+
 test "a scan that couldn't read everything ends with 2" with scenarios {
   with_curriculum(() => {
     write_file("c/1 Animals/3 cat.txt", [0xff])
