@@ -54,10 +54,12 @@ fn Book.random(edit rng: random.Rng) -> Book {
   Book { pages, list: [copy forms[..2], copy forms[1..3]].filter(_ => rng.below(3) > 0), forms }
 }
 
+const line_ends = ["\n", "\r\n", "\u{b}", "\u{c}", "\u{85}", "\u{2028}", "\u{2029}"]
+
 // Types a line in one of the ways that people do. A note may hold anything.
 fn typed(label: Str, forms: [Text], separators: [Str], edit rng: random.Rng) -> Text {
   note = pick(["", " ", " # teach: {spellings.join(", ")}"], edit rng)
-  label + forms.join(pick(separators, edit rng)) + note + pick(["\n", "\r\n"], edit rng)
+  label + forms.join(pick(separators, edit rng)) + note + pick(line_ends, edit rng)
 }
 
 table labels(role: Role) -> [Str; 3] {

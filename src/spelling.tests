@@ -120,3 +120,15 @@ test "every short text is cut into lines and notes as a plain reader would cut i
     expect lines_without_notes(text_of(chars)) == lines
   })
 }
+
+test "a line ends at each of Unicode's line and page breaks, and at no other character" {
+  for c in chars_from(0, 0xd7ff) + chars_from(0xe000, 0xffff) {
+    is_break = match unicode.category(c) {
+      :line_separator | :paragraph_separator => true
+      :control => c.is_space() and c != '\t'
+      else => false
+    }
+
+    expect lines_without_notes("a#{c}b").join("|") == if is_break { "a|b" } else { "a" }
+  }
+}
