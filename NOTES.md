@@ -31,6 +31,7 @@ Words
   colon, middle dot, question mark or invisible joiner inside it is part of it, as in `a:ma`.
 - An apostrophe may be straight, or curled either way: `'`, `’` or `‘`.
 - A name, or English outside a `#` note, is a word like any other, and has to be taught.
+- A line ends at any of Unicode's line and page breaks, as word processors make them.
 - The labels `teach:`, `review:` and `practice:` may be in any case. A review teaches nothing.
 - An entry of the list that isn't one form, such as a phrase, is reported and links nothing.
 - Teaching a word again, practicing it or reviewing it ends a gap. A word never taught has no gaps.

@@ -48,9 +48,11 @@ pub fn forms_in(text: Str) -> List<Str> {
 
 // Returns a file's lines without their notes, which run from a # to the end of the line.
 pub fn lines_without_notes(text: Str) -> List<Text> {
-  text.trim_prefix("\u{feff}")
-    .replace("\r\n", "\n")
-    .replace("\r", "\n")
-    .split('\n')
+  unicode.split_where(text.trim_prefix("\u{feff}").replace("\r\n", "\n"), is_line_end)
     .map(line => copy line.cut('#').0)
+}
+
+// The rarer ones come with text that's pasted from a word processor.
+fn is_line_end(c: Char) -> Bool {
+  c is '\n' | '\r' | '\u{b}' | '\u{c}' | '\u{85}' | '\u{2028}' | '\u{2029}'
 }
