@@ -20,3 +20,9 @@ test "only a line that begins with the label teaches" {
   lesson = Lesson.parse("1/a.txt", "# teach: a\nwe teach: b\nteaches: c\nteach: d\re")
   expect ["a", "b", "c", "d", "e"].filter(form => lesson.teaches(form)) == ["d"]
 }
+
+test "any kind of space may stand around a label" {
+  space = each("\u{a0}", "\u{2003}", "\u{202f}")
+  lesson = Lesson.parse("1/a.txt", "{space}teach{space}: ᏩᏯ")
+  expect lesson.forms.keys() == ["ᏩᏯ"] and lesson.teaches("ᏩᏯ")
+}
