@@ -1,4 +1,5 @@
 // What one lesson does with each of its word forms.
+import unicode
 import ./spelling
 
 pub type Role = taught | practiced | reviewed
@@ -51,7 +52,7 @@ pub fn Lesson.parse(path: Str, text: Str) -> Lesson {
 // Returns what a line does with its words, and the line without the label that says so.
 fn split_label(line: Str) -> (Role, Str) {
   (label, some(words)) = line.cut(':') else return (:practiced, line)
-  match label.trim().lower_ascii() {
+  match unicode.trim(label).lower_ascii() {
     "teach" => (:taught, words)
     "practice" => (:practiced, words)
     "review" => (:reviewed, words)
