@@ -89,6 +89,18 @@ test "a line break pasted from a word processor ends a label, a note and a line 
   })
 }
 
+test "punctuation after a number changes neither its place nor which number it is" with scenarios {
+  with_curriculum(() => {
+    write_file("c/Unit 3: Birds/1. owl.txt", "teach: ᎤᎫᎫ")
+    write_file("c/Unit 3: Birds/1.5 owls.txt", "ᎤᎫᎫ")
+    write_file("c/Unit 3.1: Owls/1.txt", "ᎤᎫᎫ")
+    expect run_command("scan c").exit_code == 0
+
+    write_file("c/2. Songs/1.txt", "")
+    expect run_command("scan c").stdout.contains(`"2 Stories" and "2. Songs" have the same number`)
+  })
+}
+
 test "a scan that couldn't read everything ends with 2" with scenarios {
   with_curriculum(() => {
     write_file("c/1 Animals/3 cat.txt", [0xff])
