@@ -29,6 +29,38 @@ test "numbers sort by value" (a: u64, b: u64) {
   expect (lesson_key("{a} x.txt") < lesson_key("{b} x.txt")) == (a < b)
 }
 
+// These are in order.
+const numbers = ["1", "1.1", "1.2", "1.2.1", "1.10", "1a", "1a.2", "1b", "1bb", "2", "10"]
+
+// These are the ways that people go on from a number to a title.
+const separators = [" ", ". ", ".", ": ", ") ", "-", "_", "—", "\u{a0}"]
+
+fn titled(number: Str) -> List<Text> {
+  ["{number}", "0{number}"] + separators.map(separator => "{number}{separator}wolf")
+}
+
+test "a name's number alone decides its place, however the name goes on" {
+  for at in 1..numbers.size {
+    for first in titled(numbers[at - 1]) {
+      for second in titled(numbers[at]) {
+        expect unit_key(first) < unit_key("Unit {second}")
+        expect lesson_key("{first}.txt") < lesson_key("{second}.txt")
+        expect lesson_key("Lesson {first}.txt") < lesson_key("Lesson {second}.txt")
+      }
+    }
+  }
+}
+
+test "two units have the same number just when they're numbered alike, whatever their titles" {
+  for number in numbers {
+    for other in numbers {
+      for name in titled(other) {
+        expect (unit_number("Unit {number}") == unit_number(name)) == (number == other)
+      }
+    }
+  }
+}
+
 test is_hidden {
   ".1 a.txt.swp" => true
   "~$1 a.txt"    => true
