@@ -38,6 +38,8 @@ Words
 
 Files
 - A name that begins with `.` or `~`, ends with `~` or is wrapped in `#` is ignored without a word.
+- A number in a name includes letters that touch it and further numbers after a dot, so the order
+  is `3. Birds`, `3.1 Owls`, `3b Bats`.
 - Units with the same number are reported, and go by the rest of their names.
 - Links aren't followed. A lesson that can't be read is reported, and counts as an empty lesson.
 - A control character in a file's name is shown as �.
@@ -64,3 +66,4 @@ Watching
 - If the disk fails or the reports can't be saved, the watcher says so and tries again in 30 seconds.
 - If the curriculum's folder goes, and isn't back after the quiet period, the watcher exits with 2.
 - Only one watcher may use a reports folder. A damaged `.words-memory` is reported and replaced.
+  So is one from a version that took the lessons in another order.

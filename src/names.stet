@@ -21,15 +21,15 @@ fn from_number(name: Str) -> Str? {
 
 pub fn is_unit(name: Str) -> Bool { from_number(name) is not none }
 
-// Returns a unit's whole number, such as 3, 3b or 3.1, without leading zeros.
-pub fn unit_number(name: Str) -> Str? {
-  number = unicode.split_prefix_where(try from_number(name), c => c is not ' ' | '-' | '_').0
-  unicode.split_prefix_where(number, c => c == '0').1
-}
+// Returns a unit's whole number, such as 3, 3b or 3.1, in a form that can be compared.
+pub fn unit_number(name: Str) -> Piece? { cut_number(try from_number(name)).0 }
 
-// A run of digits or of other characters. Numbers come first, and a longer one is larger, so they
-// can have any size.
-type Piece = (Bool, Int, Text)
+// A run of digits or of other characters. Digits come first, and a longer run is larger, so a
+// number can have any size.
+type Run = (Bool, Int, Text)
+
+// The runs of one whole number, or else the text between two numbers.
+pub type Piece = List<Run>
 
 // The name itself comes last, so that no two names tie.
 pub type SortKey = (List<Piece>, Text)
@@ -41,13 +41,31 @@ pub fn lesson_key(name: Str) -> SortKey { (pieces(name.cut_last('.').0), name) }
 fn pieces(name: Str) -> List<Piece> {
   var all = List<Piece>(), rest = name
   while not rest.is_empty() {
-    (digits, after_digits) = unicode.split_prefix_where(rest, c => c is '0'..='9')
-    (text, after_text) = unicode.split_prefix_where(after_digits, c => c is not '0'..='9')
-    number = unicode.split_prefix_where(digits, c => c == '0').1
-    if not digits.is_empty() { all.push((false, number.size, number)) }
-    if not text.is_empty() { all.push((true, 0, text.lower_ascii().replace("_", " "))) }
+    (number, after_number) = cut_number(rest)
+    (text, after_text) = unicode.split_prefix_where(after_number, c => c is not '0'..='9')
+    if not number.is_empty() { all.push(number) }
+    if not text.is_empty() { all.push([text_run(text)]) }
     rest = after_text
   }
 
   all
 }
+
+// Returns the number that the text begins with, if any, and the rest. Letters that touch a number
+// are part of it, as in 3b, and so is a dot that has a digit after it.
+fn cut_number(text: Str) -> (Piece, Str) {
+  var number = Piece(), rest = text
+  loop {
+    next = if number.is_empty() { rest } else { rest.trim_prefix(".") }
+    (digits, after_digits) = unicode.split_prefix_where(next, c => c is '0'..='9')
+    if digits.is_empty() { return (number, rest) }
+    value = unicode.split_prefix_where(digits, c => c == '0').1
+    number.push((false, value.size, value))
+
+    (letters, after_letters) = unicode.split_prefix_where(after_digits, c => unicode.is_letter(c))
+    if not letters.is_empty() { number.push(text_run(letters)) }
+    rest = after_letters
+  }
+}
+
+fn text_run(text: Str) -> Run { (true, 0, text.lower_ascii().replace("_", " ")) }

@@ -62,6 +62,16 @@ pub fn Snapshot.looks_like(self, other: Snapshot) -> Bool {
     }
 }
 
+// Whether the lessons are in the order that reading them now would give.
+pub fn Snapshot.is_in_order(self) -> Bool {
+  keys = @lessons.map(file => {
+    (unit, some(name)) = file.path.cut('/') else panic("a lesson is in a unit")
+    (names.unit_key(unit), names.lesson_key(name))
+  })
+
+  keys.is_sorted()
+}
+
 fn visible(top: io.Folder, path: Str) -> List<io.Entry> {
   top.list(path).filter(entry => not names.is_hidden(entry.name))
 }

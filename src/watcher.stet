@@ -79,9 +79,15 @@ fn recall(folder: Path, longest_gap: Size) -> History? {
     return none
   }
 
-  history = memory.decode(encoded, longest_gap)
-  if history is none {
+  history = memory.decode(encoded, longest_gap) else {
     Log.line("words: {memory.file_name} is damaged, so earlier causes are lost")
+    return none
+  }
+
+  // No change of the teachers' would explain the findings that another order brings.
+  if not history.review.snapshot.is_in_order() {
+    Log.line("words: an earlier version took the lessons in another order, so its causes are lost")
+    return none
   }
 
   history

@@ -1,5 +1,6 @@
 import system { Disks, FakeDisk }
 import unix { FakeWatch }
+import ./samples { reviewed }
 
 with Fs, Disk, Disks, FileInfo, FileControl = FakeDisk.new(), Watch = FakeWatch.new()
 
@@ -21,4 +22,12 @@ test "a disk that fails while the lessons are read is tried again, and costs no 
   )
 
   expect report.contains(`New, because "1/a.txt" was moved to "3/a.txt"`)
+}
+
+test "a memory that has the lessons in another order isn't used" {
+  files: List<Str> = ["3. Birds/a.txt=teach: a", "3.1 Owls/a.txt=a"]
+  is_in_order = each(true, false)
+  earlier = History.begin(reviewed(if is_in_order { files } else { files.reversed() }))
+  Fs.files["r/{memory.file_name}"] = memory.encode(earlier)
+  expect (recall("r", 10) is not none) == is_in_order
 }
