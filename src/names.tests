@@ -3,6 +3,10 @@ test is_unit {
   "03 Animals"        => true
   "Unit 3"            => true
   "ᎠᏕᎶᏆᏍᏗ-3"          => true
+  "Ade'lo 3"          => true
+  "Ama\u{301} 3"      => true
+  "Unit\u{a0}3"       => true
+  "'90s songs"        => false
   "Drafts"            => false
   "Copy of 3 Animals" => false
   ""                  => false
