@@ -1,3 +1,5 @@
+import ./spelling
+
 test is_unit {
   "3"                 => true
   "03 Animals"        => true
@@ -10,6 +12,17 @@ test is_unit {
   "Drafts"            => false
   "Copy of 3 Animals" => false
   ""                  => false
+}
+
+test "whatever a lesson keeps whole at the edges of a word may be in a unit's word too" {
+  for code in 0..0x3000 {
+    c = Char.of(u32(code)) else panic("it's a character")
+    if c.is_space() { expect unit_number("Unit{c}3") == unit_number("3") }
+    word = "{c}Ꮉ{c}"
+    if spelling.forms_in(word) == [word[..]] and not c.is_digit() {
+      expect unit_number("{word} 3") == unit_number("3")
+    }
+  }
 }
 
 test "a unit's number is the same however it's padded" {
