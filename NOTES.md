@@ -38,6 +38,7 @@ Words
 
 Files
 - A name that begins with `.` or `~`, ends with `~` or is wrapped in `#` is ignored without a word.
+- The word before a unit's number may have accents and apostrophes, but no hyphen or other joiner.
 - A number in a name includes letters that touch it and further numbers after a dot, so the order
   is `3. Birds`, `3.1 Owls`, `3b Bats`.
 - Units with the same number are reported, and go by the rest of their names.

@@ -1,5 +1,6 @@
 // What the names of files and folders say: which are units and lessons, and in what order.
 import unicode
+import ./spelling
 
 // These are the drafts, locks and backups that editors and file managers keep for themselves.
 pub fn is_hidden(name: Str) -> Bool {
@@ -14,8 +15,10 @@ pub fn is_text_file(name: Str) -> Bool { name.lower_ascii().ends_with(".txt") }
 // A unit's number begins its name, or follows one word, as in "3 Animals" or "Unit 3". Returns the
 // name from the number on, or none if it isn't a unit's.
 fn from_number(name: Str) -> Str? {
-  rest = unicode.split_prefix_where(name, c => unicode.is_letter(c)).1
-  numbered = unicode.split_prefix_where(rest, c => c is ' ' | '-' | '_').1
+  (word, rest) =
+    unicode.split_prefix_where(name, c => spelling.is_letter_or_sign(c) and not c.is_digit())
+  if not word.is_empty() and spelling.forms_in(word).is_empty() { return none }
+  numbered = unicode.split_prefix_where(rest, c => c.is_space() or c is '-' | '_').1
   if (try numbered.get(0)).is_digit() { numbered } else { none }
 }
 

@@ -26,6 +26,8 @@ fn kind_of(c: Char) -> CharKind {
   }
 }
 
+pub fn is_letter_or_sign(c: Char) -> Bool { kind_of(c) is :letter | :sign }
+
 pub fn forms_in(text: Str) -> List<Str> {
   var forms = List<Str>()
   var start: Size = 0, end: Size = 0  // These span the word so far, without a joiner at its end.
