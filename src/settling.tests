@@ -75,6 +75,36 @@ test "a half-written lesson is waited for" {
   expect settled == ("1/a.txt=half+half 2/b.txt=old", 40)
 }
 
+test "a half-written lesson is still waited for after it's moved" {
+  (from, to) = each(("c/1/a.txt", "c/3/a.txt"), ("c/1", "c/3"))
+  io.make_folders("c/3")
+  settled = settled_after(() => {
+    file = io.open_to_write("c/1/a.txt")
+    file.write_at(0, "half")
+    pause(1s)
+    io.rename(system.any_path(from), system.any_path(to))
+    pause(29s)
+    file.write_at(4, "+half")
+    file.close()
+  })
+
+  expect settled == ("2/b.txt=old 3/a.txt=half+half", 40)
+}
+
+test "a half-written lesson is still waited for after events were lost" {
+  settled = settled_after(() => {
+    file = io.open_to_write("c/1/a.txt")
+    file.write_at(0, "half")
+    pause(1s)
+    Watch.emit(-1, :events_lost, false, 0, "")
+    pause(29s)
+    file.write_at(4, "+half")
+    file.close()
+  })
+
+  expect settled == ("1/a.txt=half+half 2/b.txt=old", 40)
+}
+
 test "a lesson that's never closed isn't waited for forever" {
   settled = settled_after(() => {
     file = io.open_to_write("c/1/a.txt")
