@@ -1,3 +1,4 @@
+import random
 import system { Disks, FakeDisk }
 import unix { FakeWatch }
 
@@ -103,6 +104,48 @@ test "a half-written lesson is still waited for after events were lost" {
   })
 
   expect settled == ("1/a.txt=half+half 2/b.txt=old", 40)
+}
+
+fn rename(from: Str, to: Str) {
+  io.rename(system.any_path("c/{from}"), system.any_path("c/{to}"))
+}
+
+test "whatever is done around a half-written lesson, it's judged only when it's whole" (seed: u64) {
+  (lessons, seconds) = settled_after(() => {
+    var rng = random.new(seed), unit = "1", other = "2", name = "a.txt"
+    file = io.open_to_write("c/1/a.txt")
+    file.write_at(0, "half")
+    for step in 3..9 {
+      (path, fresh) = ("{unit}/{name}", "{step}")
+      match rng.below(7) {
+        0 => {
+          name = "{fresh}.txt"
+          rename(path, "{unit}/{name}")
+        }
+        1 => {
+          rename(path, "{other}/{name}")
+          swap(edit unit, edit other)
+        }
+        2 => rename(replace(edit unit, fresh), fresh)
+        3 => rename(replace(edit other, fresh), fresh)
+        4 => {
+          rename(unit, "parked")
+          pause(1s * rng.below(2))
+          rename("parked", unit)
+        }
+        5 => io.save("c/{other}/saved.txt", fresh)
+        else => Watch.emit(-1, :events_lost, false, 0, "")
+      }
+
+      pause(1s)
+    }
+
+    pause(30s)
+    file.write_at(4, "+half")
+    file.close()
+  })
+
+  expect lessons.contains("=half+half") and seconds <= 6 * 2 + 30 + 10
 }
 
 test "a lesson that's never closed isn't waited for forever" {
