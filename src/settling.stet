@@ -8,6 +8,7 @@ import system
 import tasks
 import unix
 import ./names
+import ./open_files { OpenFiles }
 import ./snapshot { Snapshot }
 
 // A pause this long ends a burst of events, such as those of one save.
@@ -23,7 +24,7 @@ pub unique type Settler {
   curriculum: Path,
   quiet: Duration,  // how long nothing has to happen before a reshuffle counts as finished
   events: file_watch.TreeWatch,
-  being_written: Set<Text> = Set(),  // the files that have been written to, and not closed since
+  being_written: OpenFiles = OpenFiles.new(),
 }
 
 pub fn Settler.start(curriculum: Path, quiet: Duration) -> Settler {
@@ -40,7 +41,7 @@ pub fn Settler.next_settled(edit self) -> Snapshot {
 
   loop {
     if @hears_change(if @being_written.is_empty() { lull } else { writer_patience }) { continue }
-    @being_written.clear()
+    @being_written = OpenFiles.new()
     first = Snapshot.read(@curriculum)
     if @hears_change(@quiet) { continue }
     second = Snapshot.read(@curriculum)
@@ -73,22 +74,12 @@ fn Settler.hears_change(edit self, time: Duration) -> Bool {
 }
 
 fn Settler.note(edit self, change: unix.Change) {
-  path = system.decode_file_name(change.name)
-  match change.kind {
-    :written => if names.is_text_file(path) { @being_written.add(path) }
-    :closed_after_write => _ = @being_written.swap_remove(path)
-    // No close will be reported under this name, or below it.
-    :removed | :moved_away | :moved_here => {
-      @being_written.retain(open => open != path and not open.starts_with("{path}/"))
-    }
-    :events_lost => @being_written.clear()
-    // The whole folder has gone. A restore or a sync may be about to put another in its place.
-    :watch_ended => {
-      _ = tasks.sleep(@quiet)
-      @being_written.clear()
-      @events = watch(@curriculum)
-    }
-    :created | :metadata_changed | :unreadable => {}
+  @being_written.note(change)
+
+  // The whole folder has gone. A restore or a sync may be about to put another in its place.
+  if change.kind is :watch_ended {
+    _ = tasks.sleep(@quiet)
+    @events = watch(@curriculum)
   }
 }
 

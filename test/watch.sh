@@ -49,9 +49,11 @@ wait_for reported "taught: 0"
 sed -i 's/teach/review/' 'c/0 Forest/1 wolf.txt'
 wait_for reported 'New, because "0 Forest/1 wolf.txt" was edited'
 
-echo "A half-written lesson isn't judged."
+echo "A half-written lesson isn't judged, even when its unit is renamed."
 exec 3> 'c/0 Forest/1 wolf.txt'
 printf 'halfway' >&3
+sleep 1
+mv 'c/0 Forest' 'c/0 Woods'
 sleep 2
 printf '\rteach: ᏩᏯ, halfway\n' >&3
 exec 3>&-
