@@ -159,6 +159,34 @@ test "a lesson that's never closed isn't waited for forever" {
   expect settled == ("1/a.txt=new 2/b.txt=old", 70)
 }
 
+test "other people's saves don't prolong the wait for a lesson that's never closed" {
+  settled = settled_after(() => {
+    file = io.open_to_write("c/1/a.txt")
+    file.write_at(0, "new")
+    for count in 1..=20 {
+      pause(45s)
+      io.save("c/2/b.txt", "{count}")
+    }
+
+    file.close()
+  })
+
+  expect settled == ("1/a.txt=new 2/b.txt=1", 70)
+}
+
+test "a text file beside the units holds nothing up" {
+  settled = settled_after(() => {
+    io.save("c/1/a.txt", "new")
+    log = io.open_to_write("c/sync log.txt")
+    for _ in 0..20 {
+      log.add("x")
+      pause(45s)
+    }
+  })
+
+  expect settled == ("1/a.txt=new 2/b.txt=old", 10)
+}
+
 test "an open lesson that has gone isn't waited for" {
   gone = each("c/1/a.txt", "c/1")
   settled = settled_after(() => {
