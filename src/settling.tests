@@ -187,6 +187,45 @@ test "a text file beside the units holds nothing up" {
   expect settled == ("1/a.txt=new 2/b.txt=old", 10)
 }
 
+test "a report comes just when it's due, whichever files are written and left open" (seed: u64) {
+  // The first three are judged.
+  paths = ["1/a.txt", "2/b.txt", "word-forms.txt", "log.txt", "1/a.wav", "Drafts/c.txt"]
+  io.make_folders("c/Drafts")
+  for path in paths { Fs.files["c/{path}"] = [] }
+
+  // No write comes at the very second when a report is due.
+  var rng = random.new(seed)
+  writes = List.filled_by(8, at => {
+    (
+      11s * (at * 4 + rng.below(min(at + 1, 4))),
+      rng.below(if at == 0 { 3 } else { 6 }),
+      rng.below(2) == 0,
+    )
+  })
+
+  var quiet_from: [Duration; 3] = [0s; 3]
+  for (time, which, stays_open) in writes {
+    if time > (quiet_from.max() else 0s) + 10s { break }
+    if which < 3 {
+      quiet_from[which] = time + if stays_open { 1m } else { 0s }
+    }
+  }
+
+  (_, seconds) = settled_after(() => {
+    var open = List<io.File>(), now = 0s
+    for (time, which, stays_open) in writes {
+      pause(time - replace(edit now, time))
+      file = io.open_to_write(system.any_path("c/{paths[which]}"))
+      file.add("x")
+      if stays_open { open.push(file) }
+    }
+
+    pause(1h)
+  })
+
+  expect seconds == (quiet_from.max() else 0s).seconds() + 10
+}
+
 test "an open lesson that has gone isn't waited for" {
   gone = each("c/1/a.txt", "c/1")
   settled = settled_after(() => {
