@@ -61,9 +61,10 @@ Causes
 
 Watching
 - The first report also waits for the quiet period.
-- A lesson that has been written to and is still open holds the report back for up to a minute more,
-  even if it or its unit is then renamed. That needs the system to have told of the write, which it
-  doesn't for one in a folder that has only just arrived, or from another machine.
+- If a lesson or the list has been written to and is still open, the quiet period begins a minute
+  after that write, even if it or its unit is then renamed. That needs the system to have told of
+  the write, which it doesn't in a folder that has only just arrived, or from another machine.
+- Writing to any other file that's already there holds nothing up.
 - Changes that cause no event, as from another machine on a shared disk, are looked for each minute.
 - If the disk fails or the reports can't be saved, the watcher says so and tries again in 30 seconds.
 - If the curriculum's folder goes, and isn't back after the quiet period, the watcher exits with 2.

@@ -1,34 +1,52 @@
 // Follows the files that have been written to and not closed since, wherever they're moved.
 import system
 import unix
-import ./names
+import ./snapshot
+
+// How long to wait for more of a half-written file. Some editors never close the files they save.
+const patience = 1m
+
+// When to stop waiting for each file.
+type Deadlines = Map<Text, MonotonicTime>
 
 pub type OpenFiles {
-  paths: Set<Text> = Set(),
-  // For each move whose second half hasn't been heard, what follows the moved name in each path.
-  moving: Map<Int, List<Text>> = Map(),
+  deadlines: Deadlines = Map(),
+  // For each move whose second half hasn't been heard, by what follows the moved name in each path.
+  moving: Map<Int, Deadlines> = Map(),
 }
 
 pub fn OpenFiles.new() -> OpenFiles { OpenFiles {} }
 
-pub fn OpenFiles.is_empty(self) -> Bool { @paths.is_empty() }
+// Returns how much longer to wait for the lessons and the list.
+pub fn OpenFiles.time_left(edit self, now: MonotonicTime) -> Duration {
+  @deadlines.retain((_, deadline) => deadline > now)
+  @moving.retain((_, moved) => moved.any((_, deadline) => deadline > now))
 
-pub fn OpenFiles.note(edit self, change: unix.Change) {
+  var left = 0s
+  for path, deadline in @deadlines {
+    if snapshot.is_judged(path) { left = max(left, deadline - now) }
+  }
+
+  left
+}
+
+pub fn OpenFiles.note(edit self, change: unix.Change, now: MonotonicTime) {
   // The files of a folder that has arrived are reported as written and closed, even if they aren't.
   if change.was_listed { return }
 
   path = system.decode_file_name(change.name)
   match change.kind {
-    :written => if names.is_text_file(path) { @paths.add(path) }
+    :written => @deadlines[path] = now + patience
     // A folder is empty when it's removed, and that's also reported after another has replaced it.
-    :closed_after_write | :removed => _ = @paths.swap_remove(path)
+    :closed_after_write | :removed => _ = @deadlines.swap_remove(path)
     :moved_away => {
-      moved = @forget(path)
+      moved = @take_out(path)
       if not moved.is_empty() { @moving[change.move_id] = moved }
     }
     :moved_here => {
-      _ = @forget(path)  // Whatever had this name has been replaced.
-      for ending in @moving.swap_remove(change.move_id) else [] { @paths.add(path + ending) }
+      _ = @take_out(path)  // Whatever had this name has been replaced.
+      moved = @moving.swap_remove(change.move_id) else return
+      for ending, deadline in moved { @deadlines[path + ending] = deadline }
     }
     // A close may have been missed, but it's better to wait than to judge half a lesson.
     :events_lost | :watch_ended => {}
@@ -36,9 +54,13 @@ pub fn OpenFiles.note(edit self, change: unix.Change) {
   }
 }
 
-// Drops the files at this path or below it, and returns what follows it in each of theirs.
-fn OpenFiles.forget(edit self, path: Str) -> List<Text> {
-  gone = @paths.filter(open => open == path or open.starts_with("{path}/"))
-  for open in gone { _ = @paths.swap_remove(open) }
-  gone.map(open => copy open[path.size..])
+// Removes the files at this path or below it, and returns them by what follows it in their paths.
+fn OpenFiles.take_out(edit self, path: Str) -> Deadlines {
+  var taken = Deadlines()
+  for open, deadline in @deadlines {
+    if open == path or open.starts_with("{path}/") { taken[open[path.size..]] = deadline }
+  }
+
+  for ending, _ in taken { _ = @deadlines.swap_remove(path + ending) }
+  taken
 }

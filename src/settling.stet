@@ -17,9 +17,6 @@ const lull = 100ms
 // How often to look for changes that cause no event, as when another machine edits a shared disk.
 const look_every = 1m
 
-// How long to wait for more of a half-written file. Some editors never close the files they save.
-const writer_patience = 1m
-
 pub unique type Settler {
   curriculum: Path,
   quiet: Duration,  // how long nothing has to happen before a reshuffle counts as finished
@@ -40,8 +37,7 @@ pub fn Settler.next_settled(edit self) -> Snapshot {
   claim if succeeds { last Settler.hears_change returned false }
 
   loop {
-    if @hears_change(if @being_written.is_empty() { lull } else { writer_patience }) { continue }
-    @being_written = OpenFiles.new()
+    if @hears_change(max(lull, @being_written.time_left(Clock.monotonic()))) { continue }
     first = Snapshot.read(@curriculum)
     if @hears_change(@quiet) { continue }
     second = Snapshot.read(@curriculum)
@@ -74,7 +70,7 @@ fn Settler.hears_change(edit self, time: Duration) -> Bool {
 }
 
 fn Settler.note(edit self, change: unix.Change) {
-  @being_written.note(change)
+  @being_written.note(change, Clock.monotonic())
 
   // The whole folder has gone. A restore or a sync may be about to put another in its place.
   if change.kind is :watch_ended {
@@ -96,8 +92,8 @@ fn is_skipped(path: [u8], _is_folder: Bool) -> Bool {
   }
 }
 
-// Writing to a recording or a picture mustn't hold up the report.
+// Writing to a recording, a picture or a log mustn't hold up the report.
 fn matters(change: unix.Change) -> Bool {
   change.kind is not :written | :closed_after_write
-    or names.is_text_file(system.decode_file_name(change.name))
+    or snapshot.is_judged(system.decode_file_name(change.name))
 }

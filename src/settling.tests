@@ -217,7 +217,7 @@ test "a report comes just when it's due, whichever files are written and left op
       pause(time - replace(edit now, time))
       file = io.open_to_write(system.any_path("c/{paths[which]}"))
       file.add("x")
-      if stays_open { open.push(file) }
+      if stays_open { open.push(file) } else { file.close() }
     }
 
     pause(1h)

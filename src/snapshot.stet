@@ -24,6 +24,12 @@ pub data Snapshot {
 // Whether a failure says something about the disk or the machine, and nothing about the file.
 pub fn is_outage(reason: system.FsError) -> Bool { reason is :other | :busy | :too_many | :changed }
 
+// Whether a file at this path is a lesson or the list. A snapshot has only the names of the others.
+pub fn is_judged(path: Str) -> Bool {
+  (unit, some(name)) = path.cut('/') else return path == word_list.file_name
+  names.is_unit(unit) and names.is_text_file(name)
+}
+
 // Fails in an outage, or if the folder itself can't be read. Anything else that can't be read is
 // listed in `unread`.
 pub fn Snapshot.read(curriculum: Path) -> Snapshot {
