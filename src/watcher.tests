@@ -24,6 +24,49 @@ test "a disk that fails while the lessons are read is tried again, and costs no 
   expect report.contains(`New, because "1/a.txt" was moved to "3/a.txt"`)
 }
 
+// Runs the watcher while `scene` plays, and then returns its report.
+fn report_after(scene: concurrent fn() fails io.Error) -> Text {
+  (_, report) = tasks.race(
+    () => run("school/c", "r", Options {
+      longest_gap: 10,
+      quiet: 10s,
+    }) catch io.Error { reason: :canceled, .. } {},
+    () => {
+      _ = tasks.sleep(15s)
+      scene()
+      _ = tasks.sleep(3m)
+      io.read_text("r/report.txt")
+    },
+  )
+
+  report
+}
+
+test "a failure to watch a restored curriculum is tried again" {
+  Fs.files["school/c/1/a.txt"] = []
+  Fs.files["restored/1/a.txt"] = copy "new".bytes
+  report = report_after(() => {
+    io.rename("school/c", "old")
+    io.rename("restored", "school/c")
+    Watch.open.answer_next(:failed(:too_many))
+  })
+
+  expect report.contains(`new in "1/a.txt"`)
+}
+
+test "a curriculum that's away for a moment just as it's read is waited for" {
+  Fs.files["school/c/1/a.txt"] = []
+  Fs.files["restored/c/1/a.txt"] = copy "new".bytes
+  report = report_after(() => {
+    io.save("school/c/1/a.txt", "edited")
+    io.rename("school", "old")
+    _ = tasks.sleep(2s)
+    io.rename("restored", "school")
+  })
+
+  expect report.contains(`new in "1/a.txt"`)
+}
+
 test "a memory that has the lessons in another order isn't used" {
   files: List<Str> = ["3. Birds/a.txt=teach: a", "3.1 Owls/a.txt=a"]
   is_in_order = each(true, false)
