@@ -67,6 +67,34 @@ test "a curriculum that's away for a moment just as it's read is waited for" {
   expect report.contains(`new in "1/a.txt"`)
 }
 
+test "however and whenever the curriculum is replaced, and whichever call fails once, it's followed" {
+  Fs.files["school/c/1/a.txt"] = []
+  Fs.files["restored/school/c/1/a.txt"] = copy "new".bytes
+  replaced = each("school/c", "school")
+
+  // These are while it's idle, in the quiet period, at the second reading and at the minute's look.
+  (is_edited, delay) = each((false, 0s), (true, 0s), (true, 5s), (true, 9s), (false, 54s))
+  failing = each("nothing", "open", "add", "events", "list", "read")
+  report = report_after(() => {
+    if is_edited { io.save("school/c/1/a.txt", "edited") }
+    _ = tasks.sleep(delay)
+    io.rename(system.any_path(replaced), "old")
+    match failing {
+      "open" => Watch.open.answer_next(:failed(:too_many))
+      "add" => Watch.add.answer_next(:failed(:too_many))
+      "events" => Watch.read.answer_next(:failed(:other))
+      "list" => Fs.list.answer_next(:failed(:other))
+      "read" => Fs.read.answer_next(:failed(:other))
+      else => {}
+    }
+
+    _ = tasks.sleep(2s)
+    io.rename(system.any_path("restored/{replaced}"), system.any_path(replaced))
+  })
+
+  expect report.contains(`new in "1/a.txt"`)
+}
+
 test "a memory that has the lessons in another order isn't used" {
   files: List<Str> = ["3. Birds/a.txt=teach: a", "3.1 Owls/a.txt=a"]
   is_in_order = each(true, false)
