@@ -20,7 +20,7 @@ const look_every = 1m
 pub unique type Settler {
   curriculum: Path,
   quiet: Duration,  // how long nothing has to happen before a reshuffle counts as finished
-  events: file_watch.TreeWatch,
+  events: file_watch.TreeWatch?,  // none if the next wait has to begin a new watch
   being_written: OpenFiles = OpenFiles.new(),
 }
 
@@ -38,9 +38,9 @@ pub fn Settler.next_settled(edit self) -> Snapshot {
 
   loop {
     if @hears_change(max(lull, @being_written.time_left(Clock.monotonic()))) { continue }
-    first = Snapshot.read(@curriculum)
+    first = @look() else continue
     if @hears_change(@quiet) { continue }
-    second = Snapshot.read(@curriculum)
+    second = @look() else continue
     if second.looks_like(first) and not @hears_change(lull) { return second }
   }
 }
@@ -48,12 +48,30 @@ pub fn Settler.next_settled(edit self) -> Snapshot {
 // Returns once the curriculum may differ from `known`.
 pub fn Settler.wait_for_change(edit self, known: Snapshot) {
   while not @hears_change(look_every) {
-    if not Snapshot.read(@curriculum).looks_like(known) {
+    if not (@look() is some(now) and now.looks_like(known)) {
       // The path may lead to another folder by now, which the old watch wouldn't follow.
-      @events = watch(@curriculum)
+      @events = none
       return
     }
   }
+}
+
+// Returns none if the folder had gone, and has been given time to come back.
+fn Settler.look(edit self) -> Snapshot? {
+  claim if succeeds and result is some(found) {
+    last Snapshot.read returned latest and latest == found
+  }
+
+  Snapshot.read(@curriculum) catch io.Error { reason: :missing, .. } {
+    @wait_for_return()
+    return none
+  }
+}
+
+// A restore or a sync may be about to put another folder in its place. If not, the next wait fails.
+fn Settler.wait_for_return(edit self) {
+  @events = none
+  _ = tasks.sleep(@quiet)
 }
 
 // Waits up to `time` for an event that matters, and returns whether there was one.
@@ -62,20 +80,13 @@ fn Settler.hears_change(edit self, time: Duration) -> Bool {
   loop {
     left = deadline - Clock.monotonic()
     if left <= 0s { return false }
-    changes = tasks.limit_waits(left, () => @events.next_skipping(is_skipped)) else []
+    if @events is none { @events = watch(@curriculum) }
+    edit events = @events else panic("there's a watch by now")
+    changes = tasks.limit_waits(left, () => events.next_skipping(is_skipped)) else []
     if tasks.is_canceled() { fail io.error(@curriculum, :canceled) }
-    for change in changes { @note(change) }
+    for change in changes { @being_written.note(change, Clock.monotonic()) }
+    if changes.any(change => change.kind is :watch_ended) { @wait_for_return() }
     if changes.any(matters) { return true }
-  }
-}
-
-fn Settler.note(edit self, change: unix.Change) {
-  @being_written.note(change, Clock.monotonic())
-
-  // The whole folder has gone. A restore or a sync may be about to put another in its place.
-  if change.kind is :watch_ended {
-    _ = tasks.sleep(@quiet)
-    @events = watch(@curriculum)
   }
 }
 
