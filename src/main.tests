@@ -165,6 +165,20 @@ test "the watcher refuses to write among the lessons, or beside another watcher"
   })
 }
 
+test "a reports folder that was deleted is still only one watcher's" with scenarios {
+  with_curriculum(() => {
+    first = start_command(watch_command)
+    wait(15s)
+    io.remove_tree("r")
+    write_file("c/2 Stories/2 day.txt", "ᎠᎹ")
+    wait(15s)
+    second = start_command(watch_command)
+    wait(1s)
+    expect second.exit_code() == 2 and second.stderr().contains("another watcher")
+    expect first.exit_code() is none and saved("report.txt").contains("(1 new)")
+  })
+}
+
 test "the watcher outlasts a full disk, and stops when the curriculum has gone" with scenarios {
   with_curriculum(() => {
     running = start_command(watch_command)
