@@ -99,6 +99,9 @@ fn minute(now: zone.LocalTime) -> Text {
 }
 
 fn publish(folder: Path, history: History, report: Str) {
+  // A lock from the start isn't enough, since the folder may have been deleted or replaced.
+  claim before io.save(_, _) { io.lock returned _ }
+
   io.make_folders(folder)
 
   // This comes first, so that a cause that anyone has been shown is never forgotten.
