@@ -68,5 +68,7 @@ Watching
 - Changes that cause no event, as from another machine on a shared disk, are looked for each minute.
 - If the disk fails or the reports can't be saved, the watcher says so and tries again in 30 seconds.
 - If the curriculum's folder goes, and isn't back after the quiet period, the watcher exits with 2.
-- Only one watcher may use a reports folder. A damaged `.words-memory` is reported and replaced.
-  So is one from a version that took the lessons in another order.
+- Only one watcher may use a reports folder. A deleted one is made again for the next report, and if
+  another watcher has taken it by then, the first exits with 2.
+- A damaged `.words-memory` is reported and replaced. So is one from a version that took the lessons
+  in another order.

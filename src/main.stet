@@ -53,17 +53,12 @@ fn watch(curriculum: Path, folder: Path, options: Watching) -> u8 {
     return cli.report(cli.invalid("words", "--reports has to be outside the curriculum"))
   }
 
-  io.make_folders(folder)
-
-  // The system releases the lock however this process ends.
-  _lock = io.lock("{folder}/", 0s) catch io.Error { reason: :busy, .. } {
-    return io.report(could_not_check, "words: another watcher is using {folder.display()}")
-  }
-
   watcher.run(curriculum, folder, watcher.Options {
     longest_gap: options.gap,
     quiet: options.settle,
-  })
+  }) catch watcher.FolderInUse(_) {
+    return io.report(could_not_check, "words: another watcher is using {folder.display()}")
+  }
 
   0
 }

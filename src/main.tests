@@ -179,6 +179,20 @@ test "a reports folder that was deleted is still only one watcher's" with scenar
   })
 }
 
+test "a watcher whose deleted folder has been taken by another leaves it alone" with scenarios {
+  with_curriculum(() => {
+    write_file("other/1/a.txt", "")
+    first = start_command(watch_command)
+    wait(15s)
+    io.remove_tree("r")
+    second = start_command("watch other --reports r")
+    wait(15s)
+    write_file("c/2 Stories/2 day.txt", "ᎠᎹ")
+    expect first.wait_for_exit(15s) == 2 and first.stderr().contains("another watcher")
+    expect second.exit_code() is none and saved("report.txt").contains("Checked 1 lesson in")
+  })
+}
+
 test "the watcher outlasts a full disk, and stops when the curriculum has gone" with scenarios {
   with_curriculum(() => {
     running = start_command(watch_command)

@@ -12,10 +12,14 @@ import ./snapshot
 
 pub data Options { longest_gap: Size, quiet: Duration }
 
+// Another watcher has the reports folder.
+pub data FolderInUse {}
+
 const retry_after = 30s
 
 type Watcher {
   folder: Path,
+  lock: io.Lock?,
   longest_gap: Size,
   local: zone.Zone,
   settler: Settler,
@@ -26,11 +30,14 @@ type Watcher {
 
 // This only ends by failing, as it does when the curriculum has gone.
 pub fn run(curriculum: Path, folder: Path, options: Options) {
-  claim never uses files except [files.read, publish]
+  claim never uses files except [files.read, lock_folder, publish]
   claim never uses publish except [Watcher.judge_and_wait]
 
+  var lock: io.Lock? = none
+  lock_folder(folder, edit lock)
   var watcher = Watcher {
     folder,
+    lock,
     longest_gap: options.longest_gap,
     local: zone.local(system.time_zone()),
     settler: Settler.start(curriculum, options.quiet),
@@ -39,7 +46,7 @@ pub fn run(curriculum: Path, folder: Path, options: Options) {
 
   Log.line("words: watching {curriculum.display()}, and reporting after {options.quiet} of quiet")
   loop {
-    watcher.judge_and_wait() catch e {
+    watcher.judge_and_wait() catch io.Error(e) {
       if snapshot.is_outage(e.reason) { wait_to_retry(e) } else { fail e }
     }
   }
@@ -47,7 +54,7 @@ pub fn run(curriculum: Path, folder: Path, options: Options) {
 
 fn Watcher.judge_and_wait(edit self) {
   // The reports are only ever of the reading that has just settled, judged as a scan judges it.
-  claim before publish(_, history, _) {
+  claim before publish(_, history, _, _) {
     last Settler.next_settled returned settled
       and history.review.snapshot == settled
       and history.review.longest_gap == old @longest_gap
@@ -61,7 +68,7 @@ fn Watcher.judge_and_wait(edit self) {
   }
 
   report = reports.short_report(history, time)
-  publish(@folder, history, report) catch e { return wait_to_retry(e) }
+  publish(@folder, history, report, edit @lock) catch io.Error(e) { return wait_to_retry(e) }
   if @printed_round != history.round { Console.print(report) }
   @printed_round = history.round
   known = copy history.review.snapshot
@@ -98,11 +105,18 @@ fn minute(now: zone.LocalTime) -> Text {
   "{now.date} {now.time.hour.zero_pad(2)}:{now.time.minute.zero_pad(2)}"
 }
 
-fn publish(folder: Path, history: History, report: Str) {
+// The system releases the lock however this process ends.
+fn lock_folder(folder: Path, edit lock: io.Lock?) {
+  io.make_folders(folder)
+  lock = none  // The old one would keep the new one out.
+  lock = io.lock("{folder}/", 0s) catch io.Error { reason: :busy, .. } { fail FolderInUse {} }
+}
+
+fn publish(folder: Path, history: History, report: Str, edit lock: io.Lock?) {
   // A lock from the start isn't enough, since the folder may have been deleted or replaced.
   claim before io.save(_, _) { io.lock returned _ }
 
-  io.make_folders(folder)
+  lock_folder(folder, edit lock)
 
   // This comes first, so that a cause that anyone has been shown is never forgotten.
   io.save("{folder}/{memory.file_name}", memory.encode(history))
