@@ -59,6 +59,12 @@ test "a teacher isn't blamed for an edit after which it still teaches the form" 
     == "moved 1/a; edited 1/b"
 }
 
+test "respelling a word in its lesson and in the list blames both" {
+  before: List<Str> = ["1/b=teach: gitli", "1/d=gitli"]
+  after: List<Str> = ["1/b=teach: gihli", "1/d=gitli"]
+  expect explained(before, after, "gitli, gihli", "gihli") == "edited 1/b and list"
+}
+
 test "a finding isn't new because its lesson was renamed or edited" {
   expect explained(["1/a@1=x y"], ["2/b@1=\n\ny x z"]) == "old; old; edited 2/b"
 }
