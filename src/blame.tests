@@ -4,11 +4,23 @@ import random
 import ./causes { Comparison }
 import ./changes { Change, Changes }
 import ./reshuffles { Card, Fault, Hole, Shelf, continues, was_word }
+import ./samples { random_lines, some_forms }
 
 // These name lessons by id.
 type Step = added(Int) | removed(Int) | edited(Int) | moved(Int) | list_edited
 
 data Reshuffle { before: Shelf, after: Shelf, stayed: List<Int>, old_faults: List<Fault> }
+
+fn Reshuffle.of(before: Shelf, after: Shelf, changes: Changes) -> Reshuffle {
+  Reshuffle {
+    before,
+    after,
+    stayed: after.cards
+      .map(card => card.id)
+      .filter(id => after.position(id) is some(at) and changes.stayed[at]),
+    old_faults: before.review().findings.map(finding => before.fault(finding)),
+  }
+}
 
 fn Reshuffle.step(self, change: Change) -> Step {
   match change {
@@ -210,14 +222,7 @@ test "each change that's blamed had a part in the finding, and together they exp
     next = shelf.reshuffled(edit rng)
     (before, after) = (shelf.review(), next.review())
     changes = Changes.between(before, after)
-    reshuffle = Reshuffle {
-      before: shelf,
-      after: next,
-      stayed: next.cards
-        .map(card => card.id)
-        .filter(id => next.position(id) is some(at) and changes.stayed[at]),
-      old_faults: before.findings.map(finding => shelf.fault(finding)),
-    }
+    reshuffle = Reshuffle.of(shelf, next, changes)
 
     // Only a renamed lesson may be said to have moved, and those moves have to give the new order.
     expect shelf.cards.all(
@@ -234,6 +239,44 @@ test "each change that's blamed had a part in the finding, and together they exp
       (fault, blamed) = (next.fault(finding), causes.map(change => reshuffle.step(change)))
       expect blamed.filter(step => not reshuffle.had_a_part(step, fault)) == []
       expect not blamed.is_empty() and reshuffle.account_for(blamed, fault)
+    }
+  }
+}
+
+// Whether, but for this change, a lesson that had taught the form in time still would.
+fn Reshuffle.took_a_teacher(self, step: Step, id: Int, form: Text) -> Bool {
+  rest = @steps().filter(other => other != step)
+  (timely_teachers(@before, id, form) else []).any(teacher => {
+    @readings(:early(id, form)).all(reading => {
+      timely_teachers(@replay(rest, reading.arrivals_first), id, form) is some(teachers)
+        and teachers.has(teacher)
+    })
+  })
+}
+
+test "each change that it took to leave a word without its teacher is blamed" (seed: u64) {
+  var rng = random.new(seed)
+  for _ in 0..5 {
+    // The list and a lesson seldom change together by chance.
+    shelf = Shelf.random(edit rng)
+    var next = shelf.reshuffled(edit rng)
+    if rng.below(2) == 0 {
+      next.lines = random_lines(edit rng)
+      for edit card in next.cards[..min(2, next.cards.size)] {
+        card.draft.taught = some_forms(edit rng, 3)
+      }
+    }
+
+    (before, after) = (shelf.review(), next.review())
+    changes = Changes.between(before, after)
+    reshuffle = Reshuffle.of(shelf, next, changes)
+    comparison = Comparison.of(before, after, changes)
+    for finding in after.findings {
+      (:caused_by(causes), :early(id, form)) =
+        (comparison.origin(finding), next.fault(finding)) else continue
+      blamed = causes.map(change => reshuffle.step(change))
+      unnamed = reshuffle.steps().filter(step => not blamed.has(step))
+      expect unnamed.filter(step => reshuffle.took_a_teacher(step, id, form)) == []
     }
   }
 }
