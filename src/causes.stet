@@ -1,6 +1,7 @@
 // Tells which findings are new since the last review, and which changes brought each one about.
 import ./changes { Change, Changes }
 import ./gaps { Gap, Stretch }
+import ./lessons { Lesson }
 import ./premature { Premature }
 import ./review { Finding, Review }
 import ./word_list { Word }
@@ -101,14 +102,23 @@ fn Comparison.why_not_taught(
   at = @changes.now_at[teacher] else return [:removed(teacher)]
   var causes = List<Change>()
   lesson = @after.lessons[at]
-  if not lesson.forms.any(
-    (form, mention) => mention.is_taught and @after.list.links(form, early.form)
-  ) {
-    causes.push(if linked.any(form => lesson.teaches(form)) { :list_edited } else { :edited(at) })
+  if not @would_teach(lesson, early.form) {
+    // If the old list would still do, and so would the old text, it took both edits.
+    needed_list = linked.any(form => lesson.teaches(form))
+    if not needed_list or @would_teach(@before.lessons[teacher], early.form) {
+      causes.push(:edited(at))
+    }
+
+    if needed_list { causes.push(:list_edited) }
   }
 
   if at > early.lesson { causes.append(@why_swapped(early.lesson, at)) }
   causes
+}
+
+// Whether the lesson teaches the form under the present list.
+fn Comparison.would_teach(self, lesson: Lesson, form: Str) -> Bool {
+  lesson.forms.any((other, mention) => mention.is_taught and @after.list.links(other, form))
 }
 
 // Returns the moves that put `first` before `second`. If both were moved, and one move was enough
