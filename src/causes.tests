@@ -53,6 +53,11 @@ test "a move that did no harm isn't blamed along with one that did" {
     == "moved 1/-"
 }
 
+test "a lesson that was renumbered to make room isn't blamed for one that was dragged past it" {
+  expect explained(["1/2 wolf=teach: a", "2/3 night=a"], ["2/2 night=a", "2/3 wolf=teach: a"])
+    == "moved 2/3 wolf"
+}
+
 test "a teacher isn't blamed for an edit after which it still teaches the form" {
   both = "a, b\na, c"
   expect explained(["1/b=teach: b\nc", "1/d=a"], ["1/a=a", "1/b=teach: c\nb"], both, both)
