@@ -23,6 +23,29 @@ test "renumbering moves nothing" {
   expect traced(four, ["1/1=d", "1/2=a", "1/3=b", "1/4=c"]) == "3! 0 1 2"
 }
 
+test "when one lesson is dragged to another unit and all are renumbered, no other has moved" {
+  units = [1, 1, 2, 2, 3]
+  (from, to, unit) = (each(0..5), each(0..5), each(1..=3))
+  before = List.filled_by(5, id => (units[id], id))
+  var after = copy before
+  after.remove(from)
+  after.insert(to, (unit, from))
+  if unit == units[from] or not after.map(lesson => lesson.0).is_sorted() { return }
+
+  (old_files, files) = (numbered(before), numbered(after))
+  changes = Changes.between(
+    reviewed(old_files.map(file => file[..])),
+    reviewed(files.map(file => file[..])),
+  )
+
+  expect changes.stayed == List.filled_by(5, at => at != to or to == from)
+}
+
+// Returns the files for lessons that are given by their units and ids.
+fn numbered(lessons: [(Int, Int)]) -> List<Text> {
+  List.filled_by(lessons.size, at => "{lessons[at].0}/{at} story{lessons[at].1}=#{lessons[at].1}")
+}
+
 test "a lesson is followed through an edit, a move or both" {
   expect traced(["1/x@1=a b"], ["1/x@2=c d"]) == "0"
   expect traced(["1/x@1=a b"], ["2/y@2=a b"]) == "0"
