@@ -53,7 +53,7 @@ Causes
 - A change is blamed if it brought a finding about, took away a lesson that taught the word in time,
   or made a new gap what it is. So one may be named although another was enough by itself.
 - A lesson that was only renumbered isn't blamed. If several renamings could explain the new order,
-  the fewest are blamed.
+  the fewest are blamed, and in a tie those that went to another unit.
 - A lesson that's moved and mostly rewritten in one reshuffle is told as one taken out and another
   added. One that's put at another's path may be told as an edit of it.
 - A cause names at most three changes, and counts the rest. Each section of the short report shows

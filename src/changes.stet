@@ -80,12 +80,17 @@ pub fn Changes.between(before: Review, after: Review) -> Changes {
     was_at[at] is some(was) and before.lessons[was].path == after.lessons[at].path
   })
 
-  Changes { stayed: find_stayed(was_at, kept_path), was_at, now_at }
+  kept_unit = List.filled_by(was_at.size, at => {
+    was_at[at] is some(was) and before.lessons[was].unit() == after.lessons[at].unit()
+  })
+
+  Changes { stayed: find_stayed(was_at, kept_path, kept_unit), was_at, now_at }
 }
 
 // Explains the new order by as few moves as possible. A lesson that has kept its path wasn't moved,
 // so those divide the rest into runs, and in each run the most that are still in order have stayed.
-fn find_stayed(was_at: [Size?], kept_path: [Bool]) -> List<Bool> {
+// In a tie, it's those that are still in their units.
+fn find_stayed(was_at: [Size?], kept_path: [Bool], kept_unit: [Bool]) -> List<Bool> {
   var stayed = copy kept_path, start = 0, low = -1
   for end in 0..=was_at.size {
     if end < was_at.size and not kept_path[end] { continue }
@@ -95,24 +100,36 @@ fn find_stayed(was_at: [Size?], kept_path: [Bool]) -> List<Bool> {
       if was_at[at] is some(was) and low < was < high { run.push((at, was)) }
     }
 
-    for index in longest_rising(run.map(pair => pair.1)) { stayed[run[index].0] = true }
+    rising = longest_rising(run.map(pair => pair.1), run.map(pair => kept_unit[pair.0]))
+    for index in rising { stayed[run[index].0] = true }
     (start, low) = (end + 1, high)
   }
 
   stayed
 }
 
-// Returns the positions of a longest rising subsequence, from its end back.
-fn longest_rising(values: [Size]) -> List<Size> {
-  var ends = List<Size>()  // For each length, the position of the lowest end of a subsequence.
-  var previous = List<Size?>()
+// Returns the positions of a longest rising subsequence, from its end back. Of those, it's one with
+// the most favored values.
+fn longest_rising(values: [Size], is_favored: [Bool]) -> List<Size> {
+  // For each length, the positions where its best subsequences end. Each is lower than the one
+  // before it, and has fewer favored values.
+  var ends = List<List<Size>>()
+  var previous = List<Size?>(), favored = List<Int>()
   for at, value in values {
-    length = ends.partition_point(end => values[end] < value)
-    previous.push(ends.get(length - 1))
-    if length == ends.size { ends.push(at) } else { ends[length] = at }
+    length = ends.partition_point(pile => values[pile[pile.size - 1]] < value)
+    link = ends.get(length - 1).map(pile => pile[pile.partition_point(end => values[end] >= value)])
+    previous.push(link)
+    favored.push((link.map(end => favored[end]) else 0) + if is_favored[at] { 1 } else { 0 })
+
+    if length == ends.size { ends.push([]) }
+    while ends[length].last() is some(end) and favored[end] <= favored[at] {
+      _ = ends[length].pop()
+    }
+
+    ends[length].push(at)
   }
 
-  var chain = List<Size>(), next = ends.last()
+  var chain = List<Size>(), next = ends.last().map(pile => pile[0])
   while next is some(at) {
     chain.push(at)
     next = previous[at]

@@ -73,11 +73,16 @@ fn rises(values: [u8]) -> Bool {
 
 type Values = List<u8> where it.size <= 8
 
-test "no rising subsequence is longer than the one that's found" (values: Values) {
-  found = longest_rising(values.map(value => Size(value))).reversed()
+test "no rising subsequence is longer than the one that's found, or as long and more favored" (
+  values: Values,
+  is_favored: [Bool; 8],
+) {
+  found = longest_rising(values.map(value => Size(value)), is_favored).reversed()
+  best = (found.size, found.count(at => is_favored[at]))
   expect found.is_sorted() and rises(found.map(at => values[at]))
   for mask in 0..(1 << values.size) {
     picked = List.filled_by(values.size, at => at).filter(at => ((mask >> at) & 1) == 1)
-    expect picked.size <= found.size or not rises(picked.map(at => values[at]))
+    expect (picked.size, picked.count(at => is_favored[at])) <= best
+      or not rises(picked.map(at => values[at]))
   }
 }
