@@ -76,6 +76,14 @@ test "a lesson that can't be read isn't said to have been edited" {
   expect history.next(damaged, "").causes[0]?.changes == `"1/a" can no longer be read`
 }
 
+test "a unit that can't be read isn't said to have been taken out" {
+  history = History.begin(reviewed(["1/a=teach: a", "2/b=a"]))
+  var locked = copy history.review.snapshot
+  locked.lessons.remove(0)
+  locked.unread.push(Unread { path: "1", reason: "access is denied" })
+  expect history.next(locked, "").causes[0]?.changes == `"1" can no longer be read`
+}
+
 test "a list that has gone is said to have been taken out" {
   history = History.begin(reviewed(["1/a=teach: a", "1/b=b"], "a, b"))
   unlisted = Snapshot { ..history.review.snapshot, word_list: none }
