@@ -43,6 +43,7 @@ Files
   is `3. Birds`, `3.1 Owls`, `3b Bats`.
 - Units with the same number are reported, and go by the rest of their names.
 - Links aren't followed. A lesson that can't be read is reported, and counts as an empty lesson.
+  A unit that can't be read is reported, and counts as having no lessons.
 - A control character in a file's name is shown as �.
 
 Causes

@@ -70,8 +70,10 @@ fn Narrator.for_whole_unit(self, change: Change) -> Change {
 
 fn Narrator.describe(self, change: Change) -> Text {
   match change {
-    :added(at) => "{subject(@after, at, @arrived_with.has(at))} added"
-    :removed(was) => "{subject(@before, was, @removed_with.has(was))} taken out"
+    :added(at) => @access_changed(@after.lessons[at].unit())
+      else "{subject(@after, at, @arrived_with.has(at))} added"
+    :removed(was) => @access_changed(@before.lessons[was].unit())
+      else "{subject(@before, was, @removed_with.has(was))} taken out"
     :moved(at) => {
       was = @changes.was_at[at] else panic("a lesson that moved was there before")
       is_unit = @arrived_with.has(at)
@@ -92,13 +94,17 @@ fn subject(review: Review, at: Size, is_unit: Bool) -> Text {
 }
 
 fn Narrator.edited(self, path: Str, text: Text?) -> Text {
-  outcome = if text is not none {
-    "was edited"
-  } else if @after.snapshot.unread.any(each => each.path == path) {
-    "can no longer be read"
-  } else {
-    "was taken out"
-  }
+  if text is none and not is_unread(@after, path) { return "{wording.path(path)} was taken out" }
+  @access_changed(path) else "{wording.path(path)} was edited"
+}
 
-  "{wording.path(path)} {outcome}"
+// What can't be read seems to be empty, so it may have changed in nothing else.
+fn Narrator.access_changed(self, path: Str) -> Text? {
+  if is_unread(@after, path) { return "{wording.path(path)} can no longer be read" }
+  if is_unread(@before, path) { return "{wording.path(path)} can be read again" }
+  none
+}
+
+fn is_unread(review: Review, path: Str) -> Bool {
+  review.snapshot.unread.any(each => each.path == path)
 }
