@@ -60,6 +60,11 @@ fn Watcher.judge_and_wait(edit self) {
       and history.review.longest_gap == old @longest_gap
   }
 
+  // The short report is laid out from that same history.
+  claim before publish(_, history, shown, _) {
+    last reports.short_report(history, _) returned shown
+  }
+
   settled = @settler.next_settled()
   time = minute(@local.to_local(Clock.now()))
   history = match @published {
