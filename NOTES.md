@@ -14,6 +14,15 @@ SPEC.md is a brief, so these were decided here. The teachers should confirm them
   stretch from a word's last appearance to the end of the curriculum counts too.
 - **When has a reshuffle finished?** After 10 seconds without a change, unless `--settle` says
   otherwise. A longer pause makes two reshuffles of one, and each is judged.
+- **Where does a word end?** A colon or a question mark after it is taken for punctuation, so `ama:`
+  is read as `ama`, and two together split it, as in `ji:?a`. Any apostrophe is kept, so speech in
+  single quotes sticks to its first and last words. If the school marks length or a glottal stop
+  with those signs, `ː` and `ʔ` are safe anywhere. Or the signs could always count as spelling.
+- **Should a cause name every change that it took?** It names at least one that brought the finding
+  about. When several come together, one that only mattered because of the others may go unnamed,
+  as when a story gains a form just as the list stops linking that form.
+- **Is a folder with no lessons an error?** No. It's reported as "Checked 0 lessons", with exit code
+  0. So a watcher whose disk is unmounted judges the empty folder, and loses its causes.
 
 ## Rules that must always hold
 1. I'm told of every word that a lesson uses before the children have been taught it, and of no
@@ -51,8 +60,8 @@ Causes
   first look has none. It's marked as new until the curriculum next changes.
 - A gap isn't new if it has only grown between the same two ends, or is what's left of a longer one.
   Two words that share a form each have their own gaps and causes.
-- A change is blamed if it brought a finding about, took away a lesson that taught the word in time,
-  or made a new gap what it is. So one may be named although another was enough by itself.
+- A change is only blamed if it brought a finding about, took away a lesson that taught the word in
+  time, or made a new gap what it is. So one may be named although another was enough by itself.
 - A lesson that was only renumbered isn't blamed. If several renamings could explain the new order,
   the fewest are blamed, and in a tie those that went to another unit.
 - A lesson that's moved and mostly rewritten in one reshuffle is told as one taken out and another

@@ -31,7 +31,7 @@ there are none, 1 if there are some, and 2 if something couldn't be read.
 |-|-|-|
 | `--gap LESSONS` | 10 | A taught word that's missing from more lessons in a row than this is reported |
 | `--settle TIME` | 10s | How long nothing has to change before the watcher judges |
-| `--reports FOLDER` | | Where the watcher writes the files below. It has to be outside the curriculum |
+| `--reports FOLDER` | | Where the watcher writes the files below, over any of those names. It has to be outside the curriculum |
 
 | In that folder | |
 |-|-|
@@ -74,6 +74,7 @@ the list. They stop at the findings, before those are put into words.
 - **The watcher only saves reports for the latest reading that has settled,** and its history can't
   make the findings differ from those of judging that reading afresh (src/watcher.stet and
   src/history.stet). When a reading counts as settled is only tested.
+- It takes a lock before it saves them. That this keeps a second watcher out is only tested.
 - A premature use counts as old just when the same lesson had it before, and is then matched with
   that very finding (src/causes.stet). Telling which lesson is the same one is only tested.
 
@@ -89,10 +90,10 @@ The rest is only tested:
   order of lessons. The short report is tested by examples.
 - **Causes,** on random reshuffles. A finding has to be called old just when it was there before, and
   to keep its cause through later reshuffles and restarts. Each reshuffle is also replayed with only
-  some of its changes, to see that each blamed change had a part in the finding. That doesn't show
-  that every change with a part is named. Lessons that are hard to follow, and the wording of a
-  cause, are mostly left to examples.
+  some of its changes, to see that each blamed change had a part in the finding, and that each change
+  that it took to lose a word's teacher is named. Other changes with a part may go unnamed (see
+  NOTES.md). Lessons that are hard to follow, and the wording of a cause, are mostly left to examples.
 - **Waiting** for a reshuffle to finish, and that the settled findings equal a scan's. Those run on a
-  simulated machine, with several writers at once, failing disks and power cuts, and on real kernel
-  events in test/watch.sh.
+  simulated machine, with several writers at once, half-written lessons that are moved, failing disks
+  and power cuts, and on real kernel events in test/watch.sh.
 - **Size.** With 3,000 lessons and 900,000 words, test/large.py gets each report in 1 to 4 seconds.
