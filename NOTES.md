@@ -73,7 +73,8 @@ Watching
 - The first report also waits for the quiet period.
 - If a lesson or the list has been written to and is still open, the quiet period begins a minute
   after that write, even if it or its unit is then renamed. That needs the system to have told of
-  the write, which it doesn't in a folder that has only just arrived, or from another machine.
+  the write, which it doesn't for one made before the file was a lesson, in a folder that has
+  only just arrived, or from another machine.
 - Writing to any other file that's already there holds nothing up.
 - Changes that cause no event, as from another machine on a shared disk, are looked for each minute.
 - If the disk fails or the reports can't be saved, the watcher says so and tries again in 30 seconds.
