@@ -112,6 +112,92 @@ test "a scan that couldn't read everything ends with 2" with scenarios {
   })
 }
 
+// Runs a command on a machine that has just these files.
+fn expect_run(command: Str, files: [(Str, [u8])], expected: CommandResult) {
+  scenarios.run(main, autostart: false, files: files, () => {
+    expect run_command(command) == expected
+  })
+}
+
+test "a word with two signs in a row is taught and reported whole" with scenarios {
+  files: List<(Str, [u8])> = [
+    ("c/word-forms.txt", "# none yet\n"),
+    ("c/1 a/1.txt", "teach: ji:?a\n"),
+    ("c/1 a/2.txt", "ji:?a ji a\nge:?i.\n"),
+  ]
+  stdout = """
+    Checked 2 lessons in 1 unit.
+
+    Used before they're taught: 3
+      ji in "1 a/2.txt", line 1: never taught
+      a in "1 a/2.txt", line 1: never taught
+      ge:?i in "1 a/2.txt", line 2: never taught
+
+    Long gaps in practice: 0
+
+    """
+  expect_run("scan c", files, CommandResult { exit_code: 1, stdout })
+}
+
+test "the list links words with several signs in a row, each as it's spelled" with scenarios {
+  files: List<(Str, [u8])> = [
+    ("c/word-forms.txt", "ᎨᎢ, ge:?i, ge:-?i\n"),
+    ("c/1 a/1.txt", "teach: ᎨᎢ\n"),
+    ("c/1 a/2.txt", "ge:?i. ge:-?i? ge·?i\n"),
+  ]
+  stdout = """
+    Checked 2 lessons in 1 unit.
+
+    Used before they're taught: 1
+      ge·?i in "1 a/2.txt", line 1: never taught
+
+    Long gaps in practice: 0
+
+    """
+  expect_run("scan c", files, CommandResult { exit_code: 1, stdout })
+}
+
+test "the halves of a word with two signs in a row aren't practice of it" with scenarios {
+  files: List<(Str, [u8])> = [
+    ("c/word-forms.txt", "# none yet\n"),
+    ("c/1 a/1.txt", "teach: a:-ma\n"),
+    ("c/1 a/2.txt", "teach: a, ma\n"),
+    ("c/1 a/3.txt", "a ma\n"),
+  ]
+  stdout = """
+    Checked 3 lessons in 1 unit.
+
+    Used before they're taught: 0
+
+    Long gaps in practice: 1
+      a:-ma: missing from the last 2 lessons, after "1 a/1.txt"
+
+    """
+  expect_run("scan c --gap 1", files, CommandResult { exit_code: 1, stdout })
+}
+
+test "a dash separates words, and signs at a word's edges are punctuation" with scenarios {
+  files: List<(Str, [u8])> = [
+    ("c/word-forms.txt", "ama, ama--osiyo\n"),
+    (
+      "c/1 a/1.txt",
+      "teach: ama, osiyo\nama--osiyo ama?--osiyo ama-:-osiyo\nama: osiyo?? ama:? -?osiyo\n",
+    ),
+  ]
+  stdout = """
+    Checked 1 lesson in 1 unit.
+
+    Problems: 1
+      word-forms.txt, line 1: "ama--osiyo" isn't one word form, so it isn't linked
+
+    Used before they're taught: 0
+
+    Long gaps in practice: 0
+
+    """
+  expect_run("scan c", files, CommandResult { stdout })
+}
+
 const watch_command = "watch c --reports r"
 
 fn saved(name: Str) -> Text { read_file("r/{name}") else "(missing)" }
