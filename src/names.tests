@@ -9,6 +9,8 @@ test is_unit {
   "Ama\u{301} 3"      => true
   "Unit\u{a0}3"       => true
   "'90s songs"        => false
+  "ge:i 3"            => false
+  "ge:?i 3"           => false
   "Drafts"            => false
   "Copy of 3 Animals" => false
   ""                  => false

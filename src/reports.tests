@@ -18,6 +18,10 @@ const spellings: List<Text> = [
   "ama’",
   "‘ama",
   "a:ma",
+  "a:?ma",
+  "a?:ma",
+  "a:-?ma",
+  "a-\u{ad}ma",
   "a\u{200d}ma",
   "ᎠᎹ",
   "ꭰꮉ",

@@ -9,6 +9,7 @@ test found {
   "o-si-yo a:ma a?da"     => "o-si-yo|a:ma|a?da"
   "ᏩᏯ: -ama- waya--gitli" => "ᏩᏯ|ama|waya|gitli"
   "a'da ama’ aʔda"        => "a'da|ama’|aʔda"
+  "ʔaːmaː ːʔaʔː"          => "ʔaːmaː|ːʔaʔː"
   "a²³ma³ a3ma"           => "a²³ma³|a3ma"
   "1. 12:30 ' …"          => ""
   "ᏩᏯ\u{a0}ᎩᏟ\u{200b}ᎠᎹ"  => "ᏩᏯ|ᎩᏟ|ᎠᎹ"
@@ -28,7 +29,8 @@ test "lines end in any system's way, and lose their notes" {
 // What NOTES.md says of each character, written out here so that it doesn't come from `kind_of`.
 const some_letters = "aAeáʔʼᏩᏯꮹᏸ"
 const marks = "\u{301}\u{323}3²˥´'’‘"
-const joiners = "-\u{2010}\u{2011}:·?\u{ad}\u{200c}\u{200d}\u{2060}"
+const hyphens = "-\u{2010}\u{2011}"
+const joiners = "{hyphens}:·?\u{ad}\u{200c}\u{200d}\u{2060}"
 const separators = " \t\u{a0}\u{200b},.!;\"“”()/—…"
 
 fn is_in(set: Str, c: Char?) -> Bool { c is some(known) and set.char_list().has(known) }
@@ -39,7 +41,11 @@ fn text_of(chars: [Char]) -> Text { chars.map(c => "{c}").join("") }
 fn model_forms(chars: [Char]) -> List<Text> {
   solid = some_letters + marks
   kept = List.filled_by(chars.size, at => {
-    is_inside = is_in(solid, chars.get(at - 1)) and is_in(solid, chars.get(at + 1))
+    // These are the characters on each side of a joiner's whole run.
+    before = chars[..at].find_last_where(c => not is_in(joiners, c)) else -1
+    after = at + (chars[at..].find_where(c => not is_in(joiners, c)) else chars.size - at)
+    is_dash = chars[before + 1..after].count(c => is_in(hyphens, c)) >= 2
+    is_inside = is_in(solid, chars.get(before)) and is_in(solid, chars.get(after)) and not is_dash
     if is_in(solid, chars[at]) or (is_in(joiners, chars[at]) and is_inside) {
       chars[at]
     } else {
@@ -64,7 +70,7 @@ fn each_text(alphabet: Str, longest: Int, check: fn([Char])) {
 }
 
 test "every short arrangement of letters, marks, joiners and spaces splits as the model does" {
-  each_text("Ꮹ\u{301}- ", 6, chars => {
+  each_text("Ꮹ\u{301}-: ", 6, chars => {
     expect found(text_of(chars)) == model_forms(chars).join("|")
   })
 }
@@ -78,6 +84,16 @@ test "any mix of characters splits as the model does" (seed: u64) {
   })
 
   expect found(text_of(chars)) == model_forms(chars).join("|")
+}
+
+test "any run of joiners is spelling inside a word unless it's a dash, and punctuation at its edges" {
+  each_text(joiners, 3, chars => {
+    run = text_of(chars)
+    word = "ge{run}i{run}Ꭲ"
+    is_dash = chars.count(c => is_in(hyphens, c)) >= 2
+    expect found("{run}{word}{run} {word}")
+      == if is_dash { "ge|i|Ꭲ|ge|i|Ꭲ" } else { "{word}|{word}" }
+  })
 }
 
 fn chars_from(first: u32, last: u32) -> List<Char> {
