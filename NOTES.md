@@ -14,10 +14,6 @@ SPEC.md is a brief, so these were decided here. The teachers should confirm them
   stretch from a word's last appearance to the end of the curriculum counts too.
 - **When has a reshuffle finished?** After 10 seconds without a change, unless `--settle` says
   otherwise. A longer pause makes two reshuffles of one, and each is judged.
-- **Where does a word end?** A colon or a question mark after it is taken for punctuation, so `ama:`
-  is read as `ama`, and two together split it, as in `ji:?a`. Any apostrophe is kept, so speech in
-  single quotes sticks to its first and last words. If the school marks length or a glottal stop
-  with those signs, `ː` and `ʔ` are safe anywhere. Or the signs could always count as spelling.
 - **Should a cause name every change that it took?** It names at least one that brought the finding
   about. When several come together, one that only mattered because of the others may go unnamed,
   as when a story gains a form just as the list stops linking that form.
@@ -33,11 +29,13 @@ SPEC.md is a brief, so these were decided here. The teachers should confirm them
 5. A reshuffle isn't judged until it has finished.
 6. Once things have settled, the watcher's findings are those of a fresh scan.
 7. Each new finding names the change that caused it, and not one that had nothing to do with it.
+8. A word written with signs inside it is taught, linked and reported whole, exactly as we typed it.
 
 ## Other rules
 Words
-- A form is a run of letters, accents, digits and apostrophes with at least one letter. One hyphen,
-  colon, middle dot, question mark or invisible joiner inside it is part of it, as in `a:ma`.
+- A form is a run of letters, accents, digits and apostrophes with at least one letter. A run of
+  hyphens, colons, middle dots, question marks and invisible joiners inside it is part of it, unless
+  the run has two or more hyphens. A soft hyphen is invisible, and doesn't count as a hyphen.
 - An apostrophe may be straight, or curled either way: `'`, `’` or `‘`.
 - A name, or English outside a `#` note, is a word like any other, and has to be taught.
 - A line ends at any of Unicode's line and page breaks, as word processors make them.

@@ -54,6 +54,11 @@ example/ is a small one. It only shows the format, and no speaker has checked it
   Teaching or practicing one form counts for the others on its line. Nothing else links forms, so
   `Osiyo` and `osiyo` are two words until a line has both.
 - An apostrophe is always part of a word, since it may be a glottal stop. Put speech in double quotes.
+- Hyphens, colons, middle dots and question marks inside a word are part of it, as in `o-si-yo` or
+  `ge:?i`. But a run of them with two or more hyphens is a dash, as in `ama--osiyo` or `ama?--osiyo`,
+  and separates words.
+- **At the start or end of a word, those signs are punctuation,** so `ama:` is read as `ama`. For a
+  long vowel or a glottal stop there, write `ː` or `ʔ`, which are safe anywhere.
 
 ## What's proved, and what's tested
 These are proved for every curriculum, whenever the program gives an answer. They start from the
@@ -84,7 +89,7 @@ checked as it's built and as it runs.
 The rest is only tested:
 - **Spelling.** Splitting text into forms is compared with a plain model, on every short arrangement
   of letters, marks, joiners and spaces, and on random text. Accents, tone numbers and apostrophes
-  are tried at both edges of a form.
+  are tried at both edges of a form, and every run of up to three joiners there and inside it.
 - **Reading and printing.** Random files, with forms that differ only by a capital or a mark, have to
   give a model's findings and index, line for line. That covers labels, notes, line numbers and the
   order of lessons. The short report is tested by examples.

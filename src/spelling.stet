@@ -5,14 +5,16 @@ import unicode
 type CharKind =
   | letter  // makes a word
   | sign    // is part of a word, but isn't one by itself, as a tone number is
-  | joiner  // is part of a word only in its middle, as in o-si-yo or a:ma
+  | joiner  // is part of a word only in its middle, as in a:ma or ge:?i
+  | hyphen  // is a joiner too, as in o-si-yo, but a run of joiners with two hyphens is a dash
   | other
 
 fn kind_of(c: Char) -> CharKind {
   // An apostrophe may be a glottal stop. Taking it for a quotation mark would alter the spelling.
   // An editor that curls them types ‘ for one at the start of a word.
   if c is '\'' | '’' | '‘' { return :sign }
-  if c is '-' | '\u{2010}' | '\u{2011}' | ':' | '·' | '?' { return :joiner }
+  if c is '-' | '\u{2010}' | '\u{2011}' { return :hyphen }
+  if c is ':' | '·' | '?' { return :joiner }
 
   // These are invisible.
   if c is '\u{ad}' | '\u{200c}' | '\u{200d}' | '\u{2060}' { return :joiner }
@@ -30,17 +32,21 @@ pub fn is_letter_or_sign(c: Char) -> Bool { kind_of(c) is :letter | :sign }
 
 pub fn forms_in(text: Str) -> List<Str> {
   var forms = List<Str>()
-  var start: Size = 0, end: Size = 0  // These span the word so far, without a joiner at its end.
+  var start: Size = 0, end: Size = 0  // These span the word so far, without joiners at its end.
   var has_letter = false
+  var is_after_hyphen = false  // whether there's been one since `end`
   for (at, c) in unicode.char_indices(text) {
     kind = kind_of(c)
     if kind is :letter | :sign {
       if start == end { start = at }
       end = at + c.utf8_size()
       has_letter = has_letter or kind is :letter
-    } else if kind is :other or at != end {
+      is_after_hyphen = false
+    } else if kind is :other or (kind is :hyphen and is_after_hyphen) {
       if has_letter { forms.push(text[start..end]) }
       (start, has_letter) = (end, false)
+    } else if kind is :hyphen {
+      is_after_hyphen = true
     }
   }
 
