@@ -198,6 +198,64 @@ test "a dash separates words, and signs at a word's edges are punctuation" with 
   expect_run("scan c", files, CommandResult { stdout })
 }
 
+test "a scan of a unit's folder says that it found no lessons, and ends with 2" with scenarios {
+  files: List<(Str, [u8])> = [
+    ("c/word-forms.txt", "# none yet\n"),
+    ("c/3 Stories/1 night.txt", "ᎣᏏᏲ, ᏩᏯ!\n"),
+  ]
+  stdout = """
+    Checked 0 lessons in 0 units.
+
+    Problems: 2
+      No lessons were found. A lesson is a .txt file directly in a numbered folder
+      No forms are linked, without word-forms.txt
+
+    Used before they're taught: 0
+
+    Long gaps in practice: 0
+
+    Not checked: 1
+      "1 night.txt"
+
+    """
+  expect_run(`scan "c/3 Stories"`, files, CommandResult { exit_code: 2, stdout })
+}
+
+test "a unit that has no text files has no lessons" with scenarios {
+  files: List<(Str, [u8])> = [
+    ("c/word-forms.txt", "# none yet\n"),
+    ("c/1 a/1.docx", "teach: ama\n"),
+  ]
+  stdout = """
+    Checked 0 lessons in 1 unit.
+
+    Problems: 1
+      No lessons were found. A lesson is a .txt file directly in a numbered folder
+
+    Used before they're taught: 0
+
+    Long gaps in practice: 0
+
+    Not checked: 1
+      "1 a/1.docx"
+
+    """
+  expect_run("scan c", files, CommandResult { exit_code: 2, stdout })
+}
+
+test "an empty lesson is still a lesson" with scenarios {
+  files: List<(Str, [u8])> = [("c/word-forms.txt", "# none yet\n"), ("c/1 a/1.txt", "")]
+  stdout = """
+    Checked 1 lesson in 1 unit.
+
+    Used before they're taught: 0
+
+    Long gaps in practice: 0
+
+    """
+  expect_run("scan c", files, CommandResult { stdout })
+}
+
 const watch_command = "watch c --reports r"
 
 fn saved(name: Str) -> Text { read_file("r/{name}") else "(missing)" }
