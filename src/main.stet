@@ -40,6 +40,20 @@ const found_something: u8 = 1
 const could_not_check: u8 = 2
 
 fn scan(curriculum: Path, options: Scan) -> u8 {
+  // It gives the all-clear just when there are lessons, all was read, and nothing was found.
+  claim if succeeds {
+    last Review.of returned judged
+      and (result == 0)
+        == (judged.lessons.size > 0
+          and judged.snapshot.unread.size == 0
+          and judged.findings.size == 0)
+  }
+
+  // Without lessons, it ends as a check that couldn't be made.
+  claim if succeeds {
+    last Snapshot.read returned found and (found.lessons.size > 0 or result == 2)
+  }
+
   review = Review.of(Snapshot.read(curriculum), options.gap)
   io.write_stdout(reports.all_findings(review))
   if not review.snapshot.unread.is_empty() { return could_not_check }

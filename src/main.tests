@@ -1,4 +1,5 @@
 // These tests run the real main on a simulated machine.
+import file_details
 import io
 import random
 import tasks
@@ -262,6 +263,53 @@ fn saved(name: Str) -> Text { read_file("r/{name}") else "(missing)" }
 
 fn without_causes(findings: Str) -> Text {
   findings.split('\n').filter(line => not line.starts_with("    since ")).join("\n")
+}
+
+// None of these is a lesson, and some are problems of their own.
+const not_lessons: List<(Str, [u8])> = [
+  ("c/1.txt", "a"),
+  ("c/Drafts/1.txt", "a"),
+  ("c/1/1.docx", "a"),
+  ("c/01/.1.txt", "a"),
+  ("c/1/old.txt/1.txt", "a"),
+  ("c/2/locked.txt", "a"),
+  ("c/word-forms.txt", "a b, c d, e f, g h, i j"),
+]
+
+const no_lessons = "No lessons were found. A lesson is a .txt file directly in a numbered folder"
+
+fn first_problem(report: Str) -> Text? {
+  copy try (try report.cut_text("\nProblems: ").1).lines().get(1)
+}
+
+test "whatever else is there, the first problem is that there are no lessons, just when it's so" (
+  is_there: [Bool; 7],
+) with scenarios {
+  scenarios.run(main, autostart: false, () => {
+    io.make_folders("c")
+    for at, (path, contents) in not_lessons {
+      if is_there[at] { write_file(path, contents) }
+    }
+
+    if io.exists("c/2") { file_details.chmod("c/2", 0) }
+    running = start_command(watch_command)
+    wait(15s)
+    scanned = run_command("scan c")
+    expect scanned.exit_code == 2 and running.exit_code() is none
+    expect saved("findings.txt") == scanned.stdout
+    for report in [scanned.stdout, saved("report.txt"), running.stdout()] {
+      expect first_problem(report) == "  {no_lessons}"
+    }
+
+    // One lesson is enough, even if it's empty or can't be read.
+    for is_readable in [true, false] {
+      write_file("c/3/1.txt", if is_readable { [] } else { [0xff] })
+      wait(15s)
+      for report in [run_command("scan c").stdout, saved("report.txt"), saved("findings.txt")] {
+        expect report.contains("Checked 1 lesson") and not report.contains(no_lessons)
+      }
+    }
+  })
 }
 
 test "the watcher says where each word is taught, practiced and reviewed" with scenarios {
