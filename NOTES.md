@@ -17,8 +17,6 @@ SPEC.md is a brief, so these were decided here. The teachers should confirm them
 - **Should a cause name every change that it took?** It names at least one that brought the finding
   about. When several come together, one that only mattered because of the others may go unnamed,
   as when a story gains a form just as the list stops linking that form.
-- **Is a folder with no lessons an error?** No. It's reported as "Checked 0 lessons", with exit code
-  0. So a watcher whose disk is unmounted judges the empty folder, and loses its causes.
 
 ## Rules that must always hold
 1. I'm told of every word that a lesson uses before the children have been taught it, and of no
@@ -30,6 +28,7 @@ SPEC.md is a brief, so these were decided here. The teachers should confirm them
 6. Once things have settled, the watcher's findings are those of a fresh scan.
 7. Each new finding names the change that caused it, and not one that had nothing to do with it.
 8. A word written with signs inside it is taught, linked and reported whole, exactly as we typed it.
+9. A check that found no lessons is never passed off as a clean one.
 
 ## Other rules
 Words
@@ -51,6 +50,7 @@ Files
 - Units with the same number are reported, and go by the rest of their names.
 - Links aren't followed. A lesson that can't be read is reported, and counts as an empty lesson.
   A unit that can't be read is reported, and counts as having no lessons.
+- Whenever no lesson is found, that's the first problem. An empty or unreadable lesson is still one.
 - A control character in a file's name is shown as �.
 
 Causes

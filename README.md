@@ -25,7 +25,7 @@ Two seconds later it prints:
     Long gaps in practice: 0
 
 Ctrl-C stops it. `out/words scan tmp/demo` checks once and prints every finding. It exits with 0 if
-there are none, 1 if there are some, and 2 if something couldn't be read.
+there are none, 1 if there are some, and 2 if something couldn't be read or no lesson was found.
 
 | Option | Default | |
 |-|-|-|
@@ -76,6 +76,9 @@ the list. They stop at the findings, before those are put into words.
   notes and telling whether an entry is one form are only tested.
 - The lessons that are looked up for a word, as taught, practiced or reviewed, are just those that
   have one of its forms in that role (src/usage.stet).
+- **A scan that has printed its report exits with 0 just when** it found lessons, could read
+  everything and has no findings. Without lessons it exits with 2 (src/main.stet). Telling which
+  files are lessons, and that the reports say when there are none, are only tested.
 - **The watcher only saves reports for the latest reading that has settled,** and its history can't
   make the findings differ from those of judging that reading afresh (src/watcher.stet and
   src/history.stet). When a reading counts as settled is only tested.

@@ -56,7 +56,7 @@ fn scan(curriculum: Path, options: Scan) -> u8 {
 
   review = Review.of(Snapshot.read(curriculum), options.gap)
   io.write_stdout(reports.all_findings(review))
-  if not review.snapshot.unread.is_empty() { return could_not_check }
+  if review.lessons.is_empty() or not review.snapshot.unread.is_empty() { return could_not_check }
   if review.findings.is_empty() { 0 } else { found_something }
 }
 

@@ -46,7 +46,12 @@ pub fn finding(review: Review, found: Finding) -> Text {
 // Returns what may have made the findings wrong or incomplete.
 pub fn problems(review: Review) -> List<Text> {
   snapshot = review.snapshot
-  var all = snapshot.unread.map(each => "{path(each.path)} can't be read: {each.reason}")
+  var all = List<Text>()
+  if review.lessons.is_empty() {
+    all.push("No lessons were found. A lesson is a .txt file directly in a numbered folder")
+  }
+
+  for each in snapshot.unread { all.push("{path(each.path)} can't be read: {each.reason}") }
   if snapshot.word_list is none {
     all.push("No forms are linked, without {word_list.file_name}")
   }
