@@ -477,6 +477,58 @@ test "causes outlast a restart, and changes made meanwhile get theirs" with scen
   })
 }
 
+fn move_contents(from: Path, to: Path) {
+  io.make_folders(to)
+  for name in io.list_names(from) { io.rename("{from}/{name}", "{to}/{name}") }
+}
+
+test "a move is still the cause after everything is taken out and put back" with scenarios {
+  with_curriculum(() => {
+    write_file("c/2 Stories/2 day.txt", "ᎠᎹ")
+    running = start_command(watch_command)
+    wait(1m)
+    io.rename("c/1 Animals/2 dog.txt", "c/2 Stories/3 dog.txt")
+    wait(1m)
+    move_contents("c", "away")
+    wait(1m)
+    expect running.stdout().count("Checked") == 3 and running.stdout().count(no_lessons) == 1
+    expect saved("findings.txt") == run_command("scan c").stdout
+
+    move_contents("away", "c")
+    wait(1m)
+    report = """
+      2027-03-01 09:03. Checked 4 lessons in 2 units.
+
+      Used before they're taught: 2 (1 new)
+        New, because "1 Animals/2 dog.txt" was moved to "2 Stories/3 dog.txt":
+          ᎩᏟ in "2 Stories/1 night.txt", line 2: not taught until "2 Stories/3 dog.txt"
+        There already, with no known cause:
+          ᎠᎹ in "2 Stories/2 day.txt", line 1: never taught
+
+      Long gaps in practice: 0
+
+      """
+    expect saved("report.txt") == report and running.stdout().ends_with("{report}\n")
+    expect saved("findings.txt").contains("\n    since 2027-03-01 09:01, because \"1 Animals/2 dog")
+  })
+}
+
+test "the first lessons that the watcher ever sees count as added" with scenarios {
+  scenarios.run(main, autostart: false, () => {
+    io.make_folders("c")
+    _ = start_command(watch_command)
+    wait(1m)
+    if each(false, true) {
+      power_loss()
+      _ = start_command(watch_command)
+    }
+
+    write_file("c/1/a.txt", "ᎠᎹ")
+    wait(1m)
+    expect saved("report.txt").contains(`New, because "1/a.txt" was added:`)
+  })
+}
+
 test "a damaged memory costs only the causes" with scenarios {
   with_curriculum(() => {
     write_file("r/.words-memory", "nonsense")
