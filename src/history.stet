@@ -40,3 +40,17 @@ pub fn History.next(self, take snapshot: Snapshot, time: Str) -> History {
 }
 
 pub fn History.is_new(self, cause: Cause?) -> Bool { cause?.round == @round }
+
+// A reading without lessons leaves no trace on what comes after it. Since `later` may have none
+// either, this covers a spell of any length.
+pub proof fn spell_leaves_no_trace(
+  history: History,
+  empty: Snapshot,
+  then: Str,
+  later: Snapshot,
+  now: Str,
+) {
+  require history.review.lessons.size > 0 and empty.lessons.size == 0
+
+  claim identical(history.next(empty, then).next(later, now), history.next(later, now))
+}

@@ -1,7 +1,7 @@
 import random
 import ./memory
 import ./reshuffles { Shelf, continues }
-import ./samples { reviewed }
+import ./samples { random_lines, reviewed }
 import ./snapshot { Unread }
 
 // Gives the cause of each finding after the curriculum has been in each of these states.
@@ -94,11 +94,17 @@ test "over many reshuffles and restarts, each finding keeps its own cause" (seed
   var rng = random.new(seed)
   var shelf = Shelf.random(edit rng)
   var history = History.begin(shelf.review())
-  for day in 1..=5 {
-    next = shelf.reshuffled(edit rng)
-    recalled = memory.decode(memory.encode(history), shelf.longest_gap) else panic("it's whole")
+  var latest = copy history  // `shelf` and `history` are the last that had lessons, if any has.
+  for day in 1..=8 {
+    next = if rng.below(4) == 0 {
+      Shelf { ..shelf, cards: [], lines: random_lines(edit rng) }
+    } else {
+      shelf.reshuffled(edit rng)
+    }
+
+    recalled = memory.decode(memory.encode(latest), shelf.longest_gap) else panic("it's whole")
     later =
-      (if rng.below(2) == 0 { recalled } else { history }).next(next.review().snapshot, "day {day}")
+      (if rng.below(2) == 0 { recalled } else { latest }).next(next.review().snapshot, "day {day}")
     for at, finding in later.review.findings {
       var old_causes = List<Cause?>()
       for was, earlier in history.review.findings {
@@ -116,6 +122,7 @@ test "over many reshuffles and restarts, each finding keeps its own cause" (seed
       }
     }
 
-    (shelf, history) = (next, later)
+    latest = later
+    if not next.cards.is_empty() or shelf.cards.is_empty() { (shelf, history) = (next, later) }
   }
 }

@@ -553,26 +553,30 @@ test "whatever fails as the reports are saved, the finding and its cause survive
   })
 }
 
-// Saves, drags and deletes at random, with pauses both shorter and longer than the quiet period.
+// Saves, drags or deletes something at random.
+fn change_something(top: Path, edit rng: random.Rng) {
+  (unit, other) = (rng.below(4), rng.below(4))
+  (name, new_name) = (rng.below(3), rng.below(3))
+  act = rng.below(8)
+  text = Draft.random(edit rng).text()
+  list = list_text(random_lines(edit rng))
+  {
+    io.make_folders("{top}/{unit}")
+    match act {
+      0..=2 => io.save("{top}/{unit}/{name}.txt", text)
+      3 | 4 => io.rename("{top}/{unit}/{name}.txt", "{top}/{other}/{new_name}.txt")
+      5 => io.rename("{top}/{unit}", "{top}/{other}")
+      6 => io.remove("{top}/{unit}/{name}.txt")
+      else => io.save("{top}/word-forms.txt", list)
+    }
+  } catch io.Error { reason: :missing | :not_empty | :exists, .. } {}  // It may be another writer's.
+}
+
+// The pauses are both shorter and longer than the quiet period.
 fn meddle(seed: u64) {
   var rng = random.new(seed)
   for _ in 0..6 {
-    (unit, other) = (rng.below(4), rng.below(4))
-    (name, new_name) = (rng.below(3), rng.below(3))
-    act = rng.below(8)
-    text = Draft.random(edit rng).text()
-    list = list_text(random_lines(edit rng))
-    {
-      io.make_folders("c/{unit}")
-      match act {
-        0..=2 => io.save("c/{unit}/{name}.txt", text)
-        3 | 4 => io.rename("c/{unit}/{name}.txt", "c/{other}/{new_name}.txt")
-        5 => io.rename("c/{unit}", "c/{other}")
-        6 => io.remove("c/{unit}/{name}.txt")
-        else => io.save("c/word-forms.txt", list)
-      }
-    } catch io.Error { reason: :missing | :not_empty | :exists, .. } {}  // It was the other writer's.
-
+    change_something("c", edit rng)
     _ = tasks.sleep(100ms * rng.below(130))
   }
 }
@@ -585,5 +589,61 @@ test "after several writers at once, the settled findings are a fresh scan's" (s
     wait(11s)
     expect without_causes(saved("findings.txt")) == run_command("scan c --gap 1").stdout
     expect running.exit_code() is none
+  })
+}
+
+// Each of these takes a minute, while the lessons are away.
+type Interlude = idle | other_list | empty_unit | restart
+type Interludes = List<Interlude> where it.size <= 2
+
+test "after any spell without lessons, the reports are those of a watcher that had no such spell" (
+  seed: u64,
+  spells: [Interludes; 3],
+) with scenarios {
+  scenarios.run(main, autostart: false, () => {
+    for top in ["c", "steady"] { write_file("{top}/9/last.txt", "a b c") }
+    var running = start_command("{watch_command} --gap 1")
+    _ = start_command("watch steady --reports expected --gap 1")
+    wait(1m)
+
+    var rng = random.new(seed)
+    for spell in spells {
+      var printed = running.stdout().count("Checked")
+      move_contents("c", "away")
+      wait(1m)
+      expect running.stdout().count("Checked") == printed + 1
+      for interlude in spell {
+        match interlude {
+          :idle => {}
+          :other_list => write_file("c/word-forms.txt", "a, b, c")
+          :empty_unit => io.make_folders("c/5")
+          :restart => {
+            running.signal(:kill)
+            _ = running.wait_for_exit(1s)
+            running = start_command("{watch_command} --gap 1")
+          }
+        }
+
+        wait(1m)
+        expect saved("findings.txt") == run_command("scan c --gap 1").stdout
+      }
+
+      // The lessons may come back changed.
+      for _ in 0..rng.below(3) * 3 {
+        var same = copy rng
+        change_something("away", edit rng)
+        change_something("steady", edit same)
+      }
+
+      printed = running.stdout().count("Checked")
+      for name in io.list_names("c") { io.remove("c/{name}") }
+      move_contents("away", "c")
+      wait(1m)
+      expect running.stdout().count("Checked") == printed + 1
+      expect saved("findings.txt") == read_file("expected/findings.txt")
+
+      // A report begins with its own time, and the other watcher may have had nothing to say.
+      expect saved("report.txt").cut('.').1 == read_file("expected/report.txt")?.cut('.').1
+    }
   })
 }

@@ -43,3 +43,10 @@ pub fn decode(encoded: [u8], longest_gap: Size) -> History? {
   known = Map.of_pairs(causes)
   History.resume(Review.of(snapshot, longest_gap), round, finding => known.get(name_of(finding)))
 }
+
+// A watcher that's restarted while there are no lessons finds what was saved before they went.
+pub proof fn spell_is_not_saved(history: History, empty: Snapshot, time: Str) {
+  require history.review.lessons.size > 0 and empty.lessons.size == 0
+
+  claim encode(history.next(empty, time)) == encode(history)
+}
