@@ -29,6 +29,7 @@ SPEC.md is a brief, so these were decided here. The teachers should confirm them
 7. Each new finding names the change that caused it, and not one that had nothing to do with it.
 8. A word written with signs inside it is taught, linked and reported whole, exactly as we typed it.
 9. A check that found no lessons is never passed off as a clean one.
+10. A spell with no lessons in the folder changes no finding's cause.
 
 ## Other rules
 Words
@@ -56,6 +57,9 @@ Files
 Causes
 - A finding keeps the cause that it first had until it's mended. One that's there at the watcher's
   first look has none. It's marked as new until the curriculum next changes.
+- Lessons that come back after a spell without any are compared with the last curriculum that had
+  some. If nothing differs, what was marked as new still is. A finding that's new on their return
+  has the time of that report. If the watcher has never seen a lesson, the first ones count as added.
 - A gap isn't new if it has only grown between the same two ends, or is what's left of a longer one.
   Two words that share a form each have their own gaps and causes.
 - A change is only blamed if it brought a finding about, took away a lesson that taught the word in
@@ -76,6 +80,7 @@ Watching
 - Writing to any other file that's already there holds nothing up.
 - Changes that cause no event, as from another machine on a shared disk, are looked for each minute.
 - If the disk fails or the reports can't be saved, the watcher says so and tries again in 30 seconds.
+- While there are no lessons, a report is printed for any other change to the folder too.
 - If the curriculum's folder goes, and isn't back after the quiet period, the watcher exits with 2.
 - Only one watcher may use a reports folder. A deleted one is made again for the next report, and if
   another watcher has taken it by then, the first exits with 2.

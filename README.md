@@ -27,6 +27,10 @@ Two seconds later it prints:
 Ctrl-C stops it. `out/words scan tmp/demo` checks once and prints every finding. It exits with 0 if
 there are none, 1 if there are some, and 2 if something couldn't be read or no lesson was found.
 
+If every lesson disappears, as when a shared disk drops out, the watcher reports that and keeps
+running. When there are lessons again it reports again, and the findings still have their causes,
+even after a restart.
+
 | Option | Default | |
 |-|-|-|
 | `--gap LESSONS` | 10 | A taught word that's missing from more lessons in a row than this is reported |
@@ -38,7 +42,7 @@ there are none, 1 if there are some, and 2 if something couldn't be read or no l
 | report.txt | The short report, with the latest causes first |
 | findings.txt | All that a scan prints, with each known cause below its finding |
 | words.txt | Where each word is taught, practiced and reviewed |
-| .words-memory | A copy of the lessons as last judged, so that causes outlast a restart, and changes made meanwhile get theirs |
+| .words-memory | A copy of the last lessons that were judged, so that causes outlast a restart, and changes made meanwhile get theirs |
 
 ## Writing the curriculum
 example/ is a small one. It only shows the format, and no speaker has checked it.
@@ -82,6 +86,9 @@ the list. They stop at the findings, before those are put into words.
 - **The watcher only saves reports for the latest reading that has settled,** and its history can't
   make the findings differ from those of judging that reading afresh (src/watcher.stet and
   src/history.stet). When a reading counts as settled is only tested.
+- **Judging a folder without lessons changes nothing about what's judged next,** or in what's saved
+  for a restart, once there have been lessons (src/history.stet and src/memory.stet). That the watcher
+  carries its history from one reading to the next, and reads it back, is only tested.
 - It takes a lock before it saves them. That this keeps a second watcher out is only tested.
 - A premature use counts as old just when the same lesson had it before, and is then matched with
   that very finding (src/causes.stet). Telling which lesson is the same one is only tested.
@@ -101,6 +108,8 @@ The rest is only tested:
   some of its changes, to see that each blamed change had a part in the finding, and that each change
   that it took to lose a word's teacher is named. Other changes with a part may go unnamed (see
   NOTES.md). Lessons that are hard to follow, and the wording of a cause, are mostly left to examples.
+- **Spells without lessons.** A watcher whose lessons are taken away and brought back, with restarts
+  and changes meanwhile, has to end with the same reports as one whose lessons stayed.
 - **Waiting** for a reshuffle to finish, and that the settled findings equal a scan's. Those run on a
   simulated machine, with several writers at once, half-written lessons that are moved, failing disks
   and power cuts, and on real kernel events in test/watch.sh.

@@ -1,4 +1,4 @@
-// What the watcher keeps between runs: the lessons as it last judged them, and the known causes.
+// What the watcher keeps between runs: the last lessons that it judged, and the known causes.
 // Findings aren't kept, so nothing here can make them differ from a fresh scan's.
 import bytes { Bytes }
 import crc
@@ -22,7 +22,8 @@ fn name_of(finding: Finding) -> FindingName {
   }
 }
 
-pub fn encode(history: History) -> List<u8> {
+pub fn encode(latest: History) -> List<u8> {
+  history = latest.baseline()
   var causes = List<(FindingName, Cause)>()
   for at, finding in history.review.findings {
     if history.causes[at] is some(cause) { causes.push((name_of(finding), cause)) }
@@ -48,5 +49,7 @@ pub fn decode(encoded: [u8], longest_gap: Size) -> History? {
 pub proof fn spell_is_not_saved(history: History, empty: Snapshot, time: Str) {
   require history.review.lessons.size > 0 and empty.lessons.size == 0
 
-  claim encode(history.next(empty, time)) == encode(history)
+  claim if history.next(empty, time) returns during and encode(history) returns saved {
+    encode(during) == saved
+  }
 }

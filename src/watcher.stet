@@ -24,7 +24,7 @@ type Watcher {
   local: zone.Zone,
   settler: Settler,
   published: History?,
-  printed_round: Int? = none,
+  has_printed: Bool = false,
 }
   claim if @published is some(history) { history.review.longest_gap == @longest_gap }
 
@@ -74,9 +74,10 @@ fn Watcher.judge_and_wait(edit self) {
 
   report = reports.short_report(history, time)
   publish(@folder, history, report, edit @lock) catch io.Error(e) { return wait_to_retry(e) }
-  if @printed_round != history.round { Console.print(report) }
-  @printed_round = history.round
   known = copy history.review.snapshot
+  is_unchanged = @published is some(earlier) and known.looks_like(earlier.review.snapshot)
+  if not (@has_printed and is_unchanged) { Console.print(report) }
+  @has_printed = true
   @published = history
   @settler.wait_for_change(known)
 }

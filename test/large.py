@@ -30,6 +30,11 @@ def write(path, text):
         file.write(text)
 
 
+def move_contents(source, target):
+    for name in os.listdir(source):
+        os.rename(f"{source}/{name}", f"{target}/{name}")
+
+
 def step(name, expected):
     began = time.monotonic()
     while expected not in read("r/report.txt"):
@@ -56,6 +61,13 @@ try:
     step("first report", "taught: 0\n")
     os.rename("c/1", "c/999")
     step("the first unit moved to the end", 'New, because the lessons in "1" were moved to "999"')
+    findings = read("r/findings.txt")
+    os.mkdir("away")
+    move_contents("c", "away")
+    step("everything taken out", "No lessons were found")
+    move_contents("away", "c")
+    step("everything put back", 'New, because the lessons in "1" were moved to "999"')
+    assert read("r/findings.txt") == findings
     os.remove("c/word-forms.txt")
     step("the list removed", 'New, because "word-forms.txt" was taken out')
 finally:

@@ -92,6 +92,19 @@ wait_for reported 'New, because "1 Animals/2 dog.txt" was taken out'
 wait_for equals_scan
 diff -r c untouched
 
+echo "Everything is taken out, and a copy is put back after a restart."
+cp r/findings.txt before
+rm -r c/*
+wait_for reported "No lessons were found"
+kill -KILL $watcher
+wait $watcher || true
+rm r/report.txt
+start
+wait_for reported "No lessons were found"
+cp -R untouched/* c
+wait_for reported 'New, because "1 Animals/2 dog.txt" was taken out'
+cmp before r/findings.txt
+
 echo "The curriculum goes away."
 mv c gone
 wait_for grep -q 'no such file or folder' err
