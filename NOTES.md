@@ -1,22 +1,7 @@
 # Notes
 
 ## Open questions
-SPEC.md is a brief, so these were decided here. The teachers should confirm them.
-
-- **How does a lesson say what it teaches?** By a line that begins `teach:`. A line that begins
-  `review:` reviews, and all other text is practice. Merely appearing in a story teaches nothing.
-- **Is a capital, an accent typed another way, or a curly apostrophe another spelling?** Yes. Such
-  forms are only linked if the teachers' list links them.
-- **What if a form is on two lines of the list,** as ᎠᎹ may be for water and for salt? It belongs to
-  both words, and the other forms of the two lines stay apart. The program can't tell which one a
-  lesson means, so teaching or practicing that form counts for both.
-- **How long is a long gap?** More than 10 lessons in a row, unless `--gap` says otherwise. The
-  stretch from a word's last appearance to the end of the curriculum counts too.
-- **When has a reshuffle finished?** After 10 seconds without a change, unless `--settle` says
-  otherwise. A longer pause makes two reshuffles of one, and each is judged.
-- **Should a cause name every change that it took?** It names at least one that brought the finding
-  about. When several come together, one that only mattered because of the others may go unnamed,
-  as when a story gains a form just as the list stops linking that form.
+None.
 
 ## Rules that must always hold
 1. I'm told of every word that a lesson uses before the children have been taught it, and of no
@@ -36,11 +21,19 @@ Words
 - A form is a run of letters, accents, digits and apostrophes with at least one letter. A run of
   hyphens, colons, middle dots, question marks and invisible joiners inside it is part of it, unless
   the run has two or more hyphens. A soft hyphen is invisible, and doesn't count as a hyphen.
-- An apostrophe may be straight, or curled either way: `'`, `’` or `‘`.
+- An apostrophe may be straight, or curled either way: `'`, `’` or `‘`. It's always kept, so speech
+  in single quotes sticks to its first and last words.
+- A capital, an accent typed another way or a curly apostrophe makes another spelling. Such forms
+  are only linked if the teachers' list links them.
+- A form on two lines of the list, as ᎠᎹ may be for water and for salt, belongs to both words.
+  Teaching or practicing it counts for both, and the other forms of the two lines stay apart.
+- Only a line that begins `teach:` teaches. Merely appearing in a story teaches nothing.
 - A name, or English outside a `#` note, is a word like any other, and has to be taught.
 - A line ends at any of Unicode's line and page breaks, as word processors make them.
 - The labels `teach:`, `review:` and `practice:` may be in any case. A review teaches nothing.
 - An entry of the list that isn't one form, such as a phrase, is reported and links nothing.
+- A gap is long if it's more than 10 lessons in a row, unless `--gap` says otherwise. The stretch from
+  a word's last appearance to the end of the curriculum counts too.
 - Teaching a word again, practicing it or reviewing it ends a gap. A word never taught has no gaps.
 
 Files
@@ -64,6 +57,8 @@ Causes
   Two words that share a form each have their own gaps and causes.
 - A change is only blamed if it brought a finding about, took away a lesson that taught the word in
   time, or made a new gap what it is. So one may be named although another was enough by itself.
+- A cause names at least one change that brought the finding about. It needn't name one that only
+  mattered because of others, as when a story gains a form just as the list stops linking that form.
 - A lesson that was only renumbered isn't blamed. If several renamings could explain the new order,
   the fewest are blamed, and in a tie those that went to another unit.
 - A lesson that's moved and mostly rewritten in one reshuffle is told as one taken out and another
@@ -72,6 +67,8 @@ Causes
   at most four causes, with four findings each.
 
 Watching
+- A reshuffle has finished after 10 seconds without a change, unless `--settle` says otherwise. A
+  longer pause makes two reshuffles of one, and each is judged.
 - The first report also waits for the quiet period.
 - If a lesson or the list has been written to and is still open, the quiet period begins a minute
   after that write, even if it or its unit is then renamed. That needs the system to have told of
