@@ -113,4 +113,4 @@ The rest is only tested:
 - **Waiting** for a reshuffle to finish, and that the settled findings equal a scan's. Those run on a
   simulated machine, with several writers at once, half-written lessons that are moved, failing disks
   and power cuts, and on real kernel events in test/watch.sh.
-- **Size.** With 3,000 lessons and 900,000 words, test/large.py gets each report in 1 to 4 seconds.
+- **Size.** With 3,000 lessons and 900,000 words, test/large.py gets each report in 1 to 6 seconds.
