@@ -109,7 +109,7 @@ The rest is only tested:
   that it took to lose a word's teacher is named. Other changes with a part may go unnamed (see
   NOTES.md). Lessons that are hard to follow, and the wording of a cause, are mostly left to examples.
 - **Spells without lessons.** A watcher whose lessons are taken away and brought back, with restarts
-  and changes meanwhile, has to end with the same reports as one whose lessons stayed.
+  and changes meanwhile, has to end with the same reports as one that was stopped for that time.
 - **Waiting** for a reshuffle to finish, and that the settled findings equal a scan's. Those run on a
   simulated machine, with several writers at once, half-written lessons that are moved, failing disks
   and power cuts, and on real kernel events in test/watch.sh.

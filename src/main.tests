@@ -5,8 +5,8 @@ import random
 import tasks
 import ./samples { Draft, list_text, random_lines }
 import server/scenarios {
-  CommandResult, power_loss, read_file, run_command, set_disk_fault, start_command, wait,
-  write_file,
+  CommandResult, HostProcess, power_loss, read_file, run_command, set_disk_fault, start_command,
+  wait, write_file,
 }
 
 // Runs a test on a machine with a curriculum in c, which has no findings.
@@ -592,23 +592,29 @@ test "after several writers at once, the settled findings are a fresh scan's" (s
   })
 }
 
+fn stop(process: HostProcess) {
+  process.signal(:kill)
+  expect process.wait_for_exit(1s) is not none
+}
+
 // Each of these takes a minute, while the lessons are away.
 type Interlude = idle | other_list | empty_unit | restart
 type Interludes = List<Interlude> where it.size <= 2
 
-test "after any spell without lessons, the reports are those of a watcher that had no such spell" (
+test "after any spell without lessons, the reports are those of a watcher that never saw it" (
   seed: u64,
   spells: [Interludes; 3],
 ) with scenarios {
   scenarios.run(main, autostart: false, () => {
-    for top in ["c", "steady"] { write_file("{top}/9/last.txt", "a b c") }
-    var running = start_command("{watch_command} --gap 1")
-    _ = start_command("watch steady --reports expected --gap 1")
+    write_file("c/9/last.txt", "a b c")
+    (command, twin_command) = ("{watch_command} --gap 1", "watch c --reports expected --gap 1")
+    var running = start_command(command), twin = start_command(twin_command)
     wait(1m)
 
     var rng = random.new(seed)
     for spell in spells {
       var printed = running.stdout().count("Checked")
+      stop(twin)
       move_contents("c", "away")
       wait(1m)
       expect running.stdout().count("Checked") == printed + 1
@@ -618,9 +624,8 @@ test "after any spell without lessons, the reports are those of a watcher that h
           :other_list => write_file("c/word-forms.txt", "a, b, c")
           :empty_unit => io.make_folders("c/5")
           :restart => {
-            running.signal(:kill)
-            _ = running.wait_for_exit(1s)
-            running = start_command("{watch_command} --gap 1")
+            stop(running)
+            running = start_command(command)
           }
         }
 
@@ -629,21 +634,17 @@ test "after any spell without lessons, the reports are those of a watcher that h
       }
 
       // The lessons may come back changed.
-      for _ in 0..rng.below(3) * 3 {
-        var same = copy rng
-        change_something("away", edit rng)
-        change_something("steady", edit same)
-      }
+      for _ in 0..rng.below(3) * 3 { change_something("away", edit rng) }
 
       printed = running.stdout().count("Checked")
       for name in io.list_names("c") { io.remove("c/{name}") }
       move_contents("away", "c")
+      twin = start_command(twin_command)
       wait(1m)
       expect running.stdout().count("Checked") == printed + 1
-      expect saved("findings.txt") == read_file("expected/findings.txt")
-
-      // A report begins with its own time, and the other watcher may have had nothing to say.
-      expect saved("report.txt").cut('.').1 == read_file("expected/report.txt")?.cut('.').1
+      for name in ["findings.txt", "report.txt", "words.txt"] {
+        expect saved(name) == read_file("expected/{name}")
+      }
     }
   })
 }
