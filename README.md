@@ -67,7 +67,7 @@ example/ is a small one. It only shows the format, and no speaker has checked it
 ## What's proved, and what's tested
 These are proved for every curriculum, whenever the program gives an answer. They start from the
 lessons in order, each with the forms that it teaches, practices and reviews, and from the lines of
-the list. They stop at the findings, before those are put into words.
+the list. They stop at the findings and the exit code, and leave out the wording of the reports.
 - **The findings are exactly the premature uses and the long gaps,** each once (src/review.stet).
   - A form is premature in a lesson when neither that lesson nor an earlier one teaches it, or
     teaches a form that shares a line of the list with it.
@@ -82,14 +82,14 @@ the list. They stop at the findings, before those are put into words.
   have one of its forms in that role (src/usage.stet).
 - **A scan that has printed its report exits with 0 just when** it found lessons, could read
   everything and has no findings. Without lessons it exits with 2 (src/main.stet). Telling which
-  files are lessons, and that the reports say when there are none, are only tested.
+  files are lessons or can't be read is only tested, and so is saying that there are no lessons.
 - **The watcher only saves reports for the latest reading that has settled,** and its history can't
   make the findings differ from those of judging that reading afresh (src/watcher.stet and
   src/history.stet). When a reading counts as settled is only tested.
+- It takes a lock before it saves them. That this keeps a second watcher out is only tested.
 - **Judging a folder without lessons changes nothing about what's judged next,** or in what's saved
   for a restart, once there have been lessons (src/history.stet and src/memory.stet). That the watcher
   carries its history from one reading to the next, and reads it back, is only tested.
-- It takes a lock before it saves them. That this keeps a second watcher out is only tested.
 - A premature use counts as old just when the same lesson had it before, and is then matched with
   that very finding (src/causes.stet). Telling which lesson is the same one is only tested.
 
