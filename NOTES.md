@@ -1,12 +1,15 @@
 # Notes
 
 ## Open questions
-None.
+- Should a gap count as new when it loses its excuse only because the watcher was restarted with
+  another `--learned`? No change to the curriculum caused it, so for now it has no known cause, like
+  a gap that another `--gap` brings.
 
 ## Rules that must always hold
 1. I'm told of every word that a lesson uses before the children have been taught it, and of no
-   other, wherever the lessons have been moved.
-2. I'm told of every long gap in a taught word's practice, and of no other.
+   other, wherever the lessons have been moved. It's either reported or excused.
+2. I'm told of every long gap in a taught word's practice, and of no other. It's either reported or
+   excused.
 3. Two forms count as one word only if one line of our list has both.
 4. Our spelling is never altered, in our files or in a report.
 5. A reshuffle isn't judged until it has finished.
@@ -15,6 +18,10 @@ None.
 8. A word written with signs inside it is taught, linked and reported whole, exactly as we typed it.
 9. A check that found no lessons is never passed off as a clean one.
 10. A spell with no lessons in the folder changes no finding's cause.
+11. Excusing never loses or invents a finding. The reported and the excused together are exactly what
+    we'd get without known-words.txt and `--learned`, and with `preview:` and `retire:` lines as notes.
+12. A finding is excused just when it's known, previewed, retired or learned, wherever the lessons
+    have been moved.
 
 ## Other rules
 Words
@@ -28,13 +35,26 @@ Words
 - A form on two lines of the list, as ᎠᎹ may be for water and for salt, belongs to both words.
   Teaching or practicing it counts for both, and the other forms of the two lines stay apart.
 - Only a line that begins `teach:` teaches. Merely appearing in a story teaches nothing.
-- A name, or English outside a `#` note, is a word like any other, and has to be taught.
+- A name, or English outside a `#` note, is a word like any other, and has to be taught or excused.
 - A line ends at any of Unicode's line and page breaks, as word processors make them.
-- The labels `teach:`, `review:` and `practice:` may be in any case. A review teaches nothing.
+- The labels `teach:`, `review:`, `practice:`, `preview:` and `retire:` may be in any case. A review
+  teaches nothing.
 - An entry of the list that isn't one form, such as a phrase, is reported and links nothing.
 - A gap is long if it's more than 10 lessons in a row, unless `--gap` says otherwise. The stretch from
   a word's last appearance to the end of the curriculum counts too.
 - Teaching a word again, practicing it or reviewing it ends a gap. A word never taught has no gaps.
+
+Excuses
+- Knowing, previewing or retiring a form reaches just the forms and words that teaching it would.
+  An entry that excuses nothing is no error.
+- known-words.txt has no labels, so `Review:` there is just the word `Review`. If the file can't be
+  read, it excuses nothing, and is reported as a lesson would be.
+- `preview:` and `retire:` lines are like notes for line numbers, gaps and words.txt.
+- A rest begins after the first `retire:` line in or since the last lesson that taught the word, and
+  "retired in" names that lesson. Only teaching the word in a later lesson ends it.
+- A gap that would still be long without the lessons in which the word rests is reported whole.
+- For `--learned`, a lesson counts once, however many of the word's forms it has.
+- If two reasons apply, known comes before previewed, and retired before learned.
 
 Files
 - A name that begins with `.` or `~`, ends with `~` or is wrapped in `#` is ignored without a word.
@@ -53,10 +73,13 @@ Causes
 - Lessons that come back after a spell without any are compared with the last curriculum that had
   some. If nothing differs, what was marked as new still is. A finding that's new on their return
   has the time of that report. If the watcher has never seen a lesson, the first ones count as added.
-- A gap isn't new if it has only grown between the same two ends, or is what's left of a longer one.
-  Two words that share a form each have their own gaps and causes.
+- An excused finding has no cause, and counts as mended. One that loses its excuse is new, and its
+  cause names what took the excuse away.
+- A gap that was reported isn't new if it has only grown between the same two ends, or is what's left
+  of a longer one. Two words that share a form each have their own gaps and causes.
 - A change is only blamed if it brought a finding about, took away a lesson that taught the word in
-  time, or made a new gap what it is. So one may be named although another was enough by itself.
+  time, took away some of what had excused it, or made a new gap what it is. So one may be named
+  although another was enough by itself.
 - A cause names at least one change that brought the finding about. It needn't name one that only
   mattered because of others, as when a story gains a form just as the list stops linking that form.
 - A lesson that was only renumbered isn't blamed. If several renamings could explain the new order,
@@ -70,10 +93,10 @@ Watching
 - A reshuffle has finished after 10 seconds without a change, unless `--settle` says otherwise. A
   longer pause makes two reshuffles of one, and each is judged.
 - The first report also waits for the quiet period.
-- If a lesson or the list has been written to and is still open, the quiet period begins a minute
-  after that write, even if it or its unit is then renamed. That needs the system to have told of
-  the write, which it doesn't for one made before the file was a lesson, in a folder that has
-  only just arrived, or from another machine.
+- If a lesson, the list or known-words.txt has been written to and is still open, the quiet period
+  begins a minute after that write, even if it or its unit is then renamed. That needs the system to
+  have told of the write, which it doesn't for one made before the file was a lesson, in a folder
+  that has only just arrived, or from another machine.
 - Writing to any other file that's already there holds nothing up.
 - Changes that cause no event, as from another machine on a shared disk, are looked for each minute.
 - If the disk fails or the reports can't be saved, the watcher says so and tries again in 30 seconds.
