@@ -17,7 +17,7 @@ pub type OpenFiles {
 
 pub fn OpenFiles.new() -> OpenFiles { OpenFiles {} }
 
-// Returns how much longer to wait for the lessons and the list.
+// Returns how much longer to wait for the files that are judged.
 pub fn OpenFiles.time_left(edit self, now: MonotonicTime) -> Duration {
   @deadlines.retain((_, deadline) => deadline > now)
   @moving.retain((_, moved) => moved.any((_, deadline) => deadline > now))

@@ -188,8 +188,10 @@ test "a text file beside the units holds nothing up" {
 }
 
 test "a report comes just when it's due, whichever files are written and left open" (seed: u64) {
-  // The first three are judged.
-  paths = ["1/a.txt", "2/b.txt", "word-forms.txt", "log.txt", "1/a.wav", "Drafts/c.txt"]
+  // The first four are judged.
+  paths = [
+    "1/a.txt", "2/b.txt", "word-forms.txt", "known-words.txt", "log.txt", "1/a.wav", "Drafts/c.txt",
+  ]
   io.make_folders("c/Drafts")
   for path in paths { Fs.files["c/{path}"] = [] }
 
@@ -198,15 +200,15 @@ test "a report comes just when it's due, whichever files are written and left op
   writes = List.filled_by(8, at => {
     (
       11s * (at * 4 + rng.below(min(at + 1, 4))),
-      rng.below(if at == 0 { 3 } else { 6 }),
+      rng.below(if at == 0 { 4 } else { 7 }),
       rng.below(2) == 0,
     )
   })
 
-  var quiet_from: [Duration; 3] = [0s; 3]
+  var quiet_from: [Duration; 4] = [0s; 4]
   for (time, which, stays_open) in writes {
     if time > (quiet_from.max() else 0s) + 10s { break }
-    if which < 3 {
+    if which < 4 {
       quiet_from[which] = time + if stays_open { 1m } else { 0s }
     }
   }

@@ -2,6 +2,7 @@
 // files, and it opens their folder just for reading.
 import io
 import system
+import ./known_words
 import ./names
 import ./word_list
 
@@ -18,15 +19,19 @@ pub data Snapshot {
   lessons: List<LessonFile> = [],  // in the order that they're taught
   word_list: Text? = none,
   unread: List<Unread> = [],
-  left_out: List<Text> = [],  // what's neither a unit, a lesson nor the list
+  left_out: List<Text> = [],  // what's neither a unit, a lesson, the list nor the known words
+  known_words: Text? = none,
 }
 
 // Whether a failure says something about the disk or the machine, and nothing about the file.
 pub fn is_outage(reason: system.FsError) -> Bool { reason is :other | :busy | :too_many | :changed }
 
-// Whether a file at this path is a lesson or the list. A snapshot has only the names of the others.
+// Whether a file at this path is a lesson, the list or the known words. A snapshot has only the
+// names of the others.
 pub fn is_judged(path: Str) -> Bool {
-  (unit, some(name)) = path.cut('/') else return path == word_list.file_name
+  (unit, some(name)) =
+    path.cut('/') else return path == word_list.file_name or path == known_words.file_name
+
   names.is_unit(unit) and names.is_text_file(name)
 }
 
@@ -38,6 +43,8 @@ pub fn Snapshot.read(curriculum: Path) -> Snapshot {
   for entry in visible(top, "").sorted_by(entry => names.unit_key(entry.name)) {
     if entry.name == word_list.file_name {
       snapshot.word_list = snapshot.read_text(top, entry.name)
+    } else if entry.name == known_words.file_name {
+      snapshot.known_words = snapshot.read_text(top, entry.name)
     } else if names.is_unit(entry.name) and entry.stat.kind is :folder | :link {
       snapshot.read_unit(top, entry.name)
     } else {
@@ -60,6 +67,7 @@ pub fn Snapshot.looks_like(self, other: Snapshot) -> Bool {
 
   @units == other.units
     and @word_list == other.word_list
+    and @known_words == other.known_words
     and @unread == other.unread
     and @left_out == other.left_out
     and @lessons.size == other.lessons.size

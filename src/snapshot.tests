@@ -9,12 +9,13 @@ fn put(paths: [Str]) {
 
 test "lessons are read in order, and everything else is named or hidden" {
   put(["10/a.txt", "9 b/10.TXT", "9 b/2.txt", "9 b/wolf.png", "9 b/old/1.txt", "9 b/.2.txt"])
-  put(["word-forms.txt", "5.txt", "Drafts/1.txt", ".git/1.txt"])
+  put(["word-forms.txt", "known-words.txt", "5.txt", "Drafts/1.txt", ".git/1.txt"])
   snapshot = Snapshot.read("c")
   expect snapshot.units == ["9 b", "10"]
   expect snapshot.lessons.map(file => file.path) == ["9 b/2.txt", "9 b/10.TXT", "10/a.txt"]
   expect snapshot.lessons[0].text == "text of 9 b/2.txt"
   expect snapshot.word_list == "text of word-forms.txt"
+  expect snapshot.known_words == "text of known-words.txt"
   expect snapshot.left_out == ["5.txt", "9 b/old", "9 b/wolf.png", "Drafts"]
   expect snapshot.unread.is_empty()
 }
