@@ -16,6 +16,7 @@ const usual_gap = 10
 
 data Scan {
   gap: Size = usual_gap,  // report a word that's missing from more lessons in a row than this
+  all: Bool,              // list the excused findings too
 }
 
 data Watching {
@@ -40,7 +41,7 @@ const found_something: u8 = 1
 const could_not_check: u8 = 2
 
 fn scan(curriculum: Path, options: Scan) -> u8 {
-  // It gives the all-clear just when there are lessons, all was read, and nothing was found.
+  // It gives the all-clear just when there are lessons, all was read, and nothing is reported.
   claim if succeeds {
     last Review.of returned judged
       and (result == 0)
@@ -55,7 +56,7 @@ fn scan(curriculum: Path, options: Scan) -> u8 {
   }
 
   review = Review.of(Snapshot.read(curriculum), options.gap)
-  io.write_stdout(reports.all_findings(review))
+  io.write_stdout(reports.all_findings(review, lists_excused: options.all))
   if review.lessons.is_empty() or not review.snapshot.unread.is_empty() { return could_not_check }
   if review.findings.is_empty() { 0 } else { found_something }
 }

@@ -257,6 +257,57 @@ test "an empty lesson is still a lesson" with scenarios {
   expect_run("scan c", files, CommandResult { stdout })
 }
 
+test "a known word is excused as far as teaching it would reach, and still has gaps"
+    with scenarios {
+  files: List<(Str, [u8])> = [
+    ("c/word-forms.txt", "ᎠᎹ, ama\nᎠᎹ, a:ma\n"),
+    ("c/known-words.txt", "ama, Meli edoda # wado\n"),
+    ("c/1 a/1.txt", "ᎠᎹ a:ma\nMeli meli wado edoda\n"),
+    ("c/1 a/2.txt", "teach: edoda\n"),
+    ("c/1 a/3.txt", ""),
+    ("c/1 a/4.txt", ""),
+  ]
+  stdout = """
+    Checked 4 lessons in 1 unit.
+
+    Used before they're taught: 3
+      a:ma in "1 a/1.txt", line 1: never taught
+      meli in "1 a/1.txt", line 2: never taught
+      wado in "1 a/1.txt", line 2: never taught
+
+    Long gaps in practice: 1
+      edoda: missing from the last 2 lessons, after "1 a/2.txt"
+
+    Excused: 3
+      ᎠᎹ in "1 a/1.txt", line 1: never taught (known)
+      Meli in "1 a/1.txt", line 2: never taught (known)
+      edoda in "1 a/1.txt", line 2: not taught until "1 a/2.txt" (known)
+
+    """
+  expect_run("scan c --gap 1 --all", files, CommandResult { exit_code: 1, stdout })
+}
+
+test "known words that can't be read excuse nothing, and the scan ends with 2" with scenarios {
+  files: List<(Str, [u8])> = [
+    ("c/word-forms.txt", "# none yet\n"),
+    ("c/known-words.txt", "Meli\n\0"),
+    ("c/1 a/1.txt", "Meli\n"),
+  ]
+  stdout = """
+    Checked 1 lesson in 1 unit.
+
+    Problems: 1
+      "known-words.txt" can't be read: it isn't saved as UTF-8 text
+
+    Used before they're taught: 1
+      Meli in "1 a/1.txt", line 1: never taught
+
+    Long gaps in practice: 0
+
+    """
+  expect_run("scan c --all", files, CommandResult { exit_code: 2, stdout })
+}
+
 const watch_command = "watch c --reports r"
 
 fn saved(name: Str) -> Text { read_file("r/{name}") else "(missing)" }
@@ -646,5 +697,33 @@ test "after any spell without lessons, the reports are those of a watcher that n
         expect saved(name) == read_file("expected/{name}")
       }
     }
+  })
+}
+
+test "an excused finding is counted, and only listed by --all and in findings.txt" with scenarios {
+  with_curriculum(() => {
+    _ = start_command(watch_command)
+    wait(1m)
+    write_file("c/2 Stories/2 day.txt", "Meli")
+    wait(1m)
+    write_file("c/known-words.txt", "Meli")
+    write_file("c/plan.docx", "")
+    wait(1m)
+    counts = """
+      Checked 4 lessons in 2 units.
+
+      Used before they're taught: 0
+
+      Long gaps in practice: 0
+
+      Excused: 1
+
+      """
+    listed = "  Meli in \"2 Stories/2 day.txt\", line 1: never taught (known)\n"
+    rest = "\nNot checked: 1\n  \"plan.docx\"\n"
+    expect run_command("scan c") == CommandResult { stdout: counts + rest }
+    expect run_command("scan c --all") == CommandResult { stdout: counts + listed + rest }
+    expect saved("findings.txt") == counts + listed + rest
+    expect saved("report.txt") == "2027-03-01 09:02. {counts}{rest}"
   })
 }

@@ -18,8 +18,9 @@ fn section_of(finding: Finding) -> Section {
   }
 }
 
-// Lists everything. With a history's causes, it gives each known one below its finding.
-pub fn all_findings(review: Review, causes: [Cause?] = []) -> Text {
+// Lists every finding that isn't excused, and the others if asked. With a history's causes, it
+// gives each known one below its finding.
+pub fn all_findings(review: Review, lists_excused: Bool, causes: [Cause?] = []) -> Text {
   var out = "{wording.summary(review)}\n"
   add_list(edit out, "Problems", wording.problems(review))
   for section in Section.all {
@@ -33,8 +34,17 @@ pub fn all_findings(review: Review, causes: [Cause?] = []) -> Text {
     }
   }
 
+  add_excused_count(edit out, review)
+  if lists_excused {
+    for each in review.excused { out.add("  {wording.excused(review, each)}\n") }
+  }
+
   add_list(edit out, "Not checked", review.snapshot.left_out.map(name => wording.path(name)))
   out
+}
+
+fn add_excused_count(edit out: Text, review: Review) {
+  if not review.excused.is_empty() { out.add("\nExcused: {review.excused.size}\n") }
 }
 
 fn positions_in(section: Section, review: Review) -> List<Size> {
@@ -55,6 +65,7 @@ pub fn short_report(history: History, time: Str) -> Text {
   var out = "{time}. {wording.summary(review)}\n"
   add_list(edit out, "Problems", wording.problems(review), most_shown)
   for section in Section.all { add_latest(edit out, section, history) }
+  add_excused_count(edit out, review)
   add_list(
     edit out,
     "Not checked",

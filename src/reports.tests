@@ -149,7 +149,8 @@ test "the findings are printed as the files spell them, with the right lessons a
 ) {
   var rng = random.new(seed)
   book = Book.random(edit rng)
-  parts = all_findings(book.reviewed(edit rng)).split_text("\n\n").list().map(part => copy part)
+  parts =
+    all_findings(book.reviewed(edit rng), true).split_text("\n\n").list().map(part => copy part)
   (early, long) = (book.premature_lines(), book.gap_lines())
   expect parts.size == 3 and parts[0] == "Checked 9 lessons in 3 units."
   expect sorted_lines(parts[1]) == early.sorted() + ["Used before they're taught: {early.size}"]

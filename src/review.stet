@@ -1,6 +1,8 @@
 // Judges one snapshot of the curriculum. Every lesson is judged afresh each time, so nothing that
 // depended on a moved lesson can be overlooked.
+import ./excuses { Excuse, Excuser }
 import ./gaps { Gap, Stretch, is_long_gap, is_taught_by }
+import ./known_words
 import ./lessons { Lesson }
 import ./premature { Premature, covers, is_first_teacher, is_premature }
 import ./snapshot { Snapshot }
@@ -10,21 +12,34 @@ import ./word_list { Word, WordList, are_lines, is_word }
 
 pub type Finding = premature(Premature) | gap(Gap)
 
+pub data Excused { finding: Finding, reason: Excuse }
+
 pub type Review {
   pub readonly snapshot: Snapshot,
   pub readonly longest_gap: Size,  // how many lessons in a row may go without a word
   pub readonly lessons: List<Lesson>,
   pub readonly list: WordList,
+  pub readonly known: Set<Text>,
   pub readonly usage: Usage,
-  // The premature words in the order of their lessons, and then the gaps from the longest down.
-  pub readonly findings: List<Finding>,
+  // Both have the premature words in the order of their lessons, and then the gaps from the longest
+  // down.
+  pub readonly findings: List<Finding>,  // those that aren't excused
+  pub readonly excused: List<Excused>,
 }
   claim @usage.is_of(@lessons)
-  // The findings are exactly the premature uses and the long gaps, each once.
+  // The reported and the excused together are exactly the premature uses and the long gaps.
   claim every finding: Finding {
-    @findings.has(finding) == is_true(finding, @lessons, @list.words, @longest_gap)
+    (@findings.has(finding) or is_excused(@excused, finding))
+      == is_true(finding, @lessons, @list.words, @longest_gap)
   }
+  // None is given twice.
   claim @findings.all_distinct(finding => finding)
+  claim @excused.all_distinct(each => each.finding)
+  claim every each in @excused { not @findings.has(each.finding) }
+
+spec fn is_excused(excused: [Excused], finding: Finding) -> Bool {
+  any each in excused { each.finding == finding }
+}
 
 spec fn is_true(finding: Finding, all: [Lesson], words: [Word], longest_gap: Int) -> Bool {
   match finding {
@@ -49,9 +64,28 @@ pub fn Review.of(take snapshot: Snapshot, longest_gap: Size) -> Review {
 
   parsed = snapshot.lessons.map(file => Lesson.parse(file.path, file.text else ""))
   list = WordList.parse(snapshot.word_list else "")
+  known = known_words.parse(snapshot.known_words else "")
   index = Usage.of(parsed)
-  findings = findings_of(parsed, list, index, longest_gap)
-  Review { snapshot, longest_gap, lessons: parsed, list, usage: index, findings }
+  (findings, excused) =
+    set_apart(findings_of(parsed, list, index, longest_gap), Excuser.of(list, known))
+  Review { snapshot, longest_gap, lessons: parsed, list, known, usage: index, findings, excused }
+}
+
+fn set_apart(take all: List<Finding>, excuser: Excuser) -> (List<Finding>, List<Excused>) {
+  var reported = List<Finding>(), excused = List<Excused>()
+  for finding in take all {
+    excuse = match finding {
+      :premature(early) => excuser.for_use(early)
+      :gap(_) => none
+    }
+
+    match excuse {
+      some(reason) => excused.push(Excused { finding, reason })
+      none => reported.push(finding)
+    }
+  }
+
+  (reported, excused)
 }
 
 fn findings_of(all: [Lesson], list: WordList, index: Usage, longest_gap: Size) -> List<Finding> {
@@ -68,10 +102,12 @@ fn findings_of(all: [Lesson], list: WordList, index: Usage, longest_gap: Size) -
   too_soon.map(early => Finding.premature(early)) + long.map(gap => Finding.gap(gap))
 }
 
-// If no word is reported as premature, the children have been taught every word that they meet.
+// If no word is reported or excused as premature, the children have been taught every word that
+// they meet.
 pub proof fn no_report_means_no_surprise(review: Review, at: Size, form: Text) {
   require at < review.lessons.size and review.lessons[at].forms.has(form)
   require every finding in review.findings { finding is not :premature(_) }
+  require every each in review.excused { each.finding is not :premature(_) }
 
   claim is_taught_by(review.lessons, [form], at)
     or any word in review.list.words { word.has(form) and is_taught_by(review.lessons, word, at) }

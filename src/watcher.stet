@@ -127,6 +127,7 @@ fn publish(folder: Path, history: History, report: Str, edit lock: io.Lock?) {
   // This comes first, so that a cause that anyone has been shown is never forgotten.
   io.save("{folder}/{memory.file_name}", memory.encode(history))
   io.save("{folder}/words.txt", reports.word_index(history.review))
-  io.save("{folder}/{reports.findings_file}", reports.all_findings(history.review, history.causes))
+  findings = reports.all_findings(history.review, lists_excused: true, causes: history.causes)
+  io.save("{folder}/{reports.findings_file}", findings)
   io.save("{folder}/report.txt", report)
 }

@@ -205,6 +205,11 @@ pub fn WordList.links(self, a: Str, b: Str) -> Bool {
   a == b or @positions_of(a).any(at => @positions_of(b).has(at))
 }
 
+// Returns these forms, and every form that's linked to one of them.
+pub fn WordList.reach(self, forms: Set<Text>) -> Set<Text> {
+  Set.of(@words_with(forms.keys()).join([]))
+}
+
 // Two forms are linked just when one line of the file has both.
 // - Cutting the file into lines, and telling whether an entry is one form, are only tested.
 pub proof fn only_a_line_links(text: Str, a: Str, b: Str) {

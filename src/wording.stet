@@ -1,7 +1,7 @@
 // How findings and problems are put into words.
 import printf
 import ./names
-import ./review { Finding, Review }
+import ./review { Excused, Finding, Review }
 import ./word_list { Word }
 
 // A file's name may have a line break or a terminal's escape in it.
@@ -41,6 +41,14 @@ pub fn finding(review: Review, found: Finding) -> Text {
       }
     }
   }
+}
+
+pub fn excused(review: Review, each: Excused) -> Text {
+  reason = match each.reason {
+    :known => "known"
+  }
+
+  "{finding(review, each.finding)} ({reason})"
 }
 
 // Returns what may have made the findings wrong or incomplete.
