@@ -7,7 +7,7 @@ import ./reshuffles { Card, Fault, Hole, Shelf, continues, was_word }
 import ./samples { random_lines, some_forms }
 
 // These name lessons by id.
-type Step = added(Int) | removed(Int) | edited(Int) | moved(Int) | list_edited
+type Step = added(Int) | removed(Int) | edited(Int) | moved(Int) | list_edited | known_edited
 
 data Reshuffle { before: Shelf, after: Shelf, stayed: List<Int>, old_faults: List<Fault> }
 
@@ -29,11 +29,13 @@ fn Reshuffle.step(self, change: Change) -> Step {
     :edited(at) => :edited(@after.cards[at].id)
     :moved(at) => :moved(@after.cards[at].id)
     :list_edited => :list_edited
+    :known_edited => :known_edited
   }
 }
 
 fn Reshuffle.steps(self) -> List<Step> {
   var all: List<Step> = if @before.lines == @after.lines { [] } else { [:list_edited] }
+  if @before.known != @after.known { all.push(:known_edited) }
   for card in @before.cards {
     if @after.position(card.id) is none { all.push(:removed(card.id)) }
   }
@@ -100,6 +102,7 @@ fn Reshuffle.replay(self, steps: [Step], arrivals_first: Size) -> Shelf {
     ..@before,
     cards,
     lines: if steps.has(:list_edited) { @after.lines } else { @before.lines },
+    known: if steps.has(:known_edited) { @after.known } else { @before.known },
   }
 }
 
@@ -125,6 +128,16 @@ fn timely_teachers(shelf: Shelf, id: Int, form: Text) -> List<Int>? {
   teachers_of(shelf, form).filter(teacher => shelf.cards[..at + 1].any(card => card.id == teacher))
 }
 
+// Returns the reasons that would excuse a premature use of the form.
+fn use_excuses(shelf: Shelf, form: Text) -> List<Text> {
+  linked = shelf.words().filter(word => word.has(form)).join([])
+  if linked.any(other => shelf.known.has(other)) { ["known"] } else { [] }
+}
+
+fn is_reported(shelf: Shelf, id: Int, form: Text) -> Bool {
+  timely_teachers(shelf, id, form)?.size == 0 and use_excuses(shelf, form).is_empty()
+}
+
 // Returns the long gap that begins after a lesson, if there is one.
 fn hole_after(shelf: Shelf, word: List<Text>, id: Int) -> Hole? {
   at = try shelf.position(id)
@@ -139,15 +152,18 @@ fn hole_after(shelf: Shelf, word: List<Text>, id: Int) -> Hole? {
 }
 
 // How much of the finding there would be if only these changes had been made. A use scores for
-// being there, and for each old teacher that no longer teaches it in time. A gap scores for each
-// lesson and each end that it has in common with the one found, and for being new.
+// being there, for each old teacher that no longer teaches it in time, and for each old excuse that
+// it no longer has. A gap scores for each lesson and each end that it has in common with the one
+// found, and for being new.
 fn Reshuffle.extent(self, steps: [Step], reading: Reading, fault: Fault) -> Int {
   shelf = @replay(steps, reading.arrivals_first)
   match fault {
     :early(id, form) => {
       teachers = timely_teachers(shelf, id, form) else return 0
       old_teachers = teachers_of(@before, form)
-      1 + old_teachers.count(teacher => not teachers.has(teacher))
+      1
+        + old_teachers.count(teacher => not teachers.has(teacher))
+        + use_excuses(@before, form).count(excuse => not use_excuses(shelf, form).has(excuse))
     }
     :hole(hole) => shelf.cards
         .filter_map(
@@ -204,8 +220,8 @@ fn Reshuffle.account_for(self, blamed: [Step], fault: Fault) -> Bool {
   rest = @steps().filter(step => not blamed.has(step))
   @readings(fault).any(reading => {
     if fault is :early(id, form) {
-      return timely_teachers(@replay(blamed, reading.arrivals_first), id, form)?.size == 0
-        or timely_teachers(@replay(rest, reading.arrivals_first), id, form)?.size != 0
+      return is_reported(@replay(blamed, reading.arrivals_first), id, form)
+        or not is_reported(@replay(rest, reading.arrivals_first), id, form)
     }
 
     @extent(blamed, reading, fault) > @extent([], reading, fault)
@@ -254,7 +270,15 @@ fn Reshuffle.took_a_teacher(self, step: Step, id: Int, form: Text) -> Bool {
   })
 }
 
-test "each change that it took to leave a word without its teacher is blamed" (seed: u64) {
+// Whether, but for this change, the use would still have an excuse that it had.
+fn Reshuffle.took_an_excuse(self, step: Step, form: Text) -> Bool {
+  shelf = @replay(@steps().filter(other => other != step), 0)
+  use_excuses(@before, form).any(excuse => use_excuses(shelf, form).has(excuse))
+}
+
+test "each change that it took to leave a word without its teacher or excuse is blamed" (
+  seed: u64,
+) {
   var rng = random.new(seed)
   for _ in 0..5 {
     // The list and a lesson seldom change together by chance.
@@ -262,6 +286,7 @@ test "each change that it took to leave a word without its teacher is blamed" (s
     var next = shelf.reshuffled(edit rng)
     if rng.below(2) == 0 {
       next.lines = random_lines(edit rng)
+      next.known = some_forms(edit rng, 8)
       for edit card in next.cards[..min(2, next.cards.size)] {
         card.draft.taught = some_forms(edit rng, 3)
       }
@@ -277,6 +302,7 @@ test "each change that it took to leave a word without its teacher is blamed" (s
       blamed = causes.map(change => reshuffle.step(change))
       unnamed = reshuffle.steps().filter(step => not blamed.has(step))
       expect unnamed.filter(step => reshuffle.took_a_teacher(step, id, form)) == []
+      expect unnamed.filter(step => reshuffle.took_an_excuse(step, form)) == []
     }
   }
 }

@@ -15,7 +15,7 @@ pub type Comparison {
   before: read Review,
   after: read Review,
   changes: read Changes,
-  // The positions of the earlier findings.
+  // The positions of the earlier findings. One that was excused isn't here, as it counts as mended.
   old_premature: Map<(Size, Text), Size>,
   old_gaps: Map<Word, List<(Stretch, Size)>>,
 }
@@ -44,7 +44,8 @@ pub fn Comparison.of(before: Review, after: Review, changes: Changes) -> Compari
 }
 
 pub fn Comparison.origin(self, finding: Finding) -> Origin {
-  // A premature use is old just when the same lesson had it before, and it's then given that one.
+  // A premature use is old just when it was reported for the same lesson before, and it's then
+  // given that one.
   claim if finding is :premature(early) {
     match result {
       :carried_over(index) =>
@@ -72,7 +73,8 @@ pub fn Comparison.origin(self, finding: Finding) -> Origin {
   }
 }
 
-// The form may be new to the lesson, and each lesson that had taught it in time no longer does.
+// The form may be new to the lesson, each lesson that had taught it in time no longer does, and any
+// excuse that it had is gone.
 fn Comparison.premature_causes(self, early: Premature) -> List<Change> {
   var causes = List<Change>()
   was = @changes.was_at[early.lesson]
@@ -89,7 +91,26 @@ fn Comparison.premature_causes(self, early: Premature) -> List<Change> {
     if teacher <= reach { causes.append(@why_not_taught(teacher, linked, early)) }
   }
 
+  causes.append(@why_not_excused(early.form, linked, @before.known, @after.known, :known_edited))
   causes
+}
+
+// Some text used to excuse the forms in `had`, and now has those in `has`. If that had reached the
+// premature form, returns the text's edit, the list's or both.
+fn Comparison.why_not_excused(
+  self,
+  form: Text,
+  linked: [Text],
+  had: Set<Text>,
+  has: Set<Text>,
+  text_edited: Change,
+) -> List<Change> {
+  if not linked.any(other => had.has(other)) { return [] }
+  if not linked.any(other => has.has(other)) { return [text_edited] }
+
+  // The old list would still do. If the old text would too, it took both edits.
+  needed_text = @after.list.words_with([form]).any(word => word.any(other => had.has(other)))
+  if needed_text { [text_edited, :list_edited] } else { [:list_edited] }
 }
 
 // `linked` has every form that the earlier list linked to the premature one.

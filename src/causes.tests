@@ -17,6 +17,7 @@ fn explained(before: [Str], after: [Str], old_list: Str = "", list: Str = "") ->
           :edited(at) => "edited {later.lessons[at].path}"
           :moved(at) => "moved {later.lessons[at].path}"
           :list_edited => "list"
+          :known_edited => "known"
         })
         .join(" and ")
     })
@@ -188,6 +189,7 @@ fn named(change: Change, before: Review, after: Review) -> Text {
     :edited(at) => "rewrite {after.snapshot.lessons[at].inode}"
     :moved(at) => "move {after.snapshot.lessons[at].inode}"
     :list_edited => "edit_list"
+    :known_edited => "edit_known"
   }
 }
 

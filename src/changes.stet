@@ -5,7 +5,13 @@ import ./review { Review }
 import ./snapshot { LessonFile }
 
 // A removed lesson is named by its earlier position, and the others by their present ones.
-pub type Change = added(Size) | removed(Size) | edited(Size) | moved(Size) | list_edited
+pub type Change =
+  | added(Size)
+  | removed(Size)
+  | edited(Size)
+  | moved(Size)
+  | list_edited
+  | known_edited
 
 pub type Changes {
   pub readonly was_at: List<Size?>,  // for each present lesson, where it was

@@ -90,6 +90,20 @@ test "a list that has gone is said to have been taken out" {
   expect history.next(unlisted, "").causes[0]?.changes == `"word-forms.txt" was taken out`
 }
 
+test "a word that's no longer known is new, and its cause says what became of the file" {
+  history = History.begin(reviewed(["1/a=Meli"], "ᎺᎵ, Meli", known: "ᎺᎵ"))
+  start = history.review.snapshot
+  unread = [Unread { path: "known-words.txt", reason: "access is denied" }]
+  (changed, expected) = each(
+    (Snapshot { ..start, known_words: "" }, `"known-words.txt" was edited`),
+    (Snapshot { ..start, known_words: none }, `"known-words.txt" was taken out`),
+    (Snapshot { ..start, known_words: none, unread }, `"known-words.txt" can no longer be read`),
+    (Snapshot { ..start, word_list: "" }, `"word-forms.txt" was edited`),
+    (Snapshot { ..start, word_list: "", known_words: "" }, `"known-words.txt" was edited`),
+  )
+  expect history.next(changed, "now").causes == [Cause { round: 1, time: "now", changes: expected }]
+}
+
 test "over many reshuffles and restarts, each finding keeps its own cause" (seed: u64) {
   var rng = random.new(seed)
   var shelf = Shelf.random(edit rng)

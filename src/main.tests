@@ -727,3 +727,21 @@ test "an excused finding is counted, and only listed by --all and in findings.tx
     expect saved("report.txt") == "2027-03-01 09:02. {counts}{rest}"
   })
 }
+
+test "a finding that was excused meanwhile doesn't get its old cause back" with scenarios {
+  with_curriculum(() => {
+    running = start_command(watch_command)
+    wait(1m)
+    write_file("c/2 Stories/2 day.txt", "Meli")
+    wait(1m)
+    write_file("c/known-words.txt", "Meli")
+    wait(1m)
+    is_stopped = each(false, true)
+    if is_stopped { stop(running) }
+    write_file("c/known-words.txt", "# Meli")
+    if is_stopped { _ = start_command(watch_command) }
+    wait(1m)
+    expect saved("report.txt").contains(`New, because "known-words.txt" was edited:`)
+    expect not saved("report.txt").contains("Excused")
+  })
+}

@@ -1,5 +1,6 @@
 // Puts changes into words. What happened to a whole unit is told once, and not for each lesson.
 import ./changes { Change, Changes }
+import ./known_words
 import ./review { Review }
 import ./word_list
 import ./wording
@@ -64,7 +65,7 @@ fn Narrator.for_whole_unit(self, change: Change) -> Change {
     :added(at) => :added(@arrived_with.get(at) else at)
     :moved(at) => :moved(@arrived_with.get(at) else at)
     :removed(was) => :removed(@removed_with.get(was) else was)
-    :edited(_) | :list_edited => change
+    :edited(_) | :list_edited | :known_edited => change
   }
 }
 
@@ -82,6 +83,7 @@ fn Narrator.describe(self, change: Change) -> Text {
     }
     :edited(at) => @edited(@after.lessons[at].path, @after.snapshot.lessons[at].text)
     :list_edited => @edited(word_list.file_name, @after.snapshot.word_list)
+    :known_edited => @edited(known_words.file_name, @after.snapshot.known_words)
   }
 }
 

@@ -9,12 +9,19 @@ pub data Card { id: Int, name: Int, draft: Draft }
 pub data Shelf {
   cards: List<Card>,
   lines: List<List<Text>>,
+  known: List<Text>,
   longest_gap: Size,
   last_number: Int = 0,
 }
 
 pub fn Shelf.random(edit rng: random.Rng) -> Shelf {
-  var shelf = Shelf { cards: [], lines: random_lines(edit rng), longest_gap: rng.below(3) }
+  var shelf = Shelf {
+    cards: [],
+    lines: random_lines(edit rng),
+    known: some_forms(edit rng, 8),
+    longest_gap: rng.below(3),
+  }
+
   for _ in 0..rng.below(12) { shelf.add(edit rng) }
   shelf
 }
@@ -49,7 +56,7 @@ pub fn Shelf.reshuffled(self, edit rng: random.Rng) -> Shelf {
   var next = copy self
   for _ in 0..rng.below(5) {
     at = rng.below(max(next.cards.size, 1))
-    match if next.cards.is_empty() { 0 } else { rng.below(12) } {
+    match if next.cards.is_empty() { 0 } else { rng.below(13) } {
       0 | 1 => next.add(edit rng)
       2 | 3 => next.cards.remove(at)
       4 => next.cards[at].draft = Draft.random(edit rng)
@@ -57,6 +64,7 @@ pub fn Shelf.reshuffled(self, edit rng: random.Rng) -> Shelf {
       6 => toggle(edit next.cards[at].draft.practiced, edit rng)
       7 | 8 => next.drag(at, 1, edit rng)
       9 => next.drag(at, 4, edit rng)
+      10 => toggle(edit next.known, edit rng)
       else => next.edit_list(edit rng)
     }
   }
@@ -83,7 +91,7 @@ fn Shelf.edit_list(edit self, edit rng: random.Rng) {
 pub fn Shelf.review(self) -> Review {
   files =
     @cards.map(card => "1/{card.name}@{card.id}={card.draft.text()}\nteach: v w x y z #{card.id}")
-  reviewed(files.map(file => file[..]), list_text(@lines), @longest_gap)
+  reviewed(files.map(file => file[..]), list_text(@lines), @longest_gap, @known.join(" "))
 }
 
 pub fn Shelf.position(self, id: Int) -> Size? { @cards.find_where(card => card.id == id) }

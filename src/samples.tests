@@ -6,8 +6,8 @@ import ./snapshot { LessonFile, Snapshot }
 
 // Each file is written as PATH=TEXT, or as PATH@INODE=TEXT, and they're given in order. Without an
 // inode, a file's is made from its path.
-pub fn reviewed(files: [Str], list: Str = "", longest_gap: Size = 100) -> Review {
-  var snapshot = Snapshot { word_list: list }
+pub fn reviewed(files: [Str], list: Str = "", longest_gap: Size = 100, known: Str = "") -> Review {
+  var snapshot = Snapshot { word_list: list, known_words: known }
   for file in files {
     (name, some(text)) = file.cut('=') else panic("a file needs a text")
     (path, number) = name.cut('@')
