@@ -128,14 +128,21 @@ fn timely_teachers(shelf: Shelf, id: Int, form: Text) -> List<Int>? {
   teachers_of(shelf, form).filter(teacher => shelf.cards[..at + 1].any(card => card.id == teacher))
 }
 
-// Returns the reasons that would excuse a premature use of the form.
-fn use_excuses(shelf: Shelf, form: Text) -> List<Text> {
+// Returns the reasons that would excuse a premature use of the form in a lesson.
+fn use_excuses(shelf: Shelf, id: Int, form: Text) -> List<Text> {
   linked = shelf.words().filter(word => word.has(form)).join([])
-  if linked.any(other => shelf.known.has(other)) { ["known"] } else { [] }
+  var reasons = List<Text>()
+  if linked.any(other => shelf.known.has(other)) { reasons.push("known") }
+  if shelf.position(id) is some(at)
+      and shelf.cards[at].draft.previewed.any(other => linked.has(other)) {
+    reasons.push("previewed")
+  }
+
+  reasons
 }
 
 fn is_reported(shelf: Shelf, id: Int, form: Text) -> Bool {
-  timely_teachers(shelf, id, form)?.size == 0 and use_excuses(shelf, form).is_empty()
+  timely_teachers(shelf, id, form)?.size == 0 and use_excuses(shelf, id, form).is_empty()
 }
 
 // Returns the long gap that begins after a lesson, if there is one.
@@ -163,7 +170,8 @@ fn Reshuffle.extent(self, steps: [Step], reading: Reading, fault: Fault) -> Int 
       old_teachers = teachers_of(@before, form)
       1
         + old_teachers.count(teacher => not teachers.has(teacher))
-        + use_excuses(@before, form).count(excuse => not use_excuses(shelf, form).has(excuse))
+        + use_excuses(@before, id, form)
+          .count(excuse => not use_excuses(shelf, id, form).has(excuse))
     }
     :hole(hole) => shelf.cards
         .filter_map(
@@ -271,9 +279,9 @@ fn Reshuffle.took_a_teacher(self, step: Step, id: Int, form: Text) -> Bool {
 }
 
 // Whether, but for this change, the use would still have an excuse that it had.
-fn Reshuffle.took_an_excuse(self, step: Step, form: Text) -> Bool {
+fn Reshuffle.took_an_excuse(self, step: Step, id: Int, form: Text) -> Bool {
   shelf = @replay(@steps().filter(other => other != step), 0)
-  use_excuses(@before, form).any(excuse => use_excuses(shelf, form).has(excuse))
+  use_excuses(@before, id, form).any(excuse => use_excuses(shelf, id, form).has(excuse))
 }
 
 test "each change that it took to leave a word without its teacher or excuse is blamed" (
@@ -289,6 +297,7 @@ test "each change that it took to leave a word without its teacher or excuse is 
       next.known = some_forms(edit rng, 8)
       for edit card in next.cards[..min(2, next.cards.size)] {
         card.draft.taught = some_forms(edit rng, 3)
+        card.draft.previewed = some_forms(edit rng, 8)
       }
     }
 
@@ -302,7 +311,7 @@ test "each change that it took to leave a word without its teacher or excuse is 
       blamed = causes.map(change => reshuffle.step(change))
       unnamed = reshuffle.steps().filter(step => not blamed.has(step))
       expect unnamed.filter(step => reshuffle.took_a_teacher(step, id, form)) == []
-      expect unnamed.filter(step => reshuffle.took_an_excuse(step, form)) == []
+      expect unnamed.filter(step => reshuffle.took_an_excuse(step, id, form)) == []
     }
   }
 }

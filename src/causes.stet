@@ -92,6 +92,11 @@ fn Comparison.premature_causes(self, early: Premature) -> List<Change> {
   }
 
   causes.append(@why_not_excused(early.form, linked, @before.known, @after.known, :known_edited))
+  if was is some(old_at) {
+    (had, has) = (@before.lessons[old_at].previewed, @after.lessons[early.lesson].previewed)
+    causes.append(@why_not_excused(early.form, linked, had, has, :edited(early.lesson)))
+  }
+
   causes
 }
 

@@ -75,6 +75,13 @@ test "a finding isn't new because its lesson was renamed or edited" {
   expect explained(["1/a@1=x y"], ["2/b@1=\n\ny x z"]) == "old; old; edited 2/b"
 }
 
+test "a use that's no longer previewed is blamed on its lesson, the list or both" {
+  start = ["1/a=preview: a\nb"]
+  expect explained(start, ["1/a=b"], "a, b", "a, b") == "edited 1/a"
+  expect explained(start, start, "a, b", "") == "list"
+  expect explained(["1/a=preview: b\nb"], start, "a, b", "") == "edited 1/a and list"
+}
+
 const steady: List<Str> = ["1/b=teach: a", "1/d=#1", "1/f=a", "1/h=#2", "1/j=#3", "1/l=a."]
 
 test "each way of opening a gap is named" {

@@ -30,33 +30,45 @@ pub spec fn Mention.is_in(self, role: Role?) -> Bool {
 pub data Lesson {
   path: Text,                 // the unit's folder, a slash and the file's name
   forms: Map<Text, Mention>,  // in the order that they first appear
+  // The children don't meet a form in the line that previews it, so that doesn't put it in `forms`.
+  previewed: Set<Text>,
 }
 
 pub fn Lesson.parse(path: Str, text: Str) -> Lesson {
-  var forms = Map<Text, Mention>()
+  var lesson = Lesson { path, forms: Map(), previewed: Set() }
   for index, line in spelling.lines_without_notes(text) {
-    (role, words) = split_label(line)
+    (label, words) = split_label(line)
     for form in spelling.forms_in(words) {
-      edit mention = forms.get_or_insert(form, Mention { line: index + 1 })
-      match role {
-        :taught => mention.is_taught = true
-        :practiced => mention.is_practiced = true
-        :reviewed => mention.is_reviewed = true
+      match label {
+        :uses(role) => lesson.mention(form, role, index + 1)
+        :previews => lesson.previewed.add(form)
       }
     }
   }
 
-  Lesson { path, forms }
+  lesson
 }
 
+fn Lesson.mention(edit self, form: Str, role: Role, line: Int) {
+  edit mention = @forms.get_or_insert(form, Mention { line })
+  match role {
+    :taught => mention.is_taught = true
+    :practiced => mention.is_practiced = true
+    :reviewed => mention.is_reviewed = true
+  }
+}
+
+type Label = uses(Role) | previews
+
 // Returns what a line does with its words, and the line without the label that says so.
-fn split_label(line: Str) -> (Role, Str) {
-  (label, some(words)) = line.cut(':') else return (:practiced, line)
+fn split_label(line: Str) -> (Label, Str) {
+  (label, some(words)) = line.cut(':') else return (:uses(:practiced), line)
   match unicode.trim(label).lower_ascii() {
-    "teach" => (:taught, words)
-    "practice" => (:practiced, words)
-    "review" => (:reviewed, words)
-    else => (:practiced, line)
+    "teach" => (:uses(:taught), words)
+    "practice" => (:uses(:practiced), words)
+    "review" => (:uses(:reviewed), words)
+    "preview" => (:previews, words)
+    else => (:uses(:practiced), line)
   }
 }
 

@@ -308,6 +308,31 @@ test "known words that can't be read excuse nothing, and the scan ends with 2" w
   expect_run("scan c --all", files, CommandResult { exit_code: 2, stdout })
 }
 
+test "a preview excuses its words anywhere in its lesson, and in no other" with scenarios {
+  files: List<(Str, [u8])> = [
+    ("c/word-forms.txt", "ᏩᏯ, waya\n"),
+    ("c/known-words.txt", "Meli\n"),
+    ("c/1 a/1.txt", "preview: Meli, yona\nwaya Meli\n PREVIEW : ᏩᏯ\n"),
+    ("c/1 a/2.txt", "waya yona\n"),
+    ("c/1 a/3.txt", "teach: ᏩᏯ\n"),
+  ]
+  stdout = """
+    Checked 3 lessons in 1 unit.
+
+    Used before they're taught: 2
+      waya in "1 a/2.txt", line 1: not taught until "1 a/3.txt"
+      yona in "1 a/2.txt", line 1: never taught
+
+    Long gaps in practice: 0
+
+    Excused: 2
+      waya in "1 a/1.txt", line 2: not taught until "1 a/3.txt" (previewed)
+      Meli in "1 a/1.txt", line 2: never taught (known)
+
+    """
+  expect_run("scan c --all", files, CommandResult { exit_code: 1, stdout })
+}
+
 const watch_command = "watch c --reports r"
 
 fn saved(name: Str) -> Text { read_file("r/{name}") else "(missing)" }
@@ -638,7 +663,7 @@ test "after several writers at once, the settled findings are a fresh scan's" (s
     running = start_command("{watch_command} --gap 1")
     _ = tasks.map(seeds, seed => meddle(seed))
     wait(11s)
-    expect without_causes(saved("findings.txt")) == run_command("scan c --gap 1").stdout
+    expect without_causes(saved("findings.txt")) == run_command("scan c --gap 1 --all").stdout
     expect running.exit_code() is none
   })
 }
@@ -681,7 +706,7 @@ test "after any spell without lessons, the reports are those of a watcher that n
         }
 
         wait(1m)
-        expect saved("findings.txt") == run_command("scan c --gap 1").stdout
+        expect saved("findings.txt") == run_command("scan c --gap 1 --all").stdout
       }
 
       // The lessons may come back changed.

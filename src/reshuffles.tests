@@ -56,7 +56,7 @@ pub fn Shelf.reshuffled(self, edit rng: random.Rng) -> Shelf {
   var next = copy self
   for _ in 0..rng.below(5) {
     at = rng.below(max(next.cards.size, 1))
-    match if next.cards.is_empty() { 0 } else { rng.below(13) } {
+    match if next.cards.is_empty() { 0 } else { rng.below(14) } {
       0 | 1 => next.add(edit rng)
       2 | 3 => next.cards.remove(at)
       4 => next.cards[at].draft = Draft.random(edit rng)
@@ -65,6 +65,7 @@ pub fn Shelf.reshuffled(self, edit rng: random.Rng) -> Shelf {
       7 | 8 => next.drag(at, 1, edit rng)
       9 => next.drag(at, 4, edit rng)
       10 => toggle(edit next.known, edit rng)
+      11 => toggle(edit next.cards[at].draft.previewed, edit rng)
       else => next.edit_list(edit rng)
     }
   }

@@ -67,7 +67,7 @@ pub fn Review.of(take snapshot: Snapshot, longest_gap: Size) -> Review {
   known = known_words.parse(snapshot.known_words else "")
   index = Usage.of(parsed)
   (findings, excused) =
-    set_apart(findings_of(parsed, list, index, longest_gap), Excuser.of(list, known))
+    set_apart(findings_of(parsed, list, index, longest_gap), Excuser.of(parsed, list, known))
   Review { snapshot, longest_gap, lessons: parsed, list, known, usage: index, findings, excused }
 }
 

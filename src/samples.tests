@@ -31,18 +31,29 @@ pub fn some_forms(edit rng: random.Rng, one_in: Int) -> List<Text> {
   picked
 }
 
-pub data Draft { taught: List<Text>, practiced: List<Text>, reviewed: List<Text> }
+pub data Draft {
+  taught: List<Text>,
+  practiced: List<Text>,
+  reviewed: List<Text>,
+  previewed: List<Text> = [],
+}
 
 pub fn Draft.random(edit rng: random.Rng) -> Draft {
   Draft {
     taught: some_forms(edit rng, 7),
     practiced: some_forms(edit rng, 6),
     reviewed: some_forms(edit rng, 15),
+    previewed: some_forms(edit rng, 8),
   }
 }
 
 pub fn Draft.text(self) -> Text {
-  "{@practiced.join(" ")}\nteach: {@taught.join(", ")}\nreview: {@reviewed.join(" ")}"
+  """
+    {@practiced.join(" ")}
+    teach: {@taught.join(", ")}
+    review: {@reviewed.join(" ")}
+    preview: {@previewed.join(" ")}
+    """
 }
 
 pub fn random_lines(edit rng: random.Rng) -> List<List<Text>> {

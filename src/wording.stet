@@ -46,6 +46,7 @@ pub fn finding(review: Review, found: Finding) -> Text {
 pub fn excused(review: Review, each: Excused) -> Text {
   reason = match each.reason {
     :known => "known"
+    :previewed => "previewed"
   }
 
   "{finding(review, each.finding)} ({reason})"
