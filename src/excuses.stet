@@ -1,18 +1,33 @@
 // Tells which findings the teachers mean to live with, and why.
+import ./gaps { Gap }
 import ./lessons { Lesson }
 import ./premature { Premature }
-import ./word_list { WordList }
+import ./timeline { Timeline }
+import ./usage { Usage }
+import ./word_list { Word, WordList }
 
-pub type Excuse = known | previewed
+// `retired` has the lesson whose line began the rest.
+pub type Excuse = known | previewed | retired(Size)
 
 pub type Excuser {
+  usage: read Usage,
+  longest_gap: Size,
   // These have every form that the list links to theirs too.
   known: Set<Text>,
-  previewed: List<Set<Text>>,  // for each lesson
+  previewed: List<Set<Text>>,              // for each lesson
+  timelines: Map<Word, Timeline> = Map(),  // A word may have hundreds of gaps.
 }
 
-pub fn Excuser.of(lessons: [Lesson], list: WordList, known: Set<Text>) -> Excuser {
+pub fn Excuser.of(
+  lessons: [Lesson],
+  list: WordList,
+  known: Set<Text>,
+  usage: Usage,
+  longest_gap: Size,
+) -> Excuser {
   Excuser {
+    usage,
+    longest_gap,
     known: list.reach(known),
     previewed: lessons.map(lesson => list.reach(lesson.previewed)),
   }
@@ -21,4 +36,9 @@ pub fn Excuser.of(lessons: [Lesson], list: WordList, known: Set<Text>) -> Excuse
 pub fn Excuser.for_use(self, early: Premature) -> Excuse? {
   if @known.has(early.form) { return :known }
   if @previewed[early.lesson].has(early.form) { :previewed } else { none }
+}
+
+pub fn Excuser.for_gap(edit self, gap: Gap) -> Excuse? {
+  timeline = @timelines.get_or_insert_by(gap.word, () => Timeline.of(gap.word, @usage))
+  :retired(try timeline.retirements(gap.stretch.after, @longest_gap).first())
 }

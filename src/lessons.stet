@@ -30,18 +30,21 @@ pub spec fn Mention.is_in(self, role: Role?) -> Bool {
 pub data Lesson {
   path: Text,                 // the unit's folder, a slash and the file's name
   forms: Map<Text, Mention>,  // in the order that they first appear
-  // The children don't meet a form in the line that previews it, so that doesn't put it in `forms`.
+  // The children don't meet a form in a line that previews or retires it, so it needn't be in
+  // `forms`.
   previewed: Set<Text>,
+  retired: Set<Text>,
 }
 
 pub fn Lesson.parse(path: Str, text: Str) -> Lesson {
-  var lesson = Lesson { path, forms: Map(), previewed: Set() }
+  var lesson = Lesson { path, forms: Map(), previewed: Set(), retired: Set() }
   for index, line in spelling.lines_without_notes(text) {
     (label, words) = split_label(line)
     for form in spelling.forms_in(words) {
       match label {
         :uses(role) => lesson.mention(form, role, index + 1)
         :previews => lesson.previewed.add(form)
+        :retires => lesson.retired.add(form)
       }
     }
   }
@@ -58,7 +61,7 @@ fn Lesson.mention(edit self, form: Str, role: Role, line: Int) {
   }
 }
 
-type Label = uses(Role) | previews
+type Label = uses(Role) | previews | retires
 
 // Returns what a line does with its words, and the line without the label that says so.
 fn split_label(line: Str) -> (Label, Str) {
@@ -68,6 +71,7 @@ fn split_label(line: Str) -> (Label, Str) {
     "practice" => (:uses(:practiced), words)
     "review" => (:uses(:reviewed), words)
     "preview" => (:previews, words)
+    "retire" => (:retires, words)
     else => (:uses(:practiced), line)
   }
 }

@@ -26,3 +26,9 @@ test "any kind of space may stand around a label" {
   lesson = Lesson.parse("1/a.txt", "{space}teach{space}: ᏩᏯ")
   expect lesson.forms.keys() == ["ᏩᏯ"] and lesson.teaches("ᏩᏯ")
 }
+
+test "previews and retirements are read as teaching is, and aren't uses" {
+  lesson = Lesson.parse("1/a.txt", " PREVIEW\u{a0}: a, b # c\nRetire:b d\nwe retire: a")
+  expect lesson.previewed.keys() == ["a", "b"] and lesson.retired.keys() == ["b", "d"]
+  expect lesson.forms.keys() == ["we", "retire", "a"] and lesson.forms["a"].line == 3
+}

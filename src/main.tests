@@ -333,6 +333,89 @@ test "a preview excuses its words anywhere in its lesson, and in no other" with 
   expect_run("scan c --all", files, CommandResult { exit_code: 1, stdout })
 }
 
+test "a gap is excused if a rest begins in time, and is otherwise reported whole" with scenarios {
+  files: List<(Str, [u8])> = [
+    ("c/word-forms.txt", "# none yet\n"),
+    ("c/1 a/1.txt", "teach: ama\n"),
+    ("c/1 a/2.txt", "teach: gitli\n"),
+    ("c/1 a/3.txt", "teach: waya\n"),
+    ("c/1 a/4.txt", "Retire: ama, gitli\n"),
+    ("c/1 a/5.txt", "retire: gitli, yona\npreview: waya\n"),
+    ("c/1 a/6.txt", ""),
+  ]
+  stdout = """
+    Checked 6 lessons in 1 unit.
+
+    Used before they're taught: 0
+
+    Long gaps in practice: 2
+      ama: missing from the last 5 lessons, after "1 a/1.txt"
+      waya: missing from the last 3 lessons, after "1 a/3.txt"
+
+    Excused: 1
+      gitli: missing from the last 4 lessons, after "1 a/2.txt" (retired in "1 a/4.txt")
+
+    """
+  expect_run("scan c --gap 2 --all", files, CommandResult { exit_code: 1, stdout })
+}
+
+test "a rest outlasts a review, and ends when the word is taught again" with scenarios {
+  files: List<(Str, [u8])> = [
+    ("c/word-forms.txt", "ᎩᏟ, gitli\n"),
+    ("c/1 a/1.txt", "teach: ᎩᏟ\nretire: gitli\n"),
+    ("c/1 a/2.txt", ""),
+    ("c/1 a/3.txt", ""),
+    ("c/1 a/4.txt", ""),
+    ("c/1 a/5.txt", ""),
+    ("c/1 a/6.txt", "review: ᎩᏟ\n"),
+    ("c/1 a/7.txt", ""),
+    ("c/1 a/8.txt", ""),
+    ("c/1 a/9.txt", ""),
+    ("c/1 a/10.txt", "teach: gitli\n"),
+    ("c/1 a/11.txt", ""),
+    ("c/1 a/12.txt", ""),
+  ]
+  stdout = """
+    Checked 12 lessons in 1 unit.
+
+    Used before they're taught: 0
+
+    Long gaps in practice: 1
+      ᎩᏟ / gitli: missing from the last 2 lessons, after "1 a/10.txt"
+
+    Excused: 2
+      ᎩᏟ / gitli: missing from 4 lessons between "1 a/1.txt" and "1 a/6.txt" (retired in "1 a/1.txt")
+      ᎩᏟ / gitli: missing from 3 lessons between "1 a/6.txt" and "1 a/10.txt" (retired in "1 a/1.txt")
+
+    """
+  expect_run("scan c --gap 1 --all", files, CommandResult { exit_code: 1, stdout })
+}
+
+test "a scan passes when every finding is excused" with scenarios {
+  files: List<(Str, [u8])> = [
+    ("c/word-forms.txt", "ᎺᎵ, Meli\n"),
+    ("c/known-words.txt", "# the cast\nᎺᎵ\nRead aloud.\n"),
+    ("c/plan.docx", "x"),
+    ("c/1 a/1.txt", "teach: ᏩᏯ\nretire: ᏩᏯ\nRead aloud: Meli, ᏩᏯ!\n"),
+    ("c/1 a/2.txt", "preview: ᎩᏟ\nᎺᎵ ᎩᏟ\n"),
+    ("c/1 a/3.txt", "teach: ᎩᏟ\n"),
+  ]
+  stdout = """
+    Checked 3 lessons in 1 unit.
+
+    Used before they're taught: 0
+
+    Long gaps in practice: 0
+
+    Excused: 6
+
+    Not checked: 1
+      "plan.docx"
+
+    """
+  expect_run("scan c --gap 1", files, CommandResult { stdout })
+}
+
 const watch_command = "watch c --reports r"
 
 fn saved(name: Str) -> Text { read_file("r/{name}") else "(missing)" }

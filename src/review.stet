@@ -66,17 +66,19 @@ pub fn Review.of(take snapshot: Snapshot, longest_gap: Size) -> Review {
   list = WordList.parse(snapshot.word_list else "")
   known = known_words.parse(snapshot.known_words else "")
   index = Usage.of(parsed)
-  (findings, excused) =
-    set_apart(findings_of(parsed, list, index, longest_gap), Excuser.of(parsed, list, known))
+  (findings, excused) = set_apart(
+    findings_of(parsed, list, index, longest_gap),
+    Excuser.of(parsed, list, known, index, longest_gap),
+  )
   Review { snapshot, longest_gap, lessons: parsed, list, known, usage: index, findings, excused }
 }
 
-fn set_apart(take all: List<Finding>, excuser: Excuser) -> (List<Finding>, List<Excused>) {
+fn set_apart(take all: List<Finding>, take excuser: Excuser) -> (List<Finding>, List<Excused>) {
   var reported = List<Finding>(), excused = List<Excused>()
   for finding in take all {
     excuse = match finding {
       :premature(early) => excuser.for_use(early)
-      :gap(_) => none
+      :gap(gap) => excuser.for_gap(gap)
     }
 
     match excuse {

@@ -1,6 +1,8 @@
 // Compares the findings with those of a slow model, which is written from the rules in NOTES.md.
 import random
+import ./reports
 import ./samples { Draft, forms, list_text, random_lines, reviewed, some_forms }
+import ./wording
 
 fn Draft.has(self, form: Str) -> Bool {
   @taught.has(form) or @practiced.has(form) or @reviewed.has(form)
@@ -32,6 +34,27 @@ fn model_premature(drafts: [Draft], lines: [List<Text>], known: [Text]) -> Set<T
   found
 }
 
+// Goes through the lessons as the children do, and tells where the rest began in each that has one.
+fn model_rests(drafts: [Draft], word: [Text]) -> List<Size?> {
+  var rests = List<Size?>(), began: Size? = none
+  for at, draft in drafts {
+    if word.any(form => draft.taught.has(form)) { began = none }
+    rests.push(began)
+    if began is none and word.any(form => draft.retired.has(form)) { began = at }
+  }
+
+  rests
+}
+
+fn model_verdict(drafts: [Draft], word: [Text], from: Size, to: Size, longest: Int) -> Text {
+  rests = model_rests(drafts, word)
+  if rests[from + 1..to].count(began => began is none) <= longest {
+    return "{Excuse.retired(rests[to - 1] else panic("a long gap takes a rest to excuse it"))}"
+  }
+
+  "reported"
+}
+
 fn model_gaps(drafts: [Draft], lines: [List<Text>], longest: Int) -> Set<Text> {
   var words = copy lines, found = Set<Text>()
   for form in forms {
@@ -44,7 +67,9 @@ fn model_gaps(drafts: [Draft], lines: [List<Text>], longest: Int) -> Set<Text> {
       is_taught = drafts[..from + 1].any(draft => word.any(form => draft.taught.has(form)))
       for to in from + longest + 2..has_word.size {
         if is_taught and has_word[from] and has_word[to] and not has_word[from + 1..to].has(true) {
-          found.add("{word.sorted()} from {from} to {to}: reported")
+          found.add(
+            "{word.sorted()} from {from} to {to}: {model_verdict(drafts, word, from, to, longest)}"
+          )
         }
       }
     }
@@ -64,7 +89,10 @@ test "the findings and their excuses are the model's, each once" (seed: u64) {
   var rng = random.new(seed)
   for _ in 0..5 {
     var drafts = List<Draft>()
-    for _ in 0..rng.below(14) { drafts.push(Draft.random(edit rng)) }
+    for _ in 0..rng.below(14) {
+      drafts.push(Draft { ..Draft.random(edit rng), retired: some_forms(edit rng, 10) })
+    }
+
     lines = random_lines(edit rng)
     known = some_forms(edit rng, 8)
     longest = rng.below(4)
@@ -76,5 +104,32 @@ test "the findings and their excuses are the model's, each once" (seed: u64) {
 
     expected = model_premature(drafts, lines, known).union(model_gaps(drafts, lines, longest))
     expect found.sorted() == expected.keys().sorted()
+  }
+}
+
+test "the reported and the excused are what there'd be without excuses, each in that order" (
+  seed: u64,
+) {
+  var rng = random.new(seed)
+  drafts = List.filled_by(rng.below(14), _ => Draft {
+    ..Draft.random(edit rng),
+    retired: some_forms(edit rng, 10),
+  })
+
+  (list, longest) = (list_text(random_lines(edit rng)), rng.below(4))
+
+  // The new lines come first, so that they'd upset the order and the line numbers if they could.
+  files = drafts.map(draft => "1/x={draft.text().lines().reversed().join("\n")}")
+  review = reviewed(files.map(file => file[..]), list, longest, some_forms(edit rng, 8).join(" "))
+  noted = files.map(file => file.replace("preview:", "#").replace("retire:", "#"))
+  plain = reviewed(noted.map(file => file[..]), list, longest)
+
+  excused = review.excused.map(each => each.finding)
+  expect plain.excused.is_empty()
+  expect plain.findings.filter(finding => excused.has(finding)) == excused
+  expect plain.findings.filter(finding => not excused.has(finding)) == review.findings
+  expect reports.word_index(review) == reports.word_index(plain)
+  for finding in plain.findings {
+    expect wording.finding(review, finding) == wording.finding(plain, finding)
   }
 }

@@ -36,6 +36,7 @@ pub data Draft {
   practiced: List<Text>,
   reviewed: List<Text>,
   previewed: List<Text> = [],
+  retired: List<Text> = [],
 }
 
 pub fn Draft.random(edit rng: random.Rng) -> Draft {
@@ -53,6 +54,7 @@ pub fn Draft.text(self) -> Text {
     teach: {@taught.join(", ")}
     review: {@reviewed.join(" ")}
     preview: {@previewed.join(" ")}
+    retire: {@retired.join(" ")}
     """
 }
 

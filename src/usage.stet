@@ -6,7 +6,7 @@ import ./word_list { Word, WordList, is_word }
 // all of its practice.
 type Places { anywhere: List<Size> = [], by_role: [List<Size>; 3] = [[], [], []] }
 
-pub type Usage { places: Map<Text, Places> }
+pub type Usage { places: Map<Text, Places>, retired: Map<Text, List<Size>> }
 
 spec fn Places.has(self, at: Size, role: Role?) -> Bool {
   if role is some(wanted) { @by_role[Int(wanted)].has(at) } else { @anywhere.has(at) }
@@ -30,10 +30,19 @@ pub spec fn Usage.is_of(self, lessons: [Lesson]) -> Bool {
 pub fn Usage.of(lessons: [Lesson]) -> Usage {
   claim result.is_of(lessons)
 
-  var usage = Usage { places: Map() }
+  var usage = Usage { places: Map(), retired: retirements_in(lessons) }
   for at, lesson in lessons { usage.add_lesson(lesson, at) }
 
   usage
+}
+
+fn retirements_in(lessons: [Lesson]) -> Map<Text, List<Size>> {
+  var retired = Map<Text, List<Size>>()
+  for at, lesson in lessons {
+    for form in lesson.retired { retired.get_or_insert(form, []).push(at) }
+  }
+
+  retired
 }
 
 fn Usage.add_lesson(edit self, lesson: Lesson, at: Size) {
@@ -106,6 +115,18 @@ pub fn Usage.lessons_with(self, word: Word, role: Role? = none) -> List<Size> {
 
     places = @places.get(form) else continue
     found.extend(if role is some(wanted) { places.by_role[Int(wanted)] } else { places.anywhere })
+  }
+
+  found.sort()
+  found.dedup()
+  found
+}
+
+// Returns the lessons that retire any of the word's forms, in order.
+pub fn Usage.lessons_retiring(self, word: Word) -> List<Size> {
+  var found = List<Size>()
+  for form in word {
+    if @retired.get(form) is some(lessons) { found.extend(lessons) }
   }
 
   found.sort()

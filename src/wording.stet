@@ -47,6 +47,7 @@ pub fn excused(review: Review, each: Excused) -> Text {
   reason = match each.reason {
     :known => "known"
     :previewed => "previewed"
+    :retired(at) => "retired in {lesson(review, at)}"
   }
 
   "{finding(review, each.finding)} ({reason})"
