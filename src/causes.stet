@@ -179,7 +179,7 @@ fn Comparison.earlier_gap(self, stretch: Stretch, old_words: [Word]) -> Size? {
   same = candidates.first_where(((old_stretch, _)) => old_stretch == ends)
     else candidates.first_where(((old_stretch, _)) => {
       old_stretch.length() >= stretch.length()
-        and @overlap(old_stretch, stretch) > @after.longest_gap
+        and @overlap(old_stretch, stretch) > @after.thresholds.longest_gap
     })
 
   same?.1
@@ -202,7 +202,7 @@ fn Comparison.old_ends(self, stretch: Stretch) -> Stretch? {
 fn Comparison.gap_causes(self, gap: Gap, old_words: [Word]) -> List<Change> {
   // If the lessons would have this gap under the old list too, the list isn't to blame.
   unchanged = old_words.first_where(word => {
-    gaps.of_word(word, @after.lessons, @after.usage, @after.longest_gap).has(gap.stretch)
+    gaps.of_word(word, @after.lessons, @after.usage, @after.thresholds.longest_gap).has(gap.stretch)
   })
 
   var causes: List<Change> = if unchanged is none { [:list_edited] } else { [] }
@@ -226,7 +226,9 @@ fn Comparison.gap_causes(self, gap: Gap, old_words: [Word]) -> List<Change> {
   rest = gap.stretch.length() - inserted.size
   was_a_gap = @old_gaps.get(word) is some(earlier)
     and earlier.any(((old_stretch, _)) => @overlap(old_stretch, gap.stretch) >= rest)
-  if causes.is_empty() or rest <= @after.longest_gap or was_a_gap { causes.append(inserted) }
+  if causes.is_empty() or rest <= @after.thresholds.longest_gap or was_a_gap {
+    causes.append(inserted)
+  }
 
   causes
 }

@@ -1,5 +1,5 @@
 // Tells which findings the teachers mean to live with, and why.
-import ./gaps { Gap }
+import ./gaps { Gap, Thresholds }
 import ./lessons { Lesson }
 import ./premature { Premature }
 import ./timeline { Timeline }
@@ -11,7 +11,7 @@ pub type Excuse = known | previewed | retired(Size)
 
 pub type Excuser {
   usage: read Usage,
-  longest_gap: Size,
+  thresholds: Thresholds,
   // These have every form that the list links to theirs too.
   known: Set<Text>,
   previewed: List<Set<Text>>,              // for each lesson
@@ -23,11 +23,11 @@ pub fn Excuser.of(
   list: WordList,
   known: Set<Text>,
   usage: Usage,
-  longest_gap: Size,
+  thresholds: Thresholds,
 ) -> Excuser {
   Excuser {
     usage,
-    longest_gap,
+    thresholds,
     known: list.reach(known),
     previewed: lessons.map(lesson => list.reach(lesson.previewed)),
   }
@@ -40,5 +40,5 @@ pub fn Excuser.for_use(self, early: Premature) -> Excuse? {
 
 pub fn Excuser.for_gap(edit self, gap: Gap) -> Excuse? {
   timeline = @timelines.get_or_insert_by(gap.word, () => Timeline.of(gap.word, @usage))
-  :retired(try timeline.retirements(gap.stretch.after, @longest_gap).first())
+  :retired(try timeline.retirements(gap.stretch.after, @thresholds.longest_gap).first())
 }

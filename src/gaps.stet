@@ -11,6 +11,11 @@ pub fn Stretch.length(self) -> Int { @until - @after - 1 }
 
 pub data Gap { word: Word, stretch: Stretch }
 
+// What the command line says about gaps.
+pub data Thresholds {
+  longest_gap: Size,  // how many lessons in a row may go without a word
+}
+
 pub spec fn is_taught_by(lessons: [Lesson], word: Word, last: Int) -> Bool {
   any at, lesson in lessons { at <= last and lesson.has_word(word, :taught) }
 }

@@ -17,7 +17,7 @@ pub type History {
 }
   claim @causes.size == @review.findings.size
   claim if @set_aside is some(earlier) {
-    @review.lessons.size == 0 and earlier.review.longest_gap == @review.longest_gap
+    @review.lessons.size == 0 and earlier.review.thresholds == @review.thresholds
   }
 
 pub fn History.begin(take review: Review) -> History { History.resume(review, 0, _ => none) }
@@ -33,20 +33,20 @@ pub fn History.baseline(self) -> read History {
 
 pub fn History.next(self, take snapshot: Snapshot, time: Str) -> History {
   // The past only supplies causes. The findings are those of a fresh scan.
-  claim identical(result.review, Review.of(old snapshot, @review.longest_gap))
+  claim identical(result.review, Review.of(old snapshot, @review.thresholds))
 
   @baseline().changed_to(snapshot, time)
 }
 
 fn History.changed_to(self, take snapshot: Snapshot, time: Str) -> History {
   if snapshot.lessons.is_empty() and not @review.lessons.is_empty() {
-    review = Review.of(snapshot, @review.longest_gap)
+    review = Review.of(snapshot, @review.thresholds)
     return History { ..History.begin(review), set_aside: Frozen.of(self) }
   }
 
   // Saving a file unchanged doesn't make the latest findings old ones.
   round = if snapshot.looks_like(@review.snapshot) { @round } else { @round + 1 }
-  review = Review.of(snapshot, @review.longest_gap)
+  review = Review.of(snapshot, @review.thresholds)
   changes = Changes.between(@review, review)
   comparison = Comparison.of(@review, review, changes)
   narrator = Narrator.of(@review, review, changes)

@@ -116,7 +116,8 @@ test "over many reshuffles and restarts, each finding keeps its own cause" (seed
       shelf.reshuffled(edit rng)
     }
 
-    recalled = memory.decode(memory.encode(latest), shelf.longest_gap) else panic("it's whole")
+    recalled =
+      memory.decode(memory.encode(latest), latest.review.thresholds) else panic("it's whole")
     later =
       (if rng.below(2) == 0 { recalled } else { latest }).next(next.review().snapshot, "day {day}")
     for at, finding in later.review.findings {

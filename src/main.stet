@@ -2,6 +2,7 @@
 // words watch CURRICULUM --reports FOLDER
 import cli
 import io
+import ./gaps { Thresholds }
 import ./reports
 import ./review { Review }
 import ./snapshot { Snapshot }
@@ -55,7 +56,8 @@ fn scan(curriculum: Path, options: Scan) -> u8 {
     last Snapshot.read returned found and (found.lessons.size > 0 or result == 2)
   }
 
-  review = Review.of(Snapshot.read(curriculum), options.gap)
+  thresholds = Thresholds { longest_gap: options.gap }
+  review = Review.of(Snapshot.read(curriculum), thresholds)
   io.write_stdout(reports.all_findings(review, lists_excused: options.all))
   if review.lessons.is_empty() or not review.snapshot.unread.is_empty() { return could_not_check }
   if review.findings.is_empty() { 0 } else { found_something }
@@ -69,7 +71,7 @@ fn watch(curriculum: Path, folder: Path, options: Watching) -> u8 {
   }
 
   watcher.run(curriculum, folder, watcher.Options {
-    longest_gap: options.gap,
+    thresholds: Thresholds { longest_gap: options.gap },
     quiet: options.settle,
   }) catch watcher.FolderInUse(_) {
     return io.report(could_not_check, "words: another watcher is using {folder.display()}")

@@ -2,6 +2,7 @@
 // Findings aren't kept, so nothing here can make them differ from a fresh scan's.
 import bytes { Bytes }
 import crc
+import ./gaps { Thresholds }
 import ./history { Cause, History }
 import ./review { Finding, Review }
 import ./snapshot { Snapshot }
@@ -36,13 +37,13 @@ pub fn encode(latest: History) -> List<u8> {
 }
 
 // Returns none if the bytes have been damaged.
-pub fn decode(encoded: [u8], longest_gap: Size) -> History? {
+pub fn decode(encoded: [u8], thresholds: Thresholds) -> History? {
   checksum = try encoded.be32(encoded.size - 4)
   body = encoded[..encoded.size - 4]
   if checksum != crc.crc32(0, body) { return none }
   Memory { snapshot, round, causes } = try bytes.try_decode<Memory>(body)
   known = Map.of_pairs(causes)
-  History.resume(Review.of(snapshot, longest_gap), round, finding => known.get(name_of(finding)))
+  History.resume(Review.of(snapshot, thresholds), round, finding => known.get(name_of(finding)))
 }
 
 // A watcher that's restarted while there are no lessons finds what was saved before they went.

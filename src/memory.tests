@@ -1,6 +1,8 @@
 import codec
 import ./samples { reviewed }
 
+fn gap(longest_gap: Size) -> Thresholds { Thresholds { longest_gap } }
+
 fn sample() -> History {
   before = reviewed(["1/a=teach: a, b\nx", "1/b=a b", "1/c=b", "1/d=a"], "", 1)
   after = reviewed(["1/a=teach: a, b\nx y", "1/b=", "1/c=b", "1/d=a"], "", 1)
@@ -9,11 +11,11 @@ fn sample() -> History {
 
 test "a history reads back the same" {
   expect sample().causes.map(cause => cause is not none) == [false, true, true]
-  expect decode(encode(sample()), 1) is some(history) and history == sample()
+  expect decode(encode(sample()), gap(1)) is some(history) and history == sample()
 }
 
 test "causes stay with their findings when the longest gap changes" {
-  history = decode(encode(sample()), 0) else panic("it's whole")
+  history = decode(encode(sample()), gap(0)) else panic("it's whole")
   expect history.causes == sample().causes + [none, none]
 }
 
@@ -22,7 +24,7 @@ test "damage anywhere is noticed" {
   for at in 0..whole.size {
     var damaged = copy whole
     damaged[at] ^= 1
-    expect decode(damaged, 1) is none and decode(whole[..at], 1) is none
+    expect decode(damaged, gap(1)) is none and decode(whole[..at], gap(1)) is none
   }
 }
 
@@ -38,7 +40,7 @@ const saved_before_excuses = """
 
 test "causes that were saved before there were excuses are kept" {
   encoded = codec.from_hex(saved_before_excuses.replace("\n", "")) else panic("it's hex")
-  history = decode(encoded, 0) else panic("it's whole")
+  history = decode(encoded, gap(0)) else panic("it's whole")
   cause = Cause { round: 1, time: "2027-01-09 13:10", changes: `"1/b.txt" was edited` }
   expect history.causes == [cause, cause, cause]
   expect history.review.snapshot.left_out == ["plan.docx"]

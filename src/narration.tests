@@ -1,6 +1,7 @@
 import file_details
 import io
 import system { FakeDisk }
+import ./gaps { Thresholds }
 import ./history { History }
 import ./snapshot { Snapshot }
 
@@ -35,7 +36,8 @@ test "a cause says what became of a lesson or a unit that comes, goes or can't b
 
   (name, other) = (each("1/a.txt", "1"), each(State.gone, State.locked))
   (from, to) = each((State.there, other), (other, State.there))
-  history = History.begin(Review.of(read_with(name, from), 10)).next(read_with(name, to), "")
+  before = Review.of(read_with(name, from), Thresholds { longest_gap: 10 })
+  history = History.begin(before).next(read_with(name, to), "")
   [some(cause)] = history.causes[..] else panic("there's one new finding")
   expect cause.changes.contains("\"{name}\"") and cause.changes.ends_with(outcome(from, to))
 }

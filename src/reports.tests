@@ -2,6 +2,7 @@
 // that way, so this is for its ends: reading, the order of lessons, and the wording.
 import random
 import system { FakeDisk }
+import ./gaps { Thresholds }
 import ./snapshot { Snapshot }
 
 with Fs, Disk, FileInfo, FileControl = FakeDisk.new()
@@ -83,7 +84,7 @@ fn Book.reviewed(self, edit rng: random.Rng) -> Review {
 
   list = @list.map(word => typed("", word, [",", " , ", ",\u{a0}"], edit rng))
   Fs.files["c/word-forms.txt"] = list.join("").into_bytes()
-  Review.of(Snapshot.read("c"), 1)
+  Review.of(Snapshot.read("c"), Thresholds { longest_gap: 1 })
 }
 
 fn Page.has(self, word: [Text], role: Role? = none) -> Bool {

@@ -1,7 +1,7 @@
 // Judges one snapshot of the curriculum. Every lesson is judged afresh each time, so nothing that
 // depended on a moved lesson can be overlooked.
 import ./excuses { Excuse, Excuser }
-import ./gaps { Gap, Stretch, is_long_gap, is_taught_by }
+import ./gaps { Gap, Stretch, Thresholds, is_long_gap, is_taught_by }
 import ./known_words
 import ./lessons { Lesson }
 import ./premature { Premature, covers, is_first_teacher, is_premature }
@@ -16,7 +16,7 @@ pub data Excused { finding: Finding, reason: Excuse }
 
 pub type Review {
   pub readonly snapshot: Snapshot,
-  pub readonly longest_gap: Size,  // how many lessons in a row may go without a word
+  pub readonly thresholds: Thresholds,
   pub readonly lessons: List<Lesson>,
   pub readonly list: WordList,
   pub readonly known: Set<Text>,
@@ -30,7 +30,7 @@ pub type Review {
   // The reported and the excused together are exactly the premature uses and the long gaps.
   claim every finding: Finding {
     (@findings.has(finding) or is_excused(@excused, finding))
-      == is_true(finding, @lessons, @list.words, @longest_gap)
+      == is_true(finding, @lessons, @list.words, @thresholds.longest_gap)
   }
   // None is given twice.
   claim @findings.all_distinct(finding => finding)
@@ -49,9 +49,9 @@ spec fn is_true(finding: Finding, all: [Lesson], words: [Word], longest_gap: Int
   }
 }
 
-pub fn Review.of(take snapshot: Snapshot, longest_gap: Size) -> Review {
+pub fn Review.of(take snapshot: Snapshot, thresholds: Thresholds) -> Review {
   // What's judged is every lesson of the snapshot, in its order, and the snapshot's own list.
-  claim result.snapshot == old snapshot and result.longest_gap == longest_gap
+  claim result.snapshot == old snapshot and result.thresholds == thresholds
   claim result.lessons.size == result.snapshot.lessons.size
   claim every at, file in result.snapshot.lessons {
     identical(result.lessons[at], Lesson.parse(file.path, file.text else ""))
@@ -67,10 +67,10 @@ pub fn Review.of(take snapshot: Snapshot, longest_gap: Size) -> Review {
   known = known_words.parse(snapshot.known_words else "")
   index = Usage.of(parsed)
   (findings, excused) = set_apart(
-    findings_of(parsed, list, index, longest_gap),
-    Excuser.of(parsed, list, known, index, longest_gap),
+    findings_of(parsed, list, index, thresholds.longest_gap),
+    Excuser.of(parsed, list, known, index, thresholds),
   )
-  Review { snapshot, longest_gap, lessons: parsed, list, known, usage: index, findings, excused }
+  Review { snapshot, thresholds, lessons: parsed, list, known, usage: index, findings, excused }
 }
 
 fn set_apart(take all: List<Finding>, take excuser: Excuser) -> (List<Finding>, List<Excused>) {
@@ -129,7 +129,7 @@ pub proof fn teacher_comes_later(review: Review, early: Premature) {
 // Any run of too many lessons without a taught word lies inside a gap that's reported.
 pub proof fn no_word_is_dropped_unnoticed(review: Review, word: Word, start: Size, end: Size) {
   require is_word(review.list.words, word) and is_taught_by(review.lessons, word, start - 1)
-  require start + review.longest_gap < end <= review.lessons.size
+  require start + review.thresholds.longest_gap < end <= review.lessons.size
   require every at in start..end { not review.lessons[at].has_word(word, none) }
 
   claim any finding in review.findings {

@@ -1,6 +1,7 @@
 // Small curricula for tests.
 import crc
 import random
+import ./gaps { Thresholds }
 import ./review { Review }
 import ./snapshot { LessonFile, Snapshot }
 
@@ -16,7 +17,7 @@ pub fn reviewed(files: [Str], list: Str = "", longest_gap: Size = 100, known: St
     snapshot.units.push_unique(path.cut('/').0)
   }
 
-  Review.of(snapshot, longest_gap)
+  Review.of(snapshot, Thresholds { longest_gap })
 }
 
 // With so few forms, they often meet.

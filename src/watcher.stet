@@ -3,6 +3,7 @@ import io
 import system
 import tasks
 import zone
+import ./gaps { Thresholds }
 import ./history { History }
 import ./memory
 import ./reports
@@ -10,7 +11,7 @@ import ./review { Review }
 import ./settling { Settler }
 import ./snapshot
 
-pub data Options { longest_gap: Size, quiet: Duration }
+pub data Options { thresholds: Thresholds, quiet: Duration }
 
 // Another watcher has the reports folder.
 pub data FolderInUse {}
@@ -20,13 +21,13 @@ const retry_after = 30s
 type Watcher {
   folder: Path,
   lock: io.Lock?,
-  longest_gap: Size,
+  thresholds: Thresholds,
   local: zone.Zone,
   settler: Settler,
   published: History?,
   has_printed: Bool = false,
 }
-  claim if @published is some(history) { history.review.longest_gap == @longest_gap }
+  claim if @published is some(history) { history.review.thresholds == @thresholds }
 
 // This only ends by failing, as it does when the curriculum has gone.
 pub fn run(curriculum: Path, folder: Path, options: Options) {
@@ -38,10 +39,10 @@ pub fn run(curriculum: Path, folder: Path, options: Options) {
   var watcher = Watcher {
     folder,
     lock,
-    longest_gap: options.longest_gap,
+    thresholds: options.thresholds,
     local: zone.local(system.time_zone()),
     settler: Settler.start(curriculum, options.quiet),
-    published: recall(folder, options.longest_gap),
+    published: recall(folder, options.thresholds),
   }
 
   Log.line("words: watching {curriculum.display()}, and reporting after {options.quiet} of quiet")
@@ -57,7 +58,7 @@ fn Watcher.judge_and_wait(edit self) {
   claim before publish(_, history, _, _) {
     last Settler.next_settled returned settled
       and history.review.snapshot == settled
-      and history.review.longest_gap == old @longest_gap
+      and history.review.thresholds == old @thresholds
   }
 
   // The short report is laid out from that same history.
@@ -69,7 +70,7 @@ fn Watcher.judge_and_wait(edit self) {
   time = minute(@local.to_local(Clock.now()))
   history = match @published {
     some(earlier) => earlier.next(settled, time)
-    none => History.begin(Review.of(settled, @longest_gap))
+    none => History.begin(Review.of(settled, @thresholds))
   }
 
   report = reports.short_report(history, time)
@@ -87,12 +88,12 @@ fn wait_to_retry(failure: io.Error) {
   _ = tasks.sleep(retry_after)
 }
 
-fn recall(folder: Path, longest_gap: Size) -> History? {
+fn recall(folder: Path, thresholds: Thresholds) -> History? {
   encoded = io.read("{folder}/{memory.file_name}") catch io.Error { reason: :missing, .. } {
     return none
   }
 
-  history = memory.decode(encoded, longest_gap) else {
+  history = memory.decode(encoded, thresholds) else {
     Log.line("words: {memory.file_name} is damaged, so earlier causes are lost")
     return none
   }

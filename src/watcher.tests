@@ -4,12 +4,14 @@ import ./samples { reviewed }
 
 with Fs, Disk, Disks, FileInfo, FileControl = FakeDisk.new(), Watch = FakeWatch.new()
 
+const thresholds = Thresholds { longest_gap: 10 }
+
 test "a disk that fails while the lessons are read is tried again, and costs no cause" {
   Fs.files["c/1/a.txt"] = copy "teach: a".bytes
   Fs.files["c/2/b.txt"] = copy "a".bytes
   (_, report) = tasks.race(
     () => run("c", "r", Options {
-      longest_gap: 10,
+      thresholds,
       quiet: 10s,
     }) catch io.Error { reason: :canceled, .. } {},
     () => {
@@ -28,7 +30,7 @@ test "a disk that fails while the lessons are read is tried again, and costs no 
 fn report_after(scene: concurrent fn() fails io.Error) -> Text {
   (_, report) = tasks.race(
     () => run("school/c", "r", Options {
-      longest_gap: 10,
+      thresholds,
       quiet: 10s,
     }) catch io.Error { reason: :canceled, .. } {},
     () => {
@@ -100,5 +102,5 @@ test "a memory that has the lessons in another order isn't used" {
   is_in_order = each(true, false)
   earlier = History.begin(reviewed(if is_in_order { files } else { files.reversed() }))
   Fs.files["r/{memory.file_name}"] = memory.encode(earlier)
-  expect (recall("r", 10) is not none) == is_in_order
+  expect (recall("r", thresholds) is not none) == is_in_order
 }
