@@ -7,7 +7,7 @@ import ./usage { Usage }
 import ./word_list { Word, WordList }
 
 // `retired` has the lesson whose line began the rest.
-pub type Excuse = known | previewed | retired(Size)
+pub type Excuse = known | previewed | retired(Size) | learned
 
 pub type Excuser {
   usage: read Usage,
@@ -40,5 +40,5 @@ pub fn Excuser.for_use(self, early: Premature) -> Excuse? {
 
 pub fn Excuser.for_gap(edit self, gap: Gap) -> Excuse? {
   timeline = @timelines.get_or_insert_by(gap.word, () => Timeline.of(gap.word, @usage))
-  :retired(try timeline.retirements(gap.stretch.after, @thresholds.longest_gap).first())
+  timeline.excuse(gap.stretch.after, @thresholds)
 }

@@ -13,8 +13,11 @@ pub data Gap { word: Word, stretch: Stretch }
 
 // What the command line says about gaps.
 pub data Thresholds {
-  longest_gap: Size,  // how many lessons in a row may go without a word
+  longest_gap: Size,             // how many lessons in a row may go without a word
+  learned: LessonCount? = none,  // how many lessons a word has to be in before its gaps are excused
 }
+
+pub type LessonCount = Int where it >= 1
 
 pub spec fn is_taught_by(lessons: [Lesson], word: Word, last: Int) -> Bool {
   any at, lesson in lessons { at <= last and lesson.has_word(word, :taught) }

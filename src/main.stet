@@ -2,7 +2,7 @@
 // words watch CURRICULUM --reports FOLDER
 import cli
 import io
-import ./gaps { Thresholds }
+import ./gaps { LessonCount, Thresholds }
 import ./reports
 import ./review { Review }
 import ./snapshot { Snapshot }
@@ -17,12 +17,14 @@ const usual_gap = 10
 
 data Scan {
   gap: Size = usual_gap,  // report a word that's missing from more lessons in a row than this
+  learned: LessonCount?,  // excuse the gaps of a word once it has been in this many lessons
   all: Bool,              // list the excused findings too
 }
 
 data Watching {
   reports: cli.File,          // where to keep the reports, outside the curriculum
   gap: Size = usual_gap,      // report a word that's missing from more lessons in a row than this
+  learned: LessonCount?,      // excuse the gaps of a word once it has been in this many lessons
   settle: QuietPeriod = 10s,  // how long nothing has to change before a reshuffle is judged
 }
 
@@ -33,10 +35,14 @@ Command is cli.Cli
 Watching is cli.Cli {
   reports as "--reports FOLDER"
   gap as "--gap LESSONS"
+  learned as "--learned LESSONS"
   settle as "--settle TIME"
 }
 
-Scan is cli.Cli { gap as "--gap LESSONS" }
+Scan is cli.Cli {
+  gap as "--gap LESSONS"
+  learned as "--learned LESSONS"
+}
 
 const found_something: u8 = 1
 const could_not_check: u8 = 2
@@ -56,7 +62,7 @@ fn scan(curriculum: Path, options: Scan) -> u8 {
     last Snapshot.read returned found and (found.lessons.size > 0 or result == 2)
   }
 
-  thresholds = Thresholds { longest_gap: options.gap }
+  thresholds = Thresholds { longest_gap: options.gap, learned: options.learned }
   review = Review.of(Snapshot.read(curriculum), thresholds)
   io.write_stdout(reports.all_findings(review, lists_excused: options.all))
   if review.lessons.is_empty() or not review.snapshot.unread.is_empty() { return could_not_check }
@@ -71,7 +77,7 @@ fn watch(curriculum: Path, folder: Path, options: Watching) -> u8 {
   }
 
   watcher.run(curriculum, folder, watcher.Options {
-    thresholds: Thresholds { longest_gap: options.gap },
+    thresholds: Thresholds { longest_gap: options.gap, learned: options.learned },
     quiet: options.settle,
   }) catch watcher.FolderInUse(_) {
     return io.report(could_not_check, "words: another watcher is using {folder.display()}")

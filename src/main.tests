@@ -416,6 +416,67 @@ test "a scan passes when every finding is excused" with scenarios {
   expect_run("scan c --gap 1", files, CommandResult { stdout })
 }
 
+test "a word is learned by the lessons that have had it since it was last taught" with scenarios {
+  files: List<(Str, [u8])> = [
+    ("c/word-forms.txt", "ᏩᏯ, waya\n"),
+    ("c/1 a/1.txt", "waya\n"),
+    ("c/1 a/2.txt", "teach: ᏩᏯ\n"),
+    ("c/1 a/3.txt", "waya ᏩᏯ\nwaya\n"),
+    ("c/1 a/4.txt", ""),
+    ("c/1 a/5.txt", ""),
+    ("c/1 a/6.txt", ""),
+    ("c/1 a/7.txt", ""),
+    ("c/1 a/8.txt", "review: waya\n"),
+    ("c/1 a/9.txt", ""),
+    ("c/1 a/10.txt", ""),
+    ("c/1 a/11.txt", ""),
+    ("c/1 a/12.txt", "teach: waya\n"),
+    ("c/1 a/13.txt", ""),
+    ("c/1 a/14.txt", ""),
+  ]
+  stdout = """
+    Checked 14 lessons in 1 unit.
+
+    Used before they're taught: 1
+      waya in "1 a/1.txt", line 1: not taught until "1 a/2.txt"
+
+    Long gaps in practice: 2
+      ᏩᏯ / waya: missing from 4 lessons between "1 a/3.txt" and "1 a/8.txt"
+      ᏩᏯ / waya: missing from the last 2 lessons, after "1 a/12.txt"
+
+    Excused: 1
+      ᏩᏯ / waya: missing from 3 lessons between "1 a/8.txt" and "1 a/12.txt" (learned)
+
+    """
+  expect_run("scan c --gap 1 --learned 3 --all", files, CommandResult { exit_code: 1, stdout })
+}
+
+test "words that share a form rest and are learned apart, and retired comes first" with scenarios {
+  files: List<(Str, [u8])> = [
+    ("c/word-forms.txt", "ᎠᎹ, ama\nᎠᎹ, a:ma\n"),
+    ("c/1 a/1.txt", "retire: yona\n"),
+    ("c/1 a/2.txt", "teach: ᎠᎹ\n"),
+    ("c/1 a/3.txt", "ama\nretire: ama\n"),
+    ("c/1 a/4.txt", "teach: yona\n"),
+    ("c/1 a/5.txt", ""),
+    ("c/1 a/6.txt", ""),
+  ]
+  stdout = """
+    Checked 6 lessons in 1 unit.
+
+    Used before they're taught: 0
+
+    Long gaps in practice: 2
+      ᎠᎹ / a:ma: missing from the last 4 lessons, after "1 a/2.txt"
+      yona: missing from the last 2 lessons, after "1 a/4.txt"
+
+    Excused: 1
+      ᎠᎹ / ama: missing from the last 3 lessons, after "1 a/3.txt" (retired in "1 a/3.txt")
+
+    """
+  expect_run("scan c --gap 1 --learned 2 --all", files, CommandResult { exit_code: 1, stdout })
+}
+
 const watch_command = "watch c --reports r"
 
 fn saved(name: Str) -> Text { read_file("r/{name}") else "(missing)" }
@@ -851,5 +912,22 @@ test "a finding that was excused meanwhile doesn't get its old cause back" with 
     wait(1m)
     expect saved("report.txt").contains(`New, because "known-words.txt" was edited:`)
     expect not saved("report.txt").contains("Excused")
+  })
+}
+
+test "both commands take a --learned of at least 1" with scenarios {
+  with_curriculum(() => {
+    for command in ["scan c", watch_command] {
+      refused = run_command("{command} --learned {each("0", "-1", "x")}")
+      expect refused.exit_code == 2 and refused.stderr.contains("--learned")
+    }
+
+    _ = start_command("{watch_command} --gap 0 --learned 1")
+    wait(1m)
+    expect saved("findings.txt").ends_with("night.txt\" (learned)\n")
+    expect run_command("scan c --gap 0 --learned 1 --all")
+      == CommandResult { stdout: saved("findings.txt") }
+    expect run_command("scan c --gap 0 --learned {Int.max_value()}")
+      == run_command("scan c --gap 0")
   })
 }

@@ -1,7 +1,7 @@
 // Compares the findings with those of a slow model, which is written from the rules in NOTES.md.
 import random
 import ./reports
-import ./samples { Draft, forms, list_text, random_lines, reviewed, some_forms }
+import ./samples { Draft, forms, list_text, random_learned, random_lines, reviewed, some_forms }
 import ./wording
 
 fn Draft.has(self, form: Str) -> Bool {
@@ -46,16 +46,28 @@ fn model_rests(drafts: [Draft], word: [Text]) -> List<Size?> {
   rests
 }
 
-fn model_verdict(drafts: [Draft], word: [Text], from: Size, to: Size, longest: Int) -> Text {
+fn model_verdict(
+  drafts: [Draft],
+  word: [Text],
+  from: Size,
+  to: Size,
+  thresholds: Thresholds,
+) -> Text {
   rests = model_rests(drafts, word)
-  if rests[from + 1..to].count(began => began is none) <= longest {
+  if rests[from + 1..to].count(began => began is none) <= thresholds.longest_gap {
     return "{Excuse.retired(rests[to - 1] else panic("a long gap takes a rest to excuse it"))}"
   }
 
-  "reported"
+  var count = 0
+  for draft in drafts[..from + 1] {
+    if word.any(form => draft.taught.has(form)) { count = 0 }
+    if word.any(form => draft.has(form)) { count += 1 }
+  }
+
+  if thresholds.learned is some(enough) and count >= enough { "learned" } else { "reported" }
 }
 
-fn model_gaps(drafts: [Draft], lines: [List<Text>], longest: Int) -> Set<Text> {
+fn model_gaps(drafts: [Draft], lines: [List<Text>], thresholds: Thresholds) -> Set<Text> {
   var words = copy lines, found = Set<Text>()
   for form in forms {
     if not lines.any(line => line.has(form)) { words.push([form]) }
@@ -65,10 +77,10 @@ fn model_gaps(drafts: [Draft], lines: [List<Text>], longest: Int) -> Set<Text> {
     has_word = drafts.map(draft => word.any(form => draft.has(form))) + [true]
     for from in 0..drafts.size {
       is_taught = drafts[..from + 1].any(draft => word.any(form => draft.taught.has(form)))
-      for to in from + longest + 2..has_word.size {
+      for to in from + thresholds.longest_gap + 2..has_word.size {
         if is_taught and has_word[from] and has_word[to] and not has_word[from + 1..to].has(true) {
           found.add(
-            "{word.sorted()} from {from} to {to}: {model_verdict(drafts, word, from, to, longest)}"
+            "{word.sorted()} from {from} to {to}: {model_verdict(drafts, word, from, to, thresholds)}"
           )
         }
       }
@@ -95,14 +107,16 @@ test "the findings and their excuses are the model's, each once" (seed: u64) {
 
     lines = random_lines(edit rng)
     known = some_forms(edit rng, 8)
-    longest = rng.below(4)
+    (longest, learned) = (rng.below(4), random_learned(edit rng))
 
     files = drafts.map(draft => "1/x={draft.text()}")
-    review = reviewed(files.map(file => file[..]), list_text(lines), longest, known.join(" "))
+    review =
+      reviewed(files.map(file => file[..]), list_text(lines), longest, known.join(" "), learned)
     found = review.findings.map(finding => "{told(finding)}: reported")
       + review.excused.map(each => "{told(each.finding)}: {each.reason}")
 
-    expected = model_premature(drafts, lines, known).union(model_gaps(drafts, lines, longest))
+    expected = model_premature(drafts, lines, known)
+      .union(model_gaps(drafts, lines, Thresholds { longest_gap: longest, learned }))
     expect found.sorted() == expected.keys().sorted()
   }
 }
@@ -120,7 +134,13 @@ test "the reported and the excused are what there'd be without excuses, each in 
 
   // The new lines come first, so that they'd upset the order and the line numbers if they could.
   files = drafts.map(draft => "1/x={draft.text().lines().reversed().join("\n")}")
-  review = reviewed(files.map(file => file[..]), list, longest, some_forms(edit rng, 8).join(" "))
+  review = reviewed(
+    files.map(file => file[..]),
+    list,
+    longest,
+    some_forms(edit rng, 8).join(" "),
+    random_learned(edit rng),
+  )
   noted = files.map(file => file.replace("preview:", "#").replace("retire:", "#"))
   plain = reviewed(noted.map(file => file[..]), list, longest)
 

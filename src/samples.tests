@@ -1,13 +1,19 @@
 // Small curricula for tests.
 import crc
 import random
-import ./gaps { Thresholds }
+import ./gaps { LessonCount, Thresholds }
 import ./review { Review }
 import ./snapshot { LessonFile, Snapshot }
 
 // Each file is written as PATH=TEXT, or as PATH@INODE=TEXT, and they're given in order. Without an
 // inode, a file's is made from its path.
-pub fn reviewed(files: [Str], list: Str = "", longest_gap: Size = 100, known: Str = "") -> Review {
+pub fn reviewed(
+  files: [Str],
+  list: Str = "",
+  longest_gap: Size = 100,
+  known: Str = "",
+  learned: LessonCount? = none,
+) -> Review {
   var snapshot = Snapshot { word_list: list, known_words: known }
   for file in files {
     (name, some(text)) = file.cut('=') else panic("a file needs a text")
@@ -17,7 +23,7 @@ pub fn reviewed(files: [Str], list: Str = "", longest_gap: Size = 100, known: St
     snapshot.units.push_unique(path.cut('/').0)
   }
 
-  Review.of(snapshot, Thresholds { longest_gap })
+  Review.of(snapshot, Thresholds { longest_gap, learned })
 }
 
 // With so few forms, they often meet.
@@ -64,5 +70,8 @@ pub fn random_lines(edit rng: random.Rng) -> List<List<Text>> {
   for _ in 0..rng.below(4) { lines.push(some_forms(edit rng, 3)) }
   lines
 }
+
+// It's off half of the time.
+pub fn random_learned(edit rng: random.Rng) -> LessonCount? { LessonCount.of(rng.below(8) - 3) }
 
 pub fn list_text(lines: [List<Text>]) -> Text { lines.map(line => line.join(", ")).join("\n") }

@@ -48,6 +48,7 @@ pub fn excused(review: Review, each: Excused) -> Text {
     :known => "known"
     :previewed => "previewed"
     :retired(at) => "retired in {lesson(review, at)}"
+    :learned => "learned"
   }
 
   "{finding(review, each.finding)} ({reason})"
