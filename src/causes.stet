@@ -1,9 +1,12 @@
 // Tells which findings are new since the last review, and which changes brought each one about.
+part lost_excuses
+
 import ./changes { Change, Changes }
 import ./gaps { Gap, Stretch }
 import ./lessons { Lesson }
 import ./premature { Premature }
 import ./review { Finding, Review }
+import ./timeline { Timeline, between }
 import ./word_list { Word }
 
 pub type Origin =
@@ -18,6 +21,7 @@ pub type Comparison {
   // The positions of the earlier findings. One that was excused isn't here, as it counts as mended.
   old_premature: Map<(Size, Text), Size>,
   old_gaps: Map<Word, List<(Stretch, Size)>>,
+  excused_gaps: Map<Word, List<Stretch>>,
 }
   claim every (was, form), index in @old_premature { is_use(@before.findings, index, was, form) }
   claim every finding in @before.findings {
@@ -40,7 +44,12 @@ pub fn Comparison.of(before: Review, after: Review, changes: Changes) -> Compari
     }
   }
 
-  Comparison { before, after, changes, old_premature, old_gaps }
+  var excused_gaps = Map<Word, List<Stretch>>()
+  for each in before.excused {
+    if each.finding is :gap(gap) { excused_gaps.get_or_insert(gap.word, []).push(gap.stretch) }
+  }
+
+  Comparison { before, after, changes, old_premature, old_gaps, excused_gaps }
 }
 
 pub fn Comparison.origin(self, finding: Finding) -> Origin {
@@ -172,9 +181,12 @@ fn Comparison.earlier_words(self, word: Word) -> List<Word> {
 fn has_same_forms(a: Word, b: Word) -> Bool { a == b or a.sorted() == b.sorted() }
 
 // A gap isn't new if it has the same ends as before, however it has grown between them, or if it's
-// what remains of a gap that was at least as long.
+// what remains of a gap that was at least as long. But one that has lost its excuse always is.
 fn Comparison.earlier_gap(self, stretch: Stretch, old_words: [Word]) -> Size? {
-  candidates = old_words.flat_map(word => copy (@old_gaps.get(word) else []))
+  candidates = old_words.flat_map(word => {
+    if @was_excused(word, stretch) { [] } else { copy (@old_gaps.get(word) else []) }
+  })
+
   ends = @old_ends(stretch)
   same = candidates.first_where(((old_stretch, _)) => old_stretch == ends)
     else candidates.first_where(((old_stretch, _)) => {
@@ -200,13 +212,23 @@ fn Comparison.old_ends(self, stretch: Stretch) -> Stretch? {
 }
 
 fn Comparison.gap_causes(self, gap: Gap, old_words: [Word]) -> List<Change> {
-  // If the lessons would have this gap under the old list too, the list isn't to blame.
+  // If the lessons would have this gap under the old list too, and no excuse, the list isn't to
+  // blame.
   unchanged = old_words.first_where(word => {
     gaps.of_word(word, @after.lessons, @after.usage, @after.thresholds.longest_gap).has(gap.stretch)
+      and Timeline.of(word, @after.usage).excuse(gap.stretch.after, @after.thresholds) is none
   })
 
   var causes: List<Change> = if unchanged is none { [:list_edited] } else { [] }
   word = unchanged else gap.word
+
+  // If the gap was there already, all that matters is what took its excuse away.
+  if @old_ends(gap.stretch) is some(ends)
+      and (if unchanged is none { old_words } else { [word] }).any(
+        each => @was_excused(each, gap.stretch)
+      ) {
+    return causes + @why_gap_not_excused(word, gap.stretch, ends.after)
+  }
 
   (low, high) = @old_span(gap.stretch)
   if not @before.usage.lessons_with(word, :taught).any(was => was <= low) {
@@ -214,6 +236,7 @@ fn Comparison.gap_causes(self, gap: Gap, old_words: [Word]) -> List<Change> {
   }
 
   causes.append(@lost_practice(word, gap.stretch, low, high))
+  causes.append(@why_gap_not_excused(word, gap.stretch, low))
 
   // Lessons that were put into the gap are only blamed if it took them to make it a long one, or
   // to make it more than what's left of an earlier one.
@@ -265,17 +288,17 @@ fn Comparison.why_taught(self, word: Word, stretch: Stretch, low: Int, high: Int
   if old_teachers.any(at => @changes.was_at[at] is some(was) and was < high) { return moves }
 
   // The gap needs the lesson that it follows, so if that one teaches the word, it's enough too.
-  if teachers.has(stretch.after) { return @why_teacher(stretch.after, word, stretch, low) }
-  teachers.flat_map(at => @why_teacher(at, word, stretch, low)) + moves
+  if teachers.has(stretch.after) { return @why_teacher(stretch.after, word, stretch.after, low) }
+  teachers.flat_map(at => @why_teacher(at, word, stretch.after, low)) + moves
 }
 
-// Returns what made this lesson teach the word in time for the stretch.
-fn Comparison.why_teacher(self, at: Size, word: Word, stretch: Stretch, low: Int) -> List<Change> {
+// Returns what made this lesson teach the word in time for a stretch that follows `after`.
+fn Comparison.why_teacher(self, at: Size, word: Word, after: Size, low: Int) -> List<Change> {
   was = @changes.was_at[at] else return [:added(at)]
   edits: List<Change> = if @taught_before(at, word) { [] } else { [:edited(at)] }
   if was <= low { return edits }
-  is_swapped = @changes.was_at[stretch.after] is some(start) and start < was
-  edits + if is_swapped { @why_swapped(at, stretch.after) } else { @arrival(at) }
+  is_swapped = @changes.was_at[after] is some(start) and start < was
+  edits + if is_swapped { @why_swapped(at, after) } else { @arrival(at) }
 }
 
 fn Comparison.taught_before(self, at: Size, word: Word) -> Bool {

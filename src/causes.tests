@@ -1,10 +1,18 @@
 import random
+import ./gaps { LessonCount }
 import ./reshuffles { Shelf, continues }
 import ./samples { Draft, list_text, random_lines, reviewed }
 
 // Gives the origin of each finding, with a gap of more than two lessons counting as long.
-fn explained(before: [Str], after: [Str], old_list: Str = "", list: Str = "") -> Text {
-  (earlier, later) = (reviewed(before, old_list, 2), reviewed(after, list, 2))
+fn explained(
+  before: [Str],
+  after: [Str],
+  old_list: Str = "",
+  list: Str = "",
+  learned: LessonCount? = none,
+) -> Text {
+  (earlier, later) =
+    (reviewed(before, old_list, 2, "", learned), reviewed(after, list, 2, "", learned))
   changes = Changes.between(earlier, later)
   comparison = Comparison.of(earlier, later, changes)
   later.findings
@@ -136,6 +144,67 @@ test "a word doesn't take over the gap of another that shares a form with it" {
   expect explained(start, without, both, both) == "old; edited 1/c"
   expect explained(without, without, "a, b", both) == "old; list"
   expect explained(without, without, both, "c, a\nb, a, d") == "old; old"
+}
+
+const resting: List<Str> = ["1/b=teach: a", "1/d=#1", "1/f=retire: a", "1/h=#2", "1/j=#3", "1/l=#4"]
+
+test "each way of ending a rest is named" {
+  expect explained(resting, resting) == ""
+  expect explained(resting, resting[..2] + resting[3..]) == "removed 1/f"
+  expect explained(resting, resting[..2] + ["1/f=#"] + resting[3..]) == "edited 1/f"
+  expect explained(resting, ["1/a=retire: a"] + resting[..2] + resting[3..]) == "moved 1/a"
+  expect explained(resting, resting[..2] + resting[3..] + ["1/z=retire: a"]) == "moved 1/z"
+  expect explained(resting, resting[..2] + ["1/e=#5"] + resting[2..]) == "added 1/e"
+  expect explained(resting, resting[..2] + ["1/e=#4"] + resting[2..5]) == "moved 1/e"
+  expect explained(resting, resting[..3] + ["1/g=teach: a!"] + resting[3..]) == "added 1/g"
+  expect explained(resting, resting[1..3] + ["1/g=teach: a"] + resting[3..]) == "moved 1/g"
+
+  linked = resting[..2] + ["1/f=retire: b"] + resting[3..]
+  expect explained(linked, linked, "a, b", "") == "list"
+  expect explained(resting, linked, "a, b", "") == "list and edited 1/f"
+}
+
+test "a lesson that makes an excused gap longer isn't blamed for ending the rest" {
+  expect explained(resting, resting[..2] + ["1/f=#", "1/g=#5"] + resting[3..], "", "x, y")
+    == "edited 1/f"
+  expect explained(resting, resting[..2] + resting[3..] + ["1/m=#5", "1/z=retire: a"])
+    == "moved 1/z"
+}
+
+test "a new gap that would have been excused is blamed on what ended the rest too" {
+  before = resting[..3] + ["1/g=a"] + resting[3..5]
+  expect explained(before, resting[..2] + resting[3..5]) == "removed 1/g and removed 1/f"
+}
+
+test "a gap that loses its excuse is new, even if its lessons come from one that was reported" {
+  later = ["1/m=teach: a!", "1/n=#5", "1/o=#6", "1/p=#7", "1/q=#8", "1/r=#9", "1/s=#10"]
+  before = resting[..4] + later
+  after = resting[..2] + ["1/e1=#8", "1/e2=#9", "1/e3=#10"] + resting[2..4] + later[..4]
+  expect explained(before, after) == "moved 1/e1 and moved 1/e2 and moved 1/e3; old"
+}
+
+const learning: List<Str> = ["1/b=teach: a", "1/d=a", "1/f=a.", "1/h=#1", "1/j=#2", "1/l=#3"]
+
+test "each way of undoing a word's being learned is named" {
+  expect explained(learning, learning, learned: 3) == ""
+  for (after, expected) in [
+    (learning[..1] + learning[2..], "removed 1/d"),
+    (learning[..1] + ["1/d=#"] + learning[2..], "edited 1/d"),
+    (learning[..1] + ["1/d=teach: a #"] + learning[2..], "edited 1/d"),
+    (learning[..1] + learning[2..] + ["1/z=a"], "moved 1/z"),
+    (learning[..2] + ["1/e=teach: a!"] + learning[2..], "added 1/e"),
+    (learning[..2] + learning[3..], "removed 1/f"),
+  ] {
+    expect explained(learning, after, learned: 3) == expected
+  }
+
+  linked = learning[..1] + ["1/d=b"] + learning[2..]
+  expect explained(linked, linked, "a, b", "", 3) == "list; list"
+}
+
+test "a lesson that the word could spare isn't blamed along with the one that starts it afresh" {
+  after = learning[..1] + ["1/f=teach: a."] + learning[3..]
+  expect explained(learning, after, learned: 2) == "edited 1/f"
 }
 
 // A lesson's id is its inode, and is in a note in its text. Its place is its path.

@@ -36,7 +36,7 @@ pub fn Timeline.repeats(self, at: Int) -> [Size] {
 }
 
 // Returns the excuse for a long gap that follows the lesson at `after`.
-pub fn Timeline.excuse(self, after: Size, thresholds: Thresholds) -> Excuse? {
+pub fn Timeline.excuse(self, after: Int, thresholds: Thresholds) -> Excuse? {
   if @retirements(after, thresholds.longest_gap).first() is some(at) { return :retired(at) }
 
   // The lesson that taught it counts too.
