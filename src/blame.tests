@@ -3,7 +3,9 @@
 import random
 import ./causes { Comparison }
 import ./changes { Change, Changes }
-import ./reshuffles { Card, Fault, Hole, Shelf, continues, was_word }
+import ./reshuffles {
+  Card, Fault, Hole, Shelf, continues, has_word, hole_after, is_taught, was_word,
+}
 import ./samples { random_lines, some_forms }
 
 // These name lessons by id.
@@ -106,16 +108,6 @@ fn Reshuffle.replay(self, steps: [Step], arrivals_first: Size) -> Shelf {
   }
 }
 
-fn has_word(card: Card, word: [Text]) -> Bool {
-  word.any(form => {
-    card.draft.taught.has(form) or card.draft.practiced.has(form) or card.draft.reviewed.has(form)
-  })
-}
-
-fn is_taught(cards: [Card], word: [Text]) -> Bool {
-  cards.any(card => word.any(form => card.draft.taught.has(form)))
-}
-
 fn teachers_of(shelf: Shelf, form: Text) -> List<Int> {
   linked = shelf.words().filter(word => word.has(form)).join([])
   shelf.cards.filter(card => is_taught([card], linked)).map(card => card.id)
@@ -145,45 +137,39 @@ fn is_reported(shelf: Shelf, id: Int, form: Text) -> Bool {
   timely_teachers(shelf, id, form)?.size == 0 and use_excuses(shelf, id, form).is_empty()
 }
 
-// Returns the long gap that begins after a lesson, if there is one.
-fn hole_after(shelf: Shelf, word: List<Text>, id: Int) -> Hole? {
-  at = try shelf.position(id)
-  if not has_word(shelf.cards[at], word) or not is_taught(shelf.cards[..at + 1], word) {
-    return none
-  }
-
-  rest = shelf.cards[at + 1..]
-  size = rest.find_where(card => has_word(card, word)) else rest.size
-  if size <= shelf.longest_gap { return none }
-  Hole { word, after: id, inside: rest[..size].map(card => card.id), until: rest.get(size)?.id }
+// Returns the gaps in a replay that have some of this one's lessons.
+fn overlapping(shelf: Shelf, steps: [Step], reading: Reading, hole: Hole) -> List<Hole> {
+  word = if steps.has(:list_edited) { hole.word } else { reading.old_word }
+  shelf.cards
+    .filter_map(card => hole_after(shelf, word, card.id))
+    .filter(found => found.inside.any(id => hole.inside.has(id)))
 }
 
 // How much of the finding there would be if only these changes had been made. A use scores for
-// being there, for each old teacher that no longer teaches it in time, and for each old excuse that
-// it no longer has. A gap scores for each lesson and each end that it has in common with the one
-// found, and for being new.
-fn Reshuffle.extent(self, steps: [Step], reading: Reading, fault: Fault) -> Int {
+// being there, for being reported, for each old teacher that no longer teaches it in time, and for
+// each old excuse that it no longer has. A gap scores for each lesson and each end that it has in
+// common with the one found, and for being new, which an excused one isn't if excuses are minded.
+fn Reshuffle.extent(
+  self,
+  steps: [Step],
+  reading: Reading,
+  fault: Fault,
+  minds_excuses: Bool,
+) -> Int {
   shelf = @replay(steps, reading.arrivals_first)
   match fault {
     :early(id, form) => {
       teachers = timely_teachers(shelf, id, form) else return 0
       old_teachers = teachers_of(@before, form)
-      1
+      (if is_reported(shelf, id, form) { 2 } else { 1 })
         + old_teachers.count(teacher => not teachers.has(teacher))
         + use_excuses(@before, id, form)
           .count(excuse => not use_excuses(shelf, id, form).has(excuse))
     }
-    :hole(hole) => shelf.cards
-        .filter_map(
-          card => hole_after(
-            shelf,
-            if steps.has(:list_edited) { hole.word } else { reading.old_word },
-            card.id,
-          )
-        )
-        .filter(found => found.inside.any(id => hole.inside.has(id)))
+    :hole(hole) => overlapping(shelf, steps, reading, hole)
         .map(found => {
-          is_new = not @old_faults.any(earlier => continues(@before, shelf, earlier, :hole(found)))
+          is_new = not (minds_excuses and shelf.excuses(found))
+            and not @old_faults.any(earlier => continues(@before, shelf, earlier, :hole(found)))
           found.inside.count(id => hole.inside.has(id))
             + [is_new, found.after == hole.after, found.until == hole.until].count(holds => holds)
         })
@@ -206,8 +192,40 @@ fn Reshuffle.left_a_moved_stretch(self, step: Step, fault: Fault) -> Bool {
     and @before.cards[start + 1..end].any(card => card.id == id and has_word(card, hole.word))
 }
 
+// The same for a lesson that had helped to excuse a gap whose start was moved.
+fn Reshuffle.left_a_moved_excuse(self, step: Step, fault: Fault) -> Bool {
+  (:removed(id) | :moved(id), :hole(hole)) = (step, fault) else return false
+  if id == hole.after or not @steps().has(:moved(hole.after)) { return false }
+  earlier = hole_after(@before, hole.word, hole.after) else return false
+  without = Shelf { ..@before, cards: @before.cards.filter(card => card.id != id) }
+  shorter = Hole { ..earlier, inside: earlier.inside.filter(other => other != id) }
+  (had, has) = (@before.grounds(earlier), without.grounds(shorter))
+  @before.excuses(earlier) and (has.retirers < had.retirers or has.met < had.met)
+}
+
+// Whether, after the chosen changes, this one leaves the gap with less toward an excuse.
+fn Reshuffle.weakens_excuse(
+  self,
+  chosen: [Step],
+  step: Step,
+  reading: Reading,
+  hole: Hole,
+) -> Bool {
+  steps = chosen + [step]
+  (without, with_it) =
+    (@replay(chosen, reading.arrivals_first), @replay(steps, reading.arrivals_first))
+  overlapping(without, chosen, reading, hole).any(earlier => {
+    overlapping(with_it, steps, reading, hole).any(later => {
+      (had, has) = (without.grounds(earlier), with_it.grounds(later))
+      has.retirers < had.retirers
+        or (has.awake > had.awake and had.awake < earlier.inside.size)
+        or (has.met < had.met and @before.learned is not none)
+    })
+  })
+}
+
 fn Reshuffle.had_a_part(self, step: Step, fault: Fault) -> Bool {
-  if @left_a_moved_stretch(step, fault) { return true }
+  if @left_a_moved_stretch(step, fault) or @left_a_moved_excuse(step, fault) { return true }
   others = @steps().filter(other => other != step)
   for mask in 0..(1 << others.size) {
     var chosen = List<Step>()
@@ -216,7 +234,15 @@ fn Reshuffle.had_a_part(self, step: Step, fault: Fault) -> Bool {
     }
 
     for reading in @readings(fault) {
-      if @extent(chosen + [step], reading, fault) > @extent(chosen, reading, fault) { return true }
+      // A change may help to make a gap, and excuse it too until another is made.
+      for minds in [true, false] {
+        if @extent(chosen + [step], reading, fault, minds)
+            > @extent(chosen, reading, fault, minds) {
+          return true
+        }
+      }
+
+      if fault is :hole(hole) and @weakens_excuse(chosen, step, reading, hole) { return true }
     }
   }
 
@@ -225,6 +251,7 @@ fn Reshuffle.had_a_part(self, step: Step, fault: Fault) -> Bool {
 
 // Whether these changes alone would bring the finding about, or the rest alone wouldn't.
 fn Reshuffle.account_for(self, blamed: [Step], fault: Fault) -> Bool {
+  if blamed.any(step => @left_a_moved_excuse(step, fault)) { return true }
   rest = @steps().filter(step => not blamed.has(step))
   @readings(fault).any(reading => {
     if fault is :early(id, form) {
@@ -232,8 +259,8 @@ fn Reshuffle.account_for(self, blamed: [Step], fault: Fault) -> Bool {
         or not is_reported(@replay(rest, reading.arrivals_first), id, form)
     }
 
-    @extent(blamed, reading, fault) > @extent([], reading, fault)
-      or @extent(rest, reading, fault) < @extent(@steps(), reading, fault)
+    @extent(blamed, reading, fault, true) > @extent([], reading, fault, true)
+      or @extent(rest, reading, fault, true) < @extent(@steps(), reading, fault, true)
   })
 }
 
@@ -312,6 +339,38 @@ test "each change that it took to leave a word without its teacher or excuse is 
       unnamed = reshuffle.steps().filter(step => not blamed.has(step))
       expect unnamed.filter(step => reshuffle.took_a_teacher(step, id, form)) == []
       expect unnamed.filter(step => reshuffle.took_an_excuse(step, id, form)) == []
+    }
+  }
+}
+
+// Whether the gap would be excused between the same ends, if only these changes had been made.
+fn Reshuffle.still_excuses(self, steps: [Step], reading: Reading, hole: Hole) -> Bool {
+  word = if steps.has(:list_edited) { hole.word } else { reading.old_word }
+  @replay(steps, reading.arrivals_first).excuses_same(word, hole)
+}
+
+test "the changes that are blamed for a gap's lost excuse would take it away, or the rest wouldn't" (
+  seed: u64,
+) {
+  var rng = random.new(seed)
+  for _ in 0..20 {
+    shelf = Shelf.random(edit rng)
+    next = shelf.reshuffled(edit rng)
+    (before, after) = (shelf.review(), next.review())
+    changes = Changes.between(before, after)
+    reshuffle = Reshuffle.of(shelf, next, changes)
+    comparison = Comparison.of(before, after, changes)
+    for finding in after.findings {
+      :hole(hole) = next.fault(finding) else continue
+      if not shelf.words().has(hole.word) or not shelf.excuses_same(hole.word, hole) { continue }
+      :caused_by(causes) = comparison.origin(finding) else panic("it has lost its excuse")
+      blamed = causes.map(change => reshuffle.step(change))
+      readings = reshuffle.readings(:hole(hole)).filter(reading => reading.old_word == hole.word)
+      rest = reshuffle.steps().filter(step => not blamed.has(step))
+      expect readings.any(reading => {
+        not reshuffle.still_excuses(blamed, reading, hole)
+          or reshuffle.still_excuses(rest, reading, hole)
+      })
     }
   }
 }

@@ -101,16 +101,20 @@ fn Comparison.premature_causes(self, early: Premature) -> List<Change> {
   }
 
   causes.append(@why_not_excused(early.form, linked, @before.known, @after.known, :known_edited))
-  if was is some(old_at) {
-    (had, has) = (@before.lessons[old_at].previewed, @after.lessons[early.lesson].previewed)
-    causes.append(@why_not_excused(early.form, linked, had, has, :edited(early.lesson)))
+
+  // A preview excused nothing until its lesson had the form.
+  had = match was {
+    some(old_at) if @before.lessons[old_at].forms.has(early.form) =>
+      @before.lessons[old_at].previewed
+    else => Set<Text>()
   }
 
-  causes
+  has = @after.lessons[early.lesson].previewed
+  causes + @why_not_excused(early.form, linked, had, has, :edited(early.lesson))
 }
 
-// Some text used to excuse the forms in `had`, and now has those in `has`. If that had reached the
-// premature form, returns the text's edit, the list's or both.
+// Some text used to excuse the forms in `had`, and now has those in `has`. If the old list
+// links either to the premature form, returns the text's edit, the list's or both.
 fn Comparison.why_not_excused(
   self,
   form: Text,
@@ -119,12 +123,14 @@ fn Comparison.why_not_excused(
   has: Set<Text>,
   text_edited: Change,
 ) -> List<Change> {
-  if not linked.any(other => had.has(other)) { return [] }
-  if not linked.any(other => has.has(other)) { return [text_edited] }
+  was_excused = linked.any(other => had.has(other))
+  old_list_would_do = linked.any(other => has.has(other))
+  if not was_excused and not old_list_would_do { return [] }
 
-  // The old list would still do. If the old text would too, it took both edits.
-  needed_text = @after.list.words_with([form]).any(word => word.any(other => had.has(other)))
-  if needed_text { [text_edited, :list_edited] } else { [:list_edited] }
+  // Both edits are blamed if it took both, or if either was enough.
+  old_text_would_do = @after.list.words_with([form]).join([]).any(other => had.has(other))
+  if old_list_would_do == old_text_would_do { return [text_edited, :list_edited] }
+  if old_list_would_do { [:list_edited] } else { [text_edited] }
 }
 
 // `linked` has every form that the earlier list linked to the premature one.

@@ -88,6 +88,10 @@ test "a use that's no longer previewed is blamed on its lesson, the list or both
   expect explained(start, ["1/a=b"], "a, b", "a, b") == "edited 1/a"
   expect explained(start, start, "a, b", "") == "list"
   expect explained(["1/a=preview: b\nb"], start, "a, b", "") == "edited 1/a and list"
+
+  // The edit alone would have left these excused or taught.
+  expect explained(start, ["1/a=teach: a\nb"], "a, b", "") == "edited 1/a and list"
+  expect explained(["1/a=teach: a\nb"], start, "a, b", "") == "edited 1/a and list"
 }
 
 const steady: List<Str> = ["1/b=teach: a", "1/d=#1", "1/f=a", "1/h=#2", "1/j=#3", "1/l=a."]
@@ -169,6 +173,41 @@ test "a lesson that makes an excused gap longer isn't blamed for ending the rest
     == "edited 1/f"
   expect explained(resting, resting[..2] + resting[3..] + ["1/m=#5", "1/z=retire: a"])
     == "moved 1/z"
+}
+
+test "a first teacher that's taken out isn't blamed for the rest that it began" {
+  before = ["1/a=teach: a\nretire: a", "1/b=#0", "1/c=a"] + resting[3..]
+  expect explained(before, ["1/b=#0", "1/c=teach: a"] + resting[3..]) == "edited 1/c"
+}
+
+test "of two lessons that retire a word, one isn't blamed for swapping with the other" {
+  before = resting[..3] + ["1/g=retire: a."] + resting[3..]
+  after = resting[..2] + ["1/e=#5", "1/g=retire: a.", "1/gg=retire: a"] + resting[3..]
+  expect explained(before, after) == "added 1/e"
+}
+
+test "a rest that's ended in a unit that was moved is blamed on the lesson that was taken out" {
+  after = ["2/z=#", "3/b=teach: a", "3/d=#1", "3/h=#2", "3/j=#3", "3/l=#4"]
+  expect explained(resting + ["2/z=#"], after) == "removed 1/f"
+}
+
+test "a lesson that has gone isn't blamed if it would have retired the word too late" {
+  after = resting[..1] + ["1/c=#5"] + resting[1..2] + resting[3..4]
+  expect explained(resting[..4], after) == "added 1/c"
+  expect explained(resting[..4], ["1/a=retire: a"] + after) == "added 1/c"
+}
+
+test "a new teacher and a lesson that was moved ahead of it are both blamed for ending a rest" {
+  after = resting[..1] + ["1/b1=retire: a", "1/b2=teach: a!"] + resting[1..2] + resting[3..]
+  expect explained(resting, after) == "added 1/b2 and moved 1/b1"
+
+  // Here it was ahead of the new teacher already.
+  later =
+    ["1/a=retire: a"] + resting[..2] + ["1/h=#2", "1/i=teach: a!", "1/j=#3", "1/l=#4", "1/m=#5"]
+  expect explained(resting + ["1/m=#5"], later) == "added 1/i"
+
+  // And here it has come ahead of the old teacher too.
+  expect explained(resting, ["1/a=retire: a"] + resting[..1] + after[2..]) == "moved 1/a"
 }
 
 test "a new gap that would have been excused is blamed on what ended the rest too" {

@@ -99,7 +99,10 @@ test "a word that's no longer known is new, and its cause says what became of th
     (Snapshot { ..start, known_words: none }, `"known-words.txt" was taken out`),
     (Snapshot { ..start, known_words: none, unread }, `"known-words.txt" can no longer be read`),
     (Snapshot { ..start, word_list: "" }, `"word-forms.txt" was edited`),
-    (Snapshot { ..start, word_list: "", known_words: "" }, `"known-words.txt" was edited`),
+    (
+      Snapshot { ..start, word_list: "", known_words: "" },
+      `"known-words.txt" was edited, and "word-forms.txt" was edited`,
+    ),
   )
   expect history.next(changed, "now").causes == [Cause { round: 1, time: "now", changes: expected }]
 }

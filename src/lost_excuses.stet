@@ -1,8 +1,17 @@
 // Tells which changes took away the excuse for a gap.
 part of causes
 
-// A word's gap that's reported now, and the earlier position that it began after.
-data Lapse { word: read Word, after: Size, start: Int, timeline: Timeline }
+// A gap that's reported now, and that would have been excused before.
+data Lapse {
+  word: read Word,
+  stretch: Stretch,
+  start: Int,       // the earlier position that it would have followed
+  was_moved: Bool,  // whether it has left that place among the lessons that stayed
+  teacher: Size,    // the last lesson that teaches the word before it
+  // What made that lesson teach the word ahead of the gap, if it didn't already.
+  teacher_changes: List<Change>,
+  timeline: Timeline,
+}
 
 // Whether the word had a gap between the same two ends, and that was excused.
 fn Comparison.was_excused(self, word: Word, stretch: Stretch) -> Bool {
@@ -17,8 +26,15 @@ fn Comparison.why_gap_not_excused(self, word: Word, stretch: Stretch, start: Int
   earlier = Timeline.of(word, @before.usage)
   if earlier.excuse(start, thresholds) is none { return [] }
 
-  lapse = Lapse { word, after: stretch.after, start, timeline: Timeline.of(word, @after.usage) }
-  retirements = earlier.retirements(start, thresholds.longest_gap)
+  timeline = Timeline.of(word, @after.usage)
+  teacher = timeline.fresh_start(stretch.after) else panic("only a taught word has gaps")
+  teacher_changes = @why_teacher(teacher, word, stretch.after, start)
+  was_moved = @anchor_before(stretch.after) != start
+  lapse = Lapse { word, stretch, start, was_moved, teacher, teacher_changes, timeline }
+
+  // A rest that only began once the word had come back didn't excuse anything here.
+  back_at = between(earlier.seen, start + 1, @before.lessons.size).first() else @before.lessons.size
+  retirements = earlier.retirements(start, thresholds.longest_gap).filter(was => was < back_at)
   causes = decisive(retirements.map(was => @why_no_rest(was, lapse)), 1)
 
   // The lesson that taught the word counts too, and there's always one.
@@ -39,72 +55,96 @@ fn decisive(losses: [List<Change>], needed: Int) -> List<Change> {
   if enough.is_empty() { counts.keys() } else { enough }
 }
 
-// Returns why a lesson that retired the word in time no longer excuses the gap.
+// Returns why a lesson that retired the word in time no longer excuses the gap. Its own change is
+// only blamed if it would still count without that.
 fn Comparison.why_no_rest(self, was: Size, lapse: Lapse) -> List<Change> {
-  at = @changes.now_at[was] else return @why_gone(was, lapse)
-  var causes: List<Change> = if lapse.timeline.retired.has(at) { [] } else { [:edited(at)] }
-  for teacher in between(lapse.timeline.taught, at + 1, lapse.after) {
-    causes.append(@why_afresh(teacher, was, at, lapse))
+  after = lapse.stretch.after
+  latest = after + @after.thresholds.longest_gap
+  now = @changes.now_at[was]
+  if now is some(at) and lapse.teacher <= at <= latest { return [:edited(at)] }
+  if @afresh_since(was, lapse) is some(causes) { return causes }
+  if @changes.stayed[after] and @place_left_by(was) is some(place) and place > latest {
+    return @why_late(was, place, lapse)
   }
 
-  if at - lapse.after > @after.thresholds.longest_gap { causes.append(@why_late(was, at, lapse)) }
-  causes
+  at = now else return @why_gone(was, lapse)
+  if at < lapse.teacher { @why_afresh(was, at, lapse) } else { @why_late(was, at, lapse) }
 }
 
-// Returns why a lesson that had the word no longer counts toward its being learned.
+// Returns why a lesson that had the word no longer counts toward its being learned, if it doesn't.
 fn Comparison.why_not_counted(self, was: Size, lapse: Lapse) -> List<Change> {
-  at = @changes.now_at[was] else return @why_gone(was, lapse)
-  var causes: List<Change> = if between(lapse.timeline.seen, at, at).is_empty() {
-    [:edited(at)]
-  } else {
-    []
+  after = lapse.stretch.after
+  now = @changes.now_at[was]
+  if now is some(at) and lapse.teacher < at <= after {
+    return if between(lapse.timeline.seen, at, at).is_empty() { [:edited(at)] } else { [] }
   }
 
-  for teacher in between(lapse.timeline.taught, at, lapse.after) {
-    causes.append(@why_afresh(teacher, was, at, lapse))
-  }
-
-  if at > lapse.after { causes.append(@why_swapped(lapse.after, at)) }
-  causes
+  if @afresh_since(was, lapse) is some(causes) { return causes }
+  at = now else return @why_gone(was, lapse)
+  if at > after { @why_swapped(after, at) } else { @why_afresh(was, at, lapse) }
 }
 
-// A lesson was taken out, but a teacher that has come after its place would have been enough too.
+// Returns the changes that made the word start afresh after this earlier position, if it does. Only
+// the lessons that have stayed can tell that.
+fn Comparison.afresh_since(self, was: Size, lapse: Lapse) -> List<Change>? {
+  if lapse.was_moved or @anchor_before(lapse.teacher) <= was { return none }
+  if @was_ahead(lapse.teacher, was) { return lapse.teacher_changes + @arrival(lapse.teacher) }
+  lapse.teacher_changes
+}
+
+fn Comparison.was_ahead(self, at: Size, was: Size) -> Bool {
+  @changes.was_at[at] is some(old_at) and old_at < was
+}
+
+// If a new teacher may have come either side of a lesson that was taken out, both are blamed.
 fn Comparison.why_gone(self, was: Size, lapse: Lapse) -> List<Change> {
-  var causes: List<Change> = [:removed(was)]
-  for teacher in between(lapse.timeline.taught, 0, lapse.after) {
-    if @anchor_after(teacher) > was {
-      causes.append(@why_teacher(teacher, lapse.word, lapse.after, lapse.start))
+  if @anchor_after(lapse.teacher) < was { return [:removed(was)] }
+  lapse.teacher_changes + [:removed(was)]
+}
+
+// For a lesson that was moved or taken out, returns the first position that it could have
+// otherwise.
+fn Comparison.place_left_by(self, was: Size) -> Size? {
+  kept = @changes.now_at[..was + 1].find_last_where(at => at is some(now) and @changes.stayed[now])
+    else return 0
+  if kept == was { none } else { @changes.now_at[kept].map(at => at + 1) }
+}
+
+// Returns what made the teacher start the word afresh between the lesson at `at` and the gap.
+fn Comparison.why_afresh(self, was: Size, at: Size, lapse: Lapse) -> List<Change> {
+  // If the lesson and an old teacher have swapped, no other teacher was needed.
+  for teacher in reverse between(lapse.timeline.taught, at + 1, lapse.teacher) {
+    if @was_ahead(teacher, was) and @taught_before(teacher, lapse.word) {
+      return @why_swapped(at, teacher)
     }
   }
 
-  causes
+  if @was_ahead(lapse.teacher, was) {
+    return lapse.teacher_changes + @why_swapped(at, lapse.teacher)
+  }
+
+  // The lesson may have had to come forward too.
+  has_come = not lapse.was_moved and @anchor_after(lapse.teacher) < was
+  lapse.teacher_changes + if has_come { @arrival(at) } else { [] }
 }
 
-// Returns what made `teacher` start the word afresh between the lesson at `at` and the gap.
-fn Comparison.why_afresh(self, teacher: Size, was: Size, at: Size, lapse: Lapse) -> List<Change> {
-  causes = @why_teacher(teacher, lapse.word, lapse.after, lapse.start)
-  was_ahead = @changes.was_at[teacher] is some(old_at) and old_at < was
-  if was_ahead { causes + @why_swapped(at, teacher) } else { causes }
-}
-
-// Returns what put too many lessons between the start of the gap and the one that retires the word.
-// Lessons that were put there are only blamed if it took them.
+// Returns what put too many lessons between the start of the gap and one that had retired the word.
+// Lessons that were put there are only blamed if it took them, and the word isn't resting in them.
 fn Comparison.why_late(self, was: Size, at: Size, lapse: Lapse) -> List<Change> {
-  var moves: List<Change> = if was <= lapse.start { @why_swapped(lapse.after, at) } else { [] }
+  after = lapse.stretch.after
+  last = min(at, lapse.stretch.until)
+  end = between(lapse.timeline.retired, after, last).first() else last
+  var moves: List<Change> = if was <= lapse.start { @why_swapped(after, at) } else { [] }
   var inserted = List<Change>()
-  for other in lapse.after + 1..at {
+  for other in after + 1..end {
     match @changes.was_at[other] {
       some(old_at) if lapse.start < old_at < was => {}
       // One of the two was moved past this lesson.
       some(old_at) if @changes.stayed[other] =>
-        moves.append(@arrival(if old_at <= lapse.start { lapse.after } else { at }))
+        moves.append(@arrival(if old_at <= lapse.start { after } else { at }))
       else => inserted.append(@arrival(other))
     }
   }
 
-  if at - lapse.after - inserted.size > @after.thresholds.longest_gap {
-    moves
-  } else {
-    moves + inserted
-  }
+  if end - after - inserted.size > @after.thresholds.longest_gap { moves } else { moves + inserted }
 }

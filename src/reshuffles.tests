@@ -1,8 +1,9 @@
 // Random reshuffles in which the test knows what became of each lesson, and a plain account of the
 // findings that names lessons by id. It uses none of the code that follows or blames them.
 import random
+import ./gaps { LessonCount }
 import ./review { Finding, Review }
-import ./samples { Draft, forms, list_text, random_lines, reviewed, some_forms }
+import ./samples { Draft, forms, list_text, random_learned, random_lines, reviewed, some_forms }
 
 pub data Card { id: Int, name: Int, draft: Draft }
 
@@ -11,6 +12,7 @@ pub data Shelf {
   lines: List<List<Text>>,
   known: List<Text>,
   longest_gap: Size,
+  learned: LessonCount?,
   last_number: Int = 0,
 }
 
@@ -20,6 +22,7 @@ pub fn Shelf.random(edit rng: random.Rng) -> Shelf {
     lines: random_lines(edit rng),
     known: some_forms(edit rng, 8),
     longest_gap: rng.below(3),
+    learned: random_learned(edit rng),
   }
 
   for _ in 0..rng.below(12) { shelf.add(edit rng) }
@@ -56,7 +59,7 @@ pub fn Shelf.reshuffled(self, edit rng: random.Rng) -> Shelf {
   var next = copy self
   for _ in 0..rng.below(5) {
     at = rng.below(max(next.cards.size, 1))
-    match if next.cards.is_empty() { 0 } else { rng.below(14) } {
+    match if next.cards.is_empty() { 0 } else { rng.below(15) } {
       0 | 1 => next.add(edit rng)
       2 | 3 => next.cards.remove(at)
       4 => next.cards[at].draft = Draft.random(edit rng)
@@ -66,6 +69,7 @@ pub fn Shelf.reshuffled(self, edit rng: random.Rng) -> Shelf {
       9 => next.drag(at, 4, edit rng)
       10 => toggle(edit next.known, edit rng)
       11 => toggle(edit next.cards[at].draft.previewed, edit rng)
+      12 => toggle(edit next.cards[at].draft.retired, edit rng)
       else => next.edit_list(edit rng)
     }
   }
@@ -92,7 +96,7 @@ fn Shelf.edit_list(edit self, edit rng: random.Rng) {
 pub fn Shelf.review(self) -> Review {
   files =
     @cards.map(card => "1/{card.name}@{card.id}={card.draft.text()}\nteach: v w x y z #{card.id}")
-  reviewed(files.map(file => file[..]), list_text(@lines), @longest_gap, @known.join(" "))
+  reviewed(files.map(file => file[..]), list_text(@lines), @longest_gap, @known.join(" "), @learned)
 }
 
 pub fn Shelf.position(self, id: Int) -> Size? { @cards.find_where(card => card.id == id) }
@@ -119,6 +123,65 @@ pub fn Shelf.fault(self, finding: Finding) -> Fault {
   }
 }
 
+pub fn has_word(card: Card, word: [Text]) -> Bool {
+  word.any(form => {
+    card.draft.taught.has(form) or card.draft.practiced.has(form) or card.draft.reviewed.has(form)
+  })
+}
+
+pub fn is_taught(cards: [Card], word: [Text]) -> Bool {
+  cards.any(card => word.any(form => card.draft.taught.has(form)))
+}
+
+// Returns the long gap that begins after a lesson, if there is one.
+pub fn hole_after(shelf: Shelf, word: List<Text>, id: Int) -> Hole? {
+  at = try shelf.position(id)
+  if not has_word(shelf.cards[at], word) or not is_taught(shelf.cards[..at + 1], word) {
+    return none
+  }
+
+  rest = shelf.cards[at + 1..]
+  size = rest.find_where(card => has_word(card, word)) else rest.size
+  if size <= shelf.longest_gap { return none }
+  Hole { word, after: id, inside: rest[..size].map(card => card.id), until: rest.get(size)?.id }
+}
+
+// What there is toward a gap's excuse, since the word was last taught.
+pub data Grounds {
+  awake: Int,     // the gap's lessons in which the word doesn't rest
+  retirers: Int,  // the lessons that retire it in time
+  met: Int,       // the lessons that have had it
+}
+
+pub fn Shelf.grounds(self, hole: Hole) -> Grounds {
+  after = @position(hole.after) else panic("the gap is on this shelf")
+  var grounds = Grounds { awake: 0, retirers: 0, met: 0 }, is_resting = false
+  for at, card in @cards[..after + 1 + hole.inside.size] {
+    if is_taught([card], hole.word) {
+      (grounds, is_resting) = (Grounds { awake: 0, retirers: 0, met: 0 }, false)
+    }
+
+    if has_word(card, hole.word) { grounds.met += 1 }
+    if at > after and not is_resting { grounds.awake += 1 }
+    if hole.word.any(form => card.draft.retired.has(form)) {
+      is_resting = true
+      if at - after <= @longest_gap { grounds.retirers += 1 }
+    }
+  }
+
+  grounds
+}
+
+pub fn Shelf.excuses(self, hole: Hole) -> Bool {
+  grounds = @grounds(hole)
+  grounds.awake <= @longest_gap or (@learned is some(enough) and grounds.met >= enough)
+}
+
+// Whether the word has an excused gap with the same ends as this one.
+pub fn Shelf.excuses_same(self, word: List<Text>, hole: Hole) -> Bool {
+  hole_after(self, word, hole.after) is some(same) and same.has_ends_of(hole) and @excuses(same)
+}
+
 // Whether a gap's word was `earlier`. A word that the list had already was only itself. Any other
 // may have come from a word that shared a form with it, and that's no longer there.
 pub fn was_word(before: Shelf, after: Shelf, earlier: List<Text>, word: List<Text>) -> Bool {
@@ -130,10 +193,11 @@ pub fn Hole.has_ends_of(self, other: Hole) -> Bool {
   @after == other.after and @until == other.until
 }
 
-// Whether a finding is one that was there before the reshuffle, as NOTES.md tells that.
+// Whether a finding is one that was reported before the reshuffle, as NOTES.md tells that.
 pub fn continues(before: Shelf, after: Shelf, earlier: Fault, fault: Fault) -> Bool {
   (:hole(old_hole), :hole(hole)) = (earlier, fault) else return earlier == fault
   is_remnant = old_hole.inside.size >= hole.inside.size
     and hole.inside.count(id => old_hole.inside.has(id)) > after.longest_gap
+    and not before.excuses_same(old_hole.word, hole)
   (hole.has_ends_of(old_hole) or is_remnant) and was_word(before, after, old_hole.word, hole.word)
 }

@@ -101,9 +101,7 @@ test "the findings and their excuses are the model's, each once" (seed: u64) {
   var rng = random.new(seed)
   for _ in 0..5 {
     var drafts = List<Draft>()
-    for _ in 0..rng.below(14) {
-      drafts.push(Draft { ..Draft.random(edit rng), retired: some_forms(edit rng, 10) })
-    }
+    for _ in 0..rng.below(14) { drafts.push(Draft.random(edit rng)) }
 
     lines = random_lines(edit rng)
     known = some_forms(edit rng, 8)
@@ -125,10 +123,7 @@ test "the reported and the excused are what there'd be without excuses, each in 
   seed: u64,
 ) {
   var rng = random.new(seed)
-  drafts = List.filled_by(rng.below(14), _ => Draft {
-    ..Draft.random(edit rng),
-    retired: some_forms(edit rng, 10),
-  })
+  drafts = List.filled_by(rng.below(14), _ => Draft.random(edit rng))
 
   (list, longest) = (list_text(random_lines(edit rng)), rng.below(4))
 

@@ -52,6 +52,7 @@ pub fn Draft.random(edit rng: random.Rng) -> Draft {
     practiced: some_forms(edit rng, 6),
     reviewed: some_forms(edit rng, 15),
     previewed: some_forms(edit rng, 8),
+    retired: some_forms(edit rng, 10),
   }
 }
 

@@ -20,7 +20,7 @@ pub fn Timeline.of(word: Word, usage: Usage) -> Timeline {
 }
 
 // Returns the last lesson up to `at` that teaches the word. That one starts it afresh.
-fn Timeline.fresh_start(self, at: Int) -> Size? { between(@taught, 0, at).last() }
+pub fn Timeline.fresh_start(self, at: Int) -> Size? { between(@taught, 0, at).last() }
 
 // Returns the lessons whose `retire:` lines would each excuse a gap that follows the lesson at
 // `after`. The word is still resting from each, and has been missing too briefly until then.
