@@ -222,7 +222,9 @@ fn Comparison.gap_causes(self, gap: Gap, old_words: [Word]) -> List<Change> {
   // blame.
   unchanged = old_words.first_where(word => {
     gaps.of_word(word, @after.lessons, @after.usage, @after.thresholds.longest_gap).has(gap.stretch)
-      and Timeline.of(word, @after.usage).excuse(gap.stretch.after, @after.thresholds) is none
+      and Timeline.of(word, @after.lessons, @after.usage)
+          .excuse(gap.stretch.after, @after.thresholds)
+        is none
   })
 
   var causes: List<Change> = if unchanged is none { [:list_edited] } else { [] }

@@ -86,6 +86,10 @@ pub spec fn Lesson.has_form(self, form: Str, role: Role?) -> Bool {
   @forms.has(form) and @forms[form].is_in(role)
 }
 
+pub spec fn Lesson.retires(self, word: [Text]) -> Bool {
+  any form in word { @retired.has(form) }
+}
+
 pub spec fn Lesson.has_word(self, word: [Text], role: Role?) -> Bool {
   any form in word { @has_form(form, role) }
 }

@@ -23,10 +23,10 @@ fn Comparison.was_excused(self, word: Word, stretch: Stretch) -> Bool {
 // Returns what became of the excuses that a gap after the earlier position `start` would have had.
 fn Comparison.why_gap_not_excused(self, word: Word, stretch: Stretch, start: Int) -> List<Change> {
   thresholds = @after.thresholds
-  earlier = Timeline.of(word, @before.usage)
+  earlier = Timeline.of(word, @before.lessons, @before.usage)
   if earlier.excuse(start, thresholds) is none { return [] }
 
-  timeline = Timeline.of(word, @after.usage)
+  timeline = Timeline.of(word, @after.lessons, @after.usage)
   teacher = timeline.fresh_start(stretch.after) else panic("only a taught word has gaps")
   teacher_changes = @why_teacher(teacher, word, stretch.after, start)
   was_moved = @anchor_before(stretch.after) != start

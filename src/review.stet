@@ -1,12 +1,13 @@
 // Judges one snapshot of the curriculum. Every lesson is judged afresh each time, so nothing that
 // depended on a moved lesson can be overlooked.
-import ./excuses { Excuse, Excuser }
+import ./excuses { Excuse, Excuser, is_use_excuse }
 import ./gaps { Gap, Stretch, Thresholds, is_long_gap, is_taught_by }
 import ./known_words
 import ./lessons { Lesson }
 import ./premature { Premature, covers, is_first_teacher, is_premature }
 import ./snapshot { Snapshot }
 import ./spelling
+import ./timeline { fresh_word_has_no_excuse, is_gap_excuse }
 import ./usage { Usage }
 import ./word_list { Word, WordList, are_lines, is_word }
 
@@ -36,6 +37,27 @@ pub type Review {
   claim @findings.all_distinct(finding => finding)
   claim @excused.all_distinct(each => each.finding)
   claim every each in @excused { not @findings.has(each.finding) }
+  // A finding is excused just when one of the four rules says so, and has the first that does.
+  claim every finding in @findings {
+    is_excuse(none, finding, @lessons, @list.words, @known, @thresholds)
+  }
+  claim every each in @excused {
+    is_excuse(each.reason, each.finding, @lessons, @list.words, @known, @thresholds)
+  }
+
+spec fn is_excuse(
+  excuse: Excuse?,
+  finding: Finding,
+  all: [Lesson],
+  words: [Word],
+  known: Set<Text>,
+  thresholds: Thresholds,
+) -> Bool {
+  match finding {
+    :premature(early) => is_use_excuse(all, words, known, early, excuse)
+    :gap(gap) => is_gap_excuse(all, gap, thresholds, excuse)
+  }
+}
 
 spec fn is_excused(excused: [Excused], finding: Finding) -> Bool {
   any each in excused { each.finding == finding }
@@ -50,7 +72,7 @@ spec fn is_true(finding: Finding, all: [Lesson], words: [Word], longest_gap: Int
 }
 
 pub fn Review.of(take snapshot: Snapshot, thresholds: Thresholds) -> Review {
-  // What's judged is every lesson of the snapshot, in its order, and the snapshot's own list.
+  // What's judged is every lesson of the snapshot, in its order, and its own list and known words.
   claim result.snapshot == old snapshot and result.thresholds == thresholds
   claim result.lessons.size == result.snapshot.lessons.size
   claim every at, file in result.snapshot.lessons {
@@ -61,6 +83,8 @@ pub fn Review.of(take snapshot: Snapshot, thresholds: Thresholds) -> Review {
     result.list.words,
     spelling.lines_without_notes(result.snapshot.word_list else ""),
   )
+
+  claim identical(result.known, known_words.parse(result.snapshot.known_words else ""))
 
   parsed = snapshot.lessons.map(file => Lesson.parse(file.path, file.text else ""))
   list = WordList.parse(snapshot.word_list else "")
@@ -73,9 +97,32 @@ pub fn Review.of(take snapshot: Snapshot, thresholds: Thresholds) -> Review {
   Review { snapshot, thresholds, lessons: parsed, list, known, usage: index, findings, excused }
 }
 
+spec fn is_given_by(excuse: Excuse?, finding: Finding, excuser: Excuser) -> Bool {
+  is_excuse(excuse, finding, excuser.lessons, excuser.list.words, excuser.known, excuser.thresholds)
+}
+
 fn set_apart(take all: List<Finding>, take excuser: Excuser) -> (List<Finding>, List<Excused>) {
+  proved require every finding in all {
+    is_true(finding, excuser.lessons, excuser.list.words, excuser.thresholds.longest_gap)
+  }
+
+  proved require all.all_distinct(finding => finding)
+
+  claim every finding: Finding {
+    (result.0.has(finding) or is_excused(result.1, finding)) == (old all).has(finding)
+  }
+
+  claim result.0.all_distinct(finding => finding) and result.1.all_distinct(each => each.finding)
+  claim every each in result.1 { not result.0.has(each.finding) }
+  claim every finding in result.0 { is_given_by(none, finding, old excuser) }
+  claim every each in result.1 { is_given_by(each.reason, each.finding, old excuser) }
+
   var reported = List<Finding>(), excused = List<Excused>()
-  for finding in take all {
+  for index, finding in take all {
+    invariant every other: Finding {
+      (reported.has(other) or is_excused(excused, other)) == (old all)[..index].has(other)
+    }
+
     excuse = match finding {
       :premature(early) => excuser.for_use(early)
       :gap(gap) => excuser.for_gap(gap)
@@ -121,19 +168,20 @@ pub proof fn no_report_means_no_surprise(review: Review, at: Size, form: Text) {
 
 // A writer is never sent to a lesson that the children have had already.
 pub proof fn teacher_comes_later(review: Review, early: Premature) {
-  require review.findings.has(:premature(early))
+  require review.findings.has(:premature(early)) or is_excused(review.excused, :premature(early))
 
   claim if early.taught_later is some(at) { early.lesson < at < review.lessons.size }
 }
 
-// Any run of too many lessons without a taught word lies inside a gap that's reported.
+// Any run of too many lessons without a taught word lies inside a gap that's reported or excused.
 pub proof fn no_word_is_dropped_unnoticed(review: Review, word: Word, start: Size, end: Size) {
   require is_word(review.list.words, word) and is_taught_by(review.lessons, word, start - 1)
   require start + review.thresholds.longest_gap < end <= review.lessons.size
   require every at in start..end { not review.lessons[at].has_word(word, none) }
 
-  claim any finding in review.findings {
-    finding is :gap(gap)
+  claim any finding: Finding {
+    (review.findings.has(finding) or is_excused(review.excused, finding))
+      and finding is :gap(gap)
       and gap.word == word
       and gap.stretch.after < start
       and end <= gap.stretch.until
@@ -146,6 +194,33 @@ pub proof fn no_word_is_dropped_unnoticed(review: Review, word: Word, start: Siz
   } else if end < review.lessons.size and not review.lessons[end].has_word(word, none) {
     no_word_is_dropped_unnoticed(review, word, start, end + 1)
   } else {
-    prove review.findings.has(:gap(Gap { word, stretch: Stretch { after: start - 1, until: end } }))
+    found = Finding.gap(Gap { word, stretch: Stretch { after: start - 1, until: end } })
+    prove review.findings.has(found) or is_excused(review.excused, found)
   }
+}
+
+// A real mistake isn't buried by an excuse that was meant for another word or another lesson.
+pub proof fn unlisted_use_is_reported(review: Review, early: Premature) {
+  require is_true(:premature(early), review.lessons, review.list.words, 0)
+  require not review.known.has(early.form)
+  require not review.lessons[early.lesson].previewed.has(early.form)
+  require every word in review.list.words { not word.has(early.form) }
+
+  claim review.findings.has(:premature(early))
+}
+
+// If a word is taught and then dropped, that's reported whatever came before, unless it's retired
+// from then on or one lesson is all that --learned asks for.
+pub proof fn word_dropped_at_once_is_reported(review: Review, gap: Gap) {
+  require is_true(:gap(gap), review.lessons, review.list.words, review.thresholds.longest_gap)
+  require review.lessons[gap.stretch.after].has_word(gap.word, :taught)
+  require every at in gap.stretch.after..gap.stretch.until {
+    not review.lessons[at].retires(gap.word)
+  }
+
+  require review.thresholds.learned != 1
+
+  claim review.findings.has(:gap(gap))
+
+  fresh_word_has_no_excuse(review.lessons, gap, review.thresholds)
 }

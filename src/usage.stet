@@ -24,8 +24,22 @@ pub spec fn Usage.is_of(self, lessons: [Lesson]) -> Bool {
         @has(form, at, role) == (at < lessons.size and lessons[at].has_form(form, role))
       }
     }
+  } and are_retirements(@retired, lessons)
+}
+
+spec fn is_listed(retired: Map<Text, List<Size>>, form: Text, at: Size) -> Bool {
+  retired.has(form) and retired[form].has(at)
+}
+
+spec fn are_retirements(retired: Map<Text, List<Size>>, lessons: [Lesson]) -> Bool {
+  every form: Text {
+    every at: Size {
+      is_listed(retired, form, at) == (at < lessons.size and lessons[at].retired.has(form))
+    }
   }
 }
+
+pub spec fn Usage.retires(self, form: Text, at: Size) -> Bool { is_listed(@retired, form, at) }
 
 pub fn Usage.of(lessons: [Lesson]) -> Usage {
   claim result.is_of(lessons)
@@ -37,15 +51,34 @@ pub fn Usage.of(lessons: [Lesson]) -> Usage {
 }
 
 fn retirements_in(lessons: [Lesson]) -> Map<Text, List<Size>> {
+  claim are_retirements(result, lessons)
+
   var retired = Map<Text, List<Size>>()
   for at, lesson in lessons {
-    for form in lesson.retired { retired.get_or_insert(form, []).push(at) }
+    invariant every form: Text {
+      every other: Size {
+        is_listed(retired, form, other) == (other < at and lessons[other].retired.has(form))
+      }
+    }
+
+    for form in lesson.retired {
+      invariant every each: Text {
+        every other: Size {
+          is_listed(retired, each, other)
+            == ((other < at or (other == at and not _rest.has(each)))
+              and lessons[other].retired.has(each))
+        }
+      }
+
+      retired.get_or_insert(form, []).push(at)
+    }
   }
 
   retired
 }
 
 fn Usage.add_lesson(edit self, lesson: Lesson, at: Size) {
+  claim identical(@retired, old @retired)
   claim every form: Text {
     every other: Size {
       every role: Role? {
@@ -124,8 +157,18 @@ pub fn Usage.lessons_with(self, word: Word, role: Role? = none) -> List<Size> {
 
 // Returns the lessons that retire any of the word's forms, in order.
 pub fn Usage.lessons_retiring(self, word: Word) -> List<Size> {
+  claim every at: Size {
+    result.has(at) == any form in word { @retires(form, at) }
+  }
+
+  claim result.strictly_sorted((a, b) => a < b)
+
   var found = List<Size>()
-  for form in word {
+  for index, form in word {
+    invariant every at: Size {
+      found.has(at) == any done in 0..index { @retires(word[done], at) }
+    }
+
     if @retired.get(form) is some(lessons) { found.extend(lessons) }
   }
 

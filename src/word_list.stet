@@ -205,9 +205,32 @@ pub fn WordList.links(self, a: Str, b: Str) -> Bool {
   a == b or @positions_of(a).any(at => @positions_of(b).has(at))
 }
 
+// Whether the form is one of these, or is on one line of the list with one of them.
+pub spec fn reaches(words: [Word], forms: Set<Text>, form: Text) -> Bool {
+  forms.has(form) or any word in words {
+    word.has(form) and any other in word { forms.has(other) }
+  }
+}
+
 // Returns these forms, and every form that's linked to one of them.
 pub fn WordList.reach(self, forms: Set<Text>) -> Set<Text> {
-  Set.of(@words_with(forms.keys()).join([]))
+  claim every form: Text { result.has(form) == reaches(@words, forms, form) }
+
+  var reached = Set<Text>()
+  found = @words_with(forms.keys())
+  for index, word in found {
+    invariant every form: Text {
+      reached.has(form) == any done in 0..index { found[done].has(form) }
+    }
+
+    reached.extend(word)
+  }
+
+  prove every form in forms {
+    if every word in @words { not word.has(form) } { found.has([form]) }
+  }
+
+  reached
 }
 
 // Two forms are linked just when one line of the file has both.
