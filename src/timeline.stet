@@ -194,6 +194,4 @@ pub proof fn fresh_word_has_no_excuse(lessons: [Lesson], gap: Gap, thresholds: T
 
   claim not is_retired(lessons, gap, thresholds.longest_gap)
   claim not is_learned(lessons, gap, thresholds)
-
-  count_awake(lessons, gap.word, gap.stretch.after + 1, gap.stretch.until, gap.stretch.until)
 }
