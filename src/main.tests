@@ -777,7 +777,7 @@ test "whatever fails as the reports are saved, the finding and its cause survive
 fn change_something(top: Path, edit rng: random.Rng) {
   (unit, other) = (rng.below(4), rng.below(4))
   (name, new_name) = (rng.below(3), rng.below(3))
-  act = rng.below(8)
+  act = rng.below(9)
   text = Draft.random(edit rng).text()
   list = list_text(random_lines(edit rng))
   {
@@ -787,6 +787,7 @@ fn change_something(top: Path, edit rng: random.Rng) {
       3 | 4 => io.rename("{top}/{unit}/{name}.txt", "{top}/{other}/{new_name}.txt")
       5 => io.rename("{top}/{unit}", "{top}/{other}")
       6 => io.remove("{top}/{unit}/{name}.txt")
+      7 => io.save("{top}/known-words.txt", list)
       else => io.save("{top}/word-forms.txt", list)
     }
   } catch io.Error { reason: :missing | :not_empty | :exists, .. } {}  // It may be another writer's.
@@ -804,10 +805,11 @@ fn meddle(seed: u64) {
 test "after several writers at once, the settled findings are a fresh scan's" (seeds: [u64; 3])
     with scenarios {
   with_curriculum(() => {
-    running = start_command("{watch_command} --gap 1")
+    options = if seeds[0] % 2 == 0 { "--gap 1" } else { "--gap 1 --learned 2" }
+    running = start_command("{watch_command} {options}")
     _ = tasks.map(seeds, seed => meddle(seed))
     wait(11s)
-    expect without_causes(saved("findings.txt")) == run_command("scan c --gap 1 --all").stdout
+    expect without_causes(saved("findings.txt")) == run_command("scan c --all {options}").stdout
     expect running.exit_code() is none
   })
 }
@@ -929,5 +931,22 @@ test "both commands take a --learned of at least 1" with scenarios {
       == CommandResult { stdout: saved("findings.txt") }
     expect run_command("scan c --gap 0 --learned {Int.max_value()}")
       == run_command("scan c --gap 0")
+  })
+}
+
+test "a gap that another --learned brings has no known cause, and the others keep theirs"
+    with scenarios {
+  with_curriculum(() => {
+    running = start_command("{watch_command} --gap 1 --learned 2")
+    wait(1m)
+    write_file("c/2 Stories/2 day.txt", "ᎠᎹ")
+    write_file("c/2 Stories/3 noon.txt", "")
+    wait(1m)
+    expect saved("report.txt").ends_with("practice: 0\n\nExcused: 2\n")
+    stop(running)
+    _ = start_command("{watch_command} --gap 1")
+    wait(1m)
+    expect saved("report.txt").contains(`New, because "2 Stories/2 day.txt" was added:`)
+    expect saved("report.txt").contains("practice: 2\n  There already, with no known cause:")
   })
 }

@@ -1,6 +1,7 @@
 #!/usr/bin/env python3
 """Watches a curriculum far larger than a school's: 3,000 lessons with 900,000 words, and a list of
 100,000 forms. It runs in an empty folder, and prints how long each step takes."""
+import glob
 import os
 import random
 import subprocess
@@ -41,7 +42,8 @@ def step(name, expected):
         assert watcher.poll() is None and time.monotonic() - began < 120, read("r/report.txt")
         time.sleep(0.05)
     print(f"{name}: {time.monotonic() - began:.1f} s", flush=True)
-    scanned = subprocess.run([PROGRAM, "scan", "c"], capture_output=True, encoding="utf-8").stdout
+    scan = [PROGRAM, "scan", "c", "--all"]
+    scanned = subprocess.run(scan + options, capture_output=True, encoding="utf-8").stdout
     kept = [line for line in read("r/findings.txt").split("\n") if not line.startswith("    since ")]
     assert "\n".join(kept) == scanned
     assert len(read("r/report.txt").splitlines()) < 80
@@ -56,6 +58,7 @@ for at in range(UNITS * LESSONS):
     write(f"c/{at // LESSONS + 1}/{at % LESSONS + 1}.txt", text)
 
 command = [PROGRAM, "watch", "c", "--reports", "r", "--settle", "500ms"]
+options = []
 watcher = subprocess.Popen(command, stdout=subprocess.DEVNULL)
 try:
     step("first report", "taught: 0\n")
@@ -68,8 +71,23 @@ try:
     move_contents("away", "c")
     step("everything put back", 'New, because the lessons in "1" were moved to "999"')
     assert read("r/findings.txt") == findings
-    os.remove("c/word-forms.txt")
+    os.rename("c/word-forms.txt", "list")
     step("the list removed", 'New, because "word-forms.txt" was taken out')
+    write("c/known-words.txt", read("list"))
+    step("every form known", "taught: 0\n")
+
+    watcher.kill()
+    watcher.wait()
+    os.rename("list", "c/word-forms.txt")
+    os.remove("c/known-words.txt")
+    for path in glob.glob("c/*/*.txt"):
+        write(path, read(path) + read(path).split("\n")[0].replace("teach", "retire"))
+    options = ["--learned", "5"]
+    watcher = subprocess.Popen(command + options, stdout=subprocess.DEVNULL)
+    step("every word retired during a restart", "practice: 0\n")
+    for path in glob.glob("c/*/*.txt"):
+        write(path, read(path).replace("retire", "preview"))
+    step("every rest ended", '.txt" was edited:')
 finally:
     watcher.kill()
     watcher.wait()

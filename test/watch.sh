@@ -18,7 +18,7 @@ wait_for() {
 reported() { grep -qsF -- "$1" r/report.txt; }
 
 equals_scan() {
-  "$PROGRAM" scan c > scanned || [ $? = 1 ]
+  "$PROGRAM" scan c --all > scanned || [ $? = 1 ]
   grep -sv '^    since ' r/findings.txt | cmp -s - scanned
 }
 
@@ -70,6 +70,20 @@ wait_for reported 'New, because "4/late.txt" was added'
 echo 'ᎠᏓ' >> c/4/late.txt
 wait_for reported 'New, because "4/late.txt" was edited'
 rm 'c/1 Animals'/.[0-9]*
+
+echo "A word is made known, and stays so while that file is half written."
+echo 'ᎠᎹ' > c/known-words.txt
+wait_for reported "Excused: 1"
+exec 3> c/known-words.txt
+printf '# From home' >&3
+sleep 2
+reported "Excused: 1"
+printf '\nᎠᎹ, ᎠᏓ\n' >&3
+exec 3>&-
+wait_for reported "Excused: 2"
+wait_for equals_scan
+rm c/known-words.txt
+wait_for reported 'New, because "known-words.txt" was taken out'
 
 echo "The whole folder is replaced by a restored copy."
 cp -R c restored
