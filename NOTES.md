@@ -82,6 +82,9 @@ Causes
   although another was enough by itself.
 - A cause names at least one change that brought the finding about. It needn't name one that only
   mattered because of others, as when a story gains a form just as the list stops linking that form.
+- If one change was enough to end a rest or undo a word's being learned, those that only helped
+  aren't named. Nor is the loss of a `retire:` line that would no longer have counted anyway.
+- A gap that's only reported because of another `--gap` or `--learned` has no known cause.
 - A lesson that was only renumbered isn't blamed. If several renamings could explain the new order,
   the fewest are blamed, and in a tie those that went to another unit.
 - A lesson that's moved and mostly rewritten in one reshuffle is told as one taken out and another

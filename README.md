@@ -24,8 +24,9 @@ Two seconds later it prints:
 
     Long gaps in practice: 0
 
-Ctrl-C stops it. `out/words scan tmp/demo` checks once and prints every finding. It exits with 0 if
-there are none, 1 if there are some, and 2 if something couldn't be read or no lesson was found.
+Ctrl-C stops it. `out/words scan tmp/demo` checks once and prints every finding that isn't excused.
+It exits with 0 if there are none, 1 if there are some, and 2 if something couldn't be read or no
+lesson was found.
 
 If every lesson disappears, as when a shared disk drops out, the watcher reports that and keeps
 running. When there are lessons again it reports again, and the findings still have their causes,
@@ -34,13 +35,15 @@ even after a restart.
 | Option | Default | |
 |-|-|-|
 | `--gap LESSONS` | 10 | A taught word that's missing from more lessons in a row than this is reported |
+| `--learned LESSONS` | off | Excuses the gaps of a word that has been in this many lessons, which is at least 1 |
+| `--all` | | Has a scan list the excused findings, and not just count them |
 | `--settle TIME` | 10s | How long nothing has to change before the watcher judges |
 | `--reports FOLDER` | | Where the watcher writes the files below, over any of those names. It has to be outside the curriculum |
 
 | In that folder | |
 |-|-|
 | report.txt | The short report, with the latest causes first |
-| findings.txt | All that a scan prints, with each known cause below its finding |
+| findings.txt | All that `scan --all` prints, with each known cause below its finding |
 | words.txt | Where each word is taught, practiced and reviewed |
 | .words-memory | A copy of the last lessons that were judged, so that causes outlast a restart, and changes made meanwhile get theirs |
 
@@ -53,7 +56,7 @@ example/ is a small one. It only shows the format, and no speaker has checked it
   Other files and folders are listed as not checked.
 - In a lesson, a line that begins `teach:` teaches its words, for the whole of that lesson and all
   later ones. A line that begins `review:` reviews them. All other text is practice, apart from
-  notes, which run from `#` to the end of the line.
+  notes, which run from `#` to the end of the line, and the `preview:` and `retire:` lines below.
 - **word-forms.txt**, beside the units, has one word on each line, with commas between its forms.
   Teaching or practicing one form counts for the others on its line. Nothing else links forms, so
   `Osiyo` and `osiyo` are two words until a line has both.
@@ -64,24 +67,53 @@ example/ is a small one. It only shows the format, and no speaker has checked it
 - **At the start or end of a word, those signs are punctuation,** so `ama:` is read as `ama`. For a
   long vowel or a glottal stop there, write `ː` or `ʔ`, which are safe anywhere.
 
+## Excusing a finding
+An excused finding leaves its section, and doesn't affect the exit code. The reports count these
+under `Excused`, and `scan --all` and findings.txt list each with the first of these reasons that
+applies.
+
+| Reason | How | What it excuses |
+|-|-|-|
+| known | Put names, English and words from home in **known-words.txt**, beside the units. It's split into forms as a story is, and may have `#` notes | Every premature use of them. One that's also taught still has gaps |
+| previewed | Begin a line with `preview:` | Premature uses of its words anywhere in that lesson |
+| retired | Begin a line with `retire:`, and its words rest from the next lesson on | A gap that wouldn't be long without the lessons in which the word rests |
+| learned | Give `--learned LESSONS` | A gap that begins once the word has been in that many lessons, counting from the last one that taught it, and including that one |
+
+Knowing, previewing or retiring a form reaches as far through word-forms.txt as teaching it would.
+The two kinds of line don't teach, practice or review anything. A later lesson that teaches a word
+starts it afresh: it no longer rests, and its count begins again. Practice doesn't end a rest.
+
+To the watcher an excused finding is mended. If it loses its excuse it's new, and its cause names
+what took the excuse away.
+
 ## What's proved, and what's tested
 These are proved for every curriculum, whenever the program gives an answer. They start from the
-lessons in order, each with the forms that it teaches, practices and reviews, and from the lines of
-the list. They stop at the findings and the exit code, and leave out the wording of the reports.
-- **The findings are exactly the premature uses and the long gaps,** each once (src/review.stet).
+lessons in order, each with the forms that it teaches, practices, reviews, previews and retires, and
+from the known forms and the lines of the list. They stop at the findings and the exit code, and
+leave out the wording of the reports.
+- **The reported and the excused findings together are exactly the premature uses and the long
+  gaps,** each once (src/review.stet).
   - A form is premature in a lesson when neither that lesson nor an earlier one teaches it, or
     teaches a form that shares a line of the list with it.
   - "Not taught until" names the first lesson that does so, which is always a later one. "Never
     taught" means that no lesson does.
   - Any run of too many lessons without a word that has been taught lies inside a gap that's found.
     Each gap lacks the word, and runs from one lesson with it to the next, or to the end.
+- **A finding is excused just when one of the four rules says so,** and has the first reason that
+  applies (src/review.stet, src/excuses.stet and src/timeline.stet).
+  - "Retired in" names the lesson whose line began that rest.
+  - A premature form that's on no line of the list is reported, unless that very form is known, or is
+    previewed in that very lesson. So is a long gap that follows a lesson which teaches the word,
+    unless it's retired in that lesson or the gap, or `--learned` is 1.
+  - Reading known-words.txt and the two labels is only tested. So is that their lines are otherwise
+    like notes, that excused findings keep their order, and that `--learned` is passed on.
 - **Two forms are linked just when one line of the list has both** between its commas, spelled the
   same apart from spaces around them (src/word_list.stet). Cutting the file into lines, dropping
   notes and telling whether an entry is one form are only tested.
 - The lessons that are looked up for a word, as taught, practiced or reviewed, are just those that
   have one of its forms in that role (src/usage.stet).
 - **A scan that has printed its report exits with 0 just when** it found lessons, could read
-  everything and has no findings. Without lessons it exits with 2 (src/main.stet). Telling which
+  everything and has no findings but excused ones. Without lessons it exits with 2 (src/main.stet). Telling which
   files are lessons or can't be read is only tested, and so is saying that there are no lessons.
 - **The watcher only saves reports for the latest reading that has settled,** and its history can't
   make the findings differ from those of judging that reading afresh (src/watcher.stet and
@@ -90,8 +122,9 @@ the list. They stop at the findings and the exit code, and leave out the wording
 - **Judging a folder without lessons changes nothing about what's judged next,** or in what's saved
   for a restart, once there have been lessons (src/history.stet and src/memory.stet). That the watcher
   carries its history from one reading to the next, and reads it back, is only tested.
-- A premature use counts as old just when the same lesson had it before, and is then matched with
-  that very finding (src/causes.stet). Telling which lesson is the same one is only tested.
+- A premature use counts as old just when it was reported for the same lesson before, and is then
+  matched with that very finding (src/causes.stet). Telling which lesson is the same one is only
+  tested.
 
 The program may only write in the reports folder. The limits in package.stet say so, and they're
 checked as it's built and as it runs.
@@ -103,11 +136,13 @@ The rest is only tested:
 - **Reading and printing.** Random files, with forms that differ only by a capital or a mark, have to
   give a model's findings and index, line for line. That covers labels, notes, line numbers and the
   order of lessons. The short report is tested by examples.
-- **Causes,** on random reshuffles. A finding has to be called old just when it was there before, and
-  to keep its cause through later reshuffles and restarts. Each reshuffle is also replayed with only
-  some of its changes, to see that each blamed change had a part in the finding, and that each change
-  that it took to lose a word's teacher is named. Other changes with a part may go unnamed (see
-  NOTES.md). Lessons that are hard to follow, and the wording of a cause, are mostly left to examples.
+- **Causes,** on random reshuffles. A finding has to be called old just when it was reported before,
+  and to keep its cause through later reshuffles and restarts. Each reshuffle is also replayed with
+  only some of its changes, to see that each blamed change had a part in the finding, and that each
+  change that it took to lose a word's teacher or a premature use's excuse is named. Other changes
+  with a part may go unnamed (see NOTES.md). Lessons that are hard to follow, and the wording of a
+  cause, are mostly left to examples. In a much longer run than the tests make, the replay disputed a
+  cause in about 1 reshuffle in 50,000. Each of those had three or more changes at once.
 - **Spells without lessons.** A watcher whose lessons are taken away and brought back, with restarts
   and changes meanwhile, has to end with the same reports as one that was stopped for that time.
 - **Waiting** for a reshuffle to finish, and that the settled findings equal a scan's. Those run on a
