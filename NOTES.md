@@ -1,9 +1,13 @@
 # Notes
 
 ## Open questions
-- Should a gap count as new when it loses its excuse only because the watcher was restarted with
-  another `--learned`? No change to the curriculum caused it, so for now it has no known cause, like
-  a gap that another `--gap` brings.
+- With `--by-word`, where should a form go that's on two lines of the list, as ᎠᎹ is in `ᎠᎹ, ama`
+  and `ᎠᎹ, a:ma`? If all three are used too early, keeping linked forms together would make one word
+  of `ama` and `a:ma`, against rule 3. So for now ᎠᎹ goes with whichever of them is reported first,
+  and the other gets a line of its own.
+- Such a form can also be taught sooner than the others on its line, by its other word. Should the
+  line say so? For now it ends as its first use does, and only a scan without `--by-word` or
+  findings.txt gives each form's own ending.
 
 ## Rules that must always hold
 1. I'm told of every word that a lesson uses before the children have been taught it, and of no
@@ -22,6 +26,8 @@
     we'd get without known-words.txt and `--learned`, and with `preview:` and `retire:` lines as notes.
 12. A finding is excused just when it's known, previewed, retired or learned, wherever the lessons
     have been moved.
+13. A scan with `--by-word` leaves out no reported use, and adds none.
+14. `--by-word` changes no finding and no cause.
 
 ## Other rules
 Words
@@ -56,6 +62,12 @@ Excuses
 - For `--learned`, a lesson counts once, however many of the word's forms it has.
 - If two reasons apply, known comes before previewed, and retired before learned.
 
+One line for each word
+- With `--by-word`, each form goes, with all its uses, on the first line whose forms are all linked
+  to it, or else begins a line. Forms take their turns in the order that they're first reported.
+- Only the uses that are being gathered have a say in that: those that are reported, and in the short
+  report just those that have one cause.
+
 Files
 - A name that begins with `.` or `~`, ends with `~` or is wrapped in `#` is ignored without a word.
 - The word before a unit's number may have accents and apostrophes, but no hyphen or other joiner.
@@ -84,13 +96,14 @@ Causes
   mattered because of others, as when a story gains a form just as the list stops linking that form.
 - If one change was enough to end a rest or undo a word's being learned, those that only helped
   aren't named. Nor is the loss of a `retire:` line that would no longer have counted anyway.
-- A gap that's only reported because of another `--gap` or `--learned` has no known cause.
+- A gap that's only reported because of another `--gap` or `--learned` isn't new, and has no known
+  cause.
 - A lesson that was only renumbered isn't blamed. If several renamings could explain the new order,
   the fewest are blamed, and in a tie those that went to another unit.
 - A lesson that's moved and mostly rewritten in one reshuffle is told as one taken out and another
   added. One that's put at another's path may be told as an edit of it.
 - A cause names at most three changes, and counts the rest. Each section of the short report shows
-  at most four causes, with four findings each.
+  at most four causes, with four lines each.
 
 Watching
 - A reshuffle has finished after 10 seconds without a change, unless `--settle` says otherwise. A
