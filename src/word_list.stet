@@ -205,6 +205,20 @@ pub fn WordList.links(self, a: Str, b: Str) -> Bool {
   a == b or @positions_of(a).any(at => @positions_of(b).has(at))
 }
 
+// Goes through the forms, and keeps each that's linked to all those kept before it.
+pub fn WordList.all_linked(self, forms: [Text]) -> List<Text> {
+  // A verb may have thousands of forms, so one stands for all that are on the same lines.
+  var kept = List<Text>(), examples = Map<List<Size>, Text>()
+  for form in forms {
+    if examples.all((_, example) => @links(example, form)) {
+      examples[copy @positions_of(form)] = form
+      kept.push(form)
+    }
+  }
+
+  kept
+}
+
 // Whether the form is one of these, or is on one line of the list with one of them.
 pub spec fn reaches(words: [Word], forms: Set<Text>, form: Text) -> Bool {
   forms.has(form) or any word in words {
