@@ -19,6 +19,7 @@ data Scan {
   gap: Size = usual_gap,  // report a word that's missing from more lessons in a row than this
   learned: LessonCount?,  // excuse the gaps of a word once it has been in this many lessons
   all: Bool,              // list the excused findings too
+  by_word: Bool,          // show each premature word on one line
 }
 
 data Watching {
@@ -64,7 +65,9 @@ fn scan(curriculum: Path, options: Scan) -> u8 {
 
   thresholds = Thresholds { longest_gap: options.gap, learned: options.learned }
   review = Review.of(Snapshot.read(curriculum), thresholds)
-  io.write_stdout(reports.all_findings(review, lists_excused: options.all))
+  io.write_stdout(
+    reports.all_findings(review, lists_excused: options.all, by_word: options.by_word)
+  )
   if review.lessons.is_empty() or not review.snapshot.unread.is_empty() { return could_not_check }
   if review.findings.is_empty() { 0 } else { found_something }
 }

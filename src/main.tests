@@ -477,6 +477,153 @@ test "words that share a form rest and are learned apart, and retired comes firs
   expect_run("scan c --gap 1 --learned 2 --all", files, CommandResult { exit_code: 1, stdout })
 }
 
+test "a word's premature uses are on one line with --by-word, and not without it" with scenarios {
+  files: List<(Str, [u8])> = [
+    ("c/word-forms.txt", "ᏩᏯ, waya, ᎠᏂᏩᏯ\n"),
+    ("c/1 a/1.txt", "teach: osiyo\nosiyo waya\n"),
+    ("c/1 a/2.txt", "Meli ᏩᏯ\nwaya\n"),
+    ("c/1 a/3.txt", "review: ᏩᏯ\n"),
+    ("c/2 b/1.txt", "teach: ᎠᏂᏩᏯ\nwaya\n"),
+  ]
+  stdout = """
+    Checked 4 lessons in 2 units.
+
+    Used before they're taught: 5
+      waya / ᏩᏯ in "1 a/1.txt", line 2, and 2 more lessons: not taught until "2 b/1.txt"
+      Meli in "1 a/2.txt", line 1: never taught
+
+    Long gaps in practice: 0
+
+    """
+  expect_run("scan c --by-word", files, CommandResult { exit_code: 1, stdout })
+
+  use_by_use = """
+    Checked 4 lessons in 2 units.
+
+    Used before they're taught: 5
+      waya in "1 a/1.txt", line 2: not taught until "2 b/1.txt"
+      Meli in "1 a/2.txt", line 1: never taught
+      ᏩᏯ in "1 a/2.txt", line 1: not taught until "2 b/1.txt"
+      waya in "1 a/2.txt", line 2: not taught until "2 b/1.txt"
+      ᏩᏯ in "1 a/3.txt", line 1: not taught until "2 b/1.txt"
+
+    Long gaps in practice: 0
+
+    """
+  expect_run("scan c", files, CommandResult { exit_code: 1, stdout: use_by_use })
+}
+
+test "a word's line counts lessons and not uses, and lines go by their first uses" with scenarios {
+  files: List<(Str, [u8])> = [
+    ("c/word-forms.txt", "ᎩᏟ, gitli\n"),
+    ("c/1 a/1.txt", "# a walk\nyona gitli\nᎩᏟ gitli yona\n"),
+    ("c/1 a/2.txt", "wado\nyona\n"),
+  ]
+  stdout = """
+    Checked 2 lessons in 1 unit.
+
+    Used before they're taught: 5
+      yona in "1 a/1.txt", line 2, and 1 more lesson: never taught
+      gitli / ᎩᏟ in "1 a/1.txt", line 2: never taught
+      wado in "1 a/2.txt", line 1: never taught
+
+    Long gaps in practice: 0
+
+    """
+  expect_run("scan c --by-word", files, CommandResult { exit_code: 1, stdout })
+}
+
+test "a word's line names the first three forms that were used too early" with scenarios {
+  files: List<(Str, [u8])> = [
+    ("c/word-forms.txt", "ᎨᎦ, gega, hega, ega, anega\nᎣᏏᏲ, osiyo, siyo\n"),
+    ("c/1 a/1.txt", "anega siyo\n"),
+    ("c/1 a/2.txt", "ᎣᏏᏲ ega\nanega gega\n"),
+    ("c/1 a/3.txt", "osiyo\n"),
+    ("c/1 a/10.txt", "teach: osiyo\nhega siyo\n"),
+    ("c/1 a/11.txt", "teach: ᎨᎦ\nhega\n"),
+  ]
+  stdout = """
+    Checked 5 lessons in 1 unit.
+
+    Used before they're taught: 8
+      anega / ega / gega / … in "1 a/1.txt", line 1, and 2 more lessons: not taught until "1 a/11.txt"
+      siyo / ᎣᏏᏲ / osiyo in "1 a/1.txt", line 1, and 2 more lessons: not taught until "1 a/10.txt"
+
+    Long gaps in practice: 0
+
+    """
+  expect_run("scan c --by-word", files, CommandResult { exit_code: 1, stdout })
+}
+
+test "excused uses play no part in a word's line, and are still listed one by one" with scenarios {
+  files: List<(Str, [u8])> = [
+    ("c/word-forms.txt", "ᏩᏯ, waya\n"),
+    ("c/known-words.txt", "Meli\n"),
+    ("c/1 a/1.txt", "teach: yona\npreview: waya\nᏩᏯ Meli\n"),
+    ("c/1 a/2.txt", "Meli\nwaya\n"),
+    ("c/1 a/3.txt", "preview: ᏩᏯ\nwaya\n"),
+    ("c/1 a/4.txt", "waya\n"),
+    ("c/1 a/5.txt", "teach: ᏩᏯ\n"),
+  ]
+  stdout = """
+    Checked 5 lessons in 1 unit.
+
+    Used before they're taught: 2
+      waya in "1 a/2.txt", line 2, and 1 more lesson: not taught until "1 a/5.txt"
+
+    Long gaps in practice: 1
+      yona: missing from the last 4 lessons, after "1 a/1.txt"
+
+    Excused: 4
+      ᏩᏯ in "1 a/1.txt", line 3: not taught until "1 a/5.txt" (previewed)
+      Meli in "1 a/1.txt", line 3: never taught (known)
+      Meli in "1 a/2.txt", line 1: never taught (known)
+      waya in "1 a/3.txt", line 2: not taught until "1 a/5.txt" (previewed)
+
+    """
+  expect_run("scan c --by-word --all --gap 2", files, CommandResult { exit_code: 1, stdout })
+}
+
+test "a scan by word passes when every use is excused" with scenarios {
+  files: List<(Str, [u8])> = [
+    ("c/word-forms.txt", "ᏩᏯ, waya\n"),
+    ("c/known-words.txt", "Meli\n"),
+    ("c/1 a/1.txt", "teach: ᏩᏯ\nMeli waya\n"),
+    ("c/1 a/2.txt", "Meli ᏩᏯ\n"),
+  ]
+  stdout = """
+    Checked 2 lessons in 1 unit.
+
+    Used before they're taught: 0
+
+    Long gaps in practice: 0
+
+    Excused: 2
+
+    """
+  expect_run("scan c --by-word", files, CommandResult { stdout })
+}
+
+test "words that share a form have a line each, which ends as its first use does" with scenarios {
+  files: List<(Str, [u8])> = [
+    ("c/word-forms.txt", "ᎠᎹ, ama\nᎠᎹ, a:ma\n"),
+    ("c/1 a/1.txt", "ama\n"),
+    ("c/1 a/2.txt", "ᎠᎹ a:ma\n"),
+    ("c/1 a/3.txt", "teach: a:ma\n"),
+  ]
+  stdout = """
+    Checked 3 lessons in 1 unit.
+
+    Used before they're taught: 3
+      ama / ᎠᎹ in "1 a/1.txt", line 1, and 1 more lesson: never taught
+      a:ma in "1 a/2.txt", line 1: not taught until "1 a/3.txt"
+
+    Long gaps in practice: 0
+
+    """
+  expect_run("scan c --by-word", files, CommandResult { exit_code: 1, stdout })
+}
+
 const watch_command = "watch c --reports r"
 
 fn saved(name: Str) -> Text { read_file("r/{name}") else "(missing)" }

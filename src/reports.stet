@@ -1,4 +1,5 @@
 // Lays out what people read.
+import ./gathering { Uses }
 import ./history { Cause, History }
 import ./lessons { Role }
 import ./review { Finding, Review }
@@ -19,13 +20,23 @@ fn section_of(finding: Finding) -> Section {
 }
 
 // Lists every finding that isn't excused, and the others if asked. With a history's causes, it
-// gives each known one below its finding.
-pub fn all_findings(review: Review, lists_excused: Bool, causes: [Cause?] = []) -> Text {
+// gives each known one below its finding, unless that's gathered with the rest of its word's.
+pub fn all_findings(
+  review: Review,
+  lists_excused: Bool,
+  by_word: Bool = false,
+  causes: [Cause?] = [],
+) -> Text {
   var out = "{wording.summary(review)}\n"
   add_list(edit out, "Problems", wording.problems(review))
   for section in Section.all {
     positions = positions_in(section, review)
     out.add("\n{section.title}: {positions.size}\n")
+    if by_word and section == :premature {
+      for line in word_lines(review, positions) { out.add("  {wording.gathered(review, line)}\n") }
+      continue
+    }
+
     for at in positions {
       out.add("  {wording.finding(review, review.findings[at])}\n")
       if causes.get(at) is some(some(cause)) {
@@ -54,6 +65,16 @@ fn positions_in(section: Section, review: Review) -> List<Size> {
   }
 
   positions
+}
+
+// Gathers the premature uses that are at these positions among the findings.
+fn word_lines(review: Review, positions: [Size]) -> List<Uses> {
+  all = positions.filter_map(at => match review.findings[at] {
+    :premature(early) => some(early)
+    :gap(_) => none
+  })
+
+  gathering.gather(all, review.list)
 }
 
 // How many causes each section of the short report has, and how many findings each cause.

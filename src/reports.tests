@@ -158,6 +158,46 @@ test "the findings are printed as the files spell them, with the right lessons a
   expect sorted_lines(parts[2]) == long.sorted() + ["Long gaps in practice: {long.size}"]
 }
 
+// Gathers a plain scan's premature lines, as a teacher would by hand.
+fn Book.gathered_by_hand(self, printed: [Str]) -> List<Text> {
+  var piles = List<List<Str>>()
+  for line in printed {
+    fitting = piles.find_where(pile => pile.all(other => {
+      @words().any(word => word.has(form_in(line)) and word.has(form_in(other)))
+    }))
+
+    if fitting is some(at) { piles[at].push(line) } else { piles.push([line]) }
+  }
+
+  piles.map(pile => {
+    var forms = List<Str>()
+    for line in pile { forms.push_unique(form_in(line)) }
+    (place, some(ending)) = pile[0].cut_text(" in ").1?.cut(':') else panic("it's a premature use")
+    more = match @pages.count(page => pile.any(line => line.contains(" in \"{page.path}\""))) {
+      1 => ""
+      2 => ", and 1 more lesson"
+      count => ", and {count - 1} more lessons"
+    }
+
+    "  {forms.join(" / ")} in {place}{more}:{ending}"
+  })
+}
+
+fn form_in(line: Str) -> Str { line.trim().cut(' ').0 }
+
+test "a scan by word is a plain scan with its premature lines gathered" (seed: u64) {
+  var rng = random.new(seed)
+  book = Book.random(edit rng)
+  review = book.reviewed(edit rng)
+  plain = all_findings(review, true)
+  lines = plain.lines()
+  end = 3 + book.premature_lines().size
+  expected = lines[..3].map(line => copy line)
+    + book.gathered_by_hand(lines[3..end])
+    + lines[end..].map(line => copy line)
+  expect all_findings(review, true, by_word: true) == expected.join("\n") + "\n"
+}
+
 test "the index has each word that's used, and just where it's taught, practiced and reviewed" (
   seed: u64,
 ) {

@@ -1,6 +1,8 @@
 // How findings and problems are put into words.
 import printf
+import ./gathering { Uses }
 import ./names
+import ./premature { Premature }
 import ./review { Excused, Finding, Review }
 import ./word_list { Word }
 
@@ -21,15 +23,7 @@ pub fn summary(review: Review) -> Text {
 
 pub fn finding(review: Review, found: Finding) -> Text {
   match found {
-    :premature(early) => {
-      line = review.lessons[early.lesson].forms[early.form].line
-      taught = match early.taught_later {
-        some(at) => "not taught until {lesson(review, at)}"
-        none => "never taught"
-      }
-
-      "{early.form} in {lesson(review, early.lesson)}, line {line}: {taught}"
-    }
+    :premature(early) => "{early.form} in {place_of(review, early)}: {when_taught(review, early)}"
     :gap(gap) => {
       missing = "{word_name(gap.word)}: missing from"
       length = gap.stretch.length().with_noun("lesson", "lessons")
@@ -40,6 +34,25 @@ pub fn finding(review: Review, found: Finding) -> Text {
         "{missing} {length} between {after} and {lesson(review, gap.stretch.until)}"
       }
     }
+  }
+}
+
+// Tells of a word's premature uses in one line.
+pub fn gathered(review: Review, all: Uses) -> Text {
+  name = word_name(Set.of(all.map(early => early.form)).keys())
+  others = Set.of(all.map(early => early.lesson)).size - 1
+  more = if others > 0 { ", and {others.with_noun("more lesson", "more lessons")}" } else { "" }
+  "{name} in {place_of(review, all[0])}{more}: {when_taught(review, all[0])}"
+}
+
+fn place_of(review: Review, early: Premature) -> Text {
+  "{lesson(review, early.lesson)}, line {review.lessons[early.lesson].forms[early.form].line}"
+}
+
+fn when_taught(review: Review, early: Premature) -> Text {
+  match early.taught_later {
+    some(at) => "not taught until {lesson(review, at)}"
+    none => "never taught"
   }
 }
 
