@@ -27,6 +27,7 @@ data Watching {
   gap: Size = usual_gap,      // report a word that's missing from more lessons in a row than this
   learned: LessonCount?,      // excuse the gaps of a word once it has been in this many lessons
   settle: QuietPeriod = 10s,  // how long nothing has to change before a reshuffle is judged
+  by_word: Bool,              // show each premature word on one line of the short report
 }
 
 type QuietPeriod = Duration where it > 0s
@@ -82,6 +83,7 @@ fn watch(curriculum: Path, folder: Path, options: Watching) -> u8 {
   watcher.run(curriculum, folder, watcher.Options {
     thresholds: Thresholds { longest_gap: options.gap, learned: options.learned },
     quiet: options.settle,
+    by_word: options.by_word,
   }) catch watcher.FolderInUse(_) {
     return io.report(could_not_check, "words: another watcher is using {folder.display()}")
   }

@@ -5,8 +5,8 @@ import random
 import tasks
 import ./samples { Draft, list_text, random_lines }
 import server/scenarios {
-  CommandResult, HostProcess, power_loss, read_file, run_command, set_disk_fault, start_command,
-  wait, write_file,
+  CommandResult, HostProcess, power_loss, read_file, read_file_bytes, run_command, set_disk_fault,
+  start_command, wait, write_file,
 }
 
 // Runs a test on a machine with a curriculum in c, which has no findings.
@@ -1095,5 +1095,100 @@ test "a gap that another --learned brings has no known cause, and the others kee
     wait(1m)
     expect saved("report.txt").contains(`New, because "2 Stories/2 day.txt" was added:`)
     expect saved("report.txt").contains("practice: 2\n  There already, with no known cause:")
+  })
+}
+
+test "the short report gathers each cause's own uses, and findings.txt gathers none"
+    with scenarios {
+  with_curriculum(() => {
+    write_file("c/2 Stories/2 day.txt", "ᎠᎹ\nᏩᏯ ᎠᏂᏩᏯ")
+    running = start_command("{watch_command} --by-word --gap 1")
+    wait(1m)
+    io.rename("c/1 Animals/1 wolf.txt", "c/2 Stories/9 wolf.txt")
+    wait(1m)
+    write_file("c/2 Stories/3 noon.txt", "ᏩᏯ ᎠᎹ ᎠᏂᏩᏯ")
+    wait(1m)
+    report = """
+      2027-03-01 09:02. Checked 5 lessons in 2 units.
+
+      Used before they're taught: 7 (3 new)
+        New, because "2 Stories/3 noon.txt" was added:
+          ᏩᏯ / ᎠᏂᏩᏯ in "2 Stories/3 noon.txt", line 1: not taught until "2 Stories/9 wolf.txt"
+          ᎠᎹ in "2 Stories/3 noon.txt", line 1: never taught
+        Since 2027-03-01 09:01, because "1 Animals/1 wolf.txt" was moved to "2 Stories/9 wolf.txt":
+          ᎠᏂᏩᏯ / ᏩᏯ in "2 Stories/1 night.txt", line 2, and 1 more lesson: not taught until "2 Stories/9 wolf.txt"
+        There already, with no known cause:
+          ᎠᎹ in "2 Stories/2 day.txt", line 1: never taught
+
+      Long gaps in practice: 1
+        Since 2027-03-01 09:01, because "1 Animals/1 wolf.txt" was moved to "2 Stories/9 wolf.txt":
+          ᎩᏟ: missing from the last 3 lessons, after "2 Stories/1 night.txt"
+
+      """
+    expect saved("report.txt") == report and running.stdout().ends_with("{report}\n")
+    expect without_causes(saved("findings.txt")) == run_command("scan c --gap 1").stdout
+  })
+}
+
+test "a cause shows four words at most, and counts the uses that are on none of their lines"
+    with scenarios {
+  with_curriculum(() => {
+    write_file("c/word-forms.txt", "ᏩᏯ, ᎠᏂᏩᏯ\na, A")
+    _ = start_command("{watch_command} --by-word")
+    wait(1m)
+    (more_words, rest) = each(("", ""), ("e f", "    … and 6 more, in findings.txt\n"))
+    for at in 1..=3 { write_file("c/3/{at}.txt", "a b c d {more_words} A") }
+    wait(1m)
+    expect saved("report.txt").contains("""
+        New, because the lessons in "3" were added:
+          a / A in "3/1.txt", line 1, and 2 more lessons: never taught
+          b in "3/1.txt", line 1, and 2 more lessons: never taught
+          c in "3/1.txt", line 1, and 2 more lessons: never taught
+          d in "3/1.txt", line 1, and 2 more lessons: never taught
+      {rest}
+      Long gaps
+      """)
+  })
+}
+
+test "the causes that a report by word leaves out are counted in uses" with scenarios {
+  with_curriculum(() => {
+    _ = start_command("{watch_command} --by-word")
+    wait(1m)
+    io.remove("c/1 Animals/1 wolf.txt")
+    wait(1m)
+    for at in 2..=7 { write_file("c/2 Stories/{at}.txt", "ᏩᏯ ᎠᏂᏩᏯ") }
+    wait(1m)
+    report = saved("report.txt")
+    expect report.contains("taught: 13 (12 new)") and report.count("    ᏩᏯ / ᎠᏂᏩᏯ in ") == 4
+    expect report.count("…") == 1 and report.contains("\n  … and 5 more")
+  })
+}
+
+// Returns the lines of a short report, apart from those below each cause of premature uses.
+fn without_uses(report: Str) -> Text {
+  (uses, some(rest)) = report.cut_text("Long gaps") else panic("every report has that heading")
+  uses.split('\n').filter(line => not line.starts_with("    ")).join("\n") + rest
+}
+
+test "--by-word changes no finding and no cause, even when it comes and goes with restarts" (
+  seed: u64,
+) with scenarios {
+  with_curriculum(() => {
+    var rng = random.new(seed)
+    for option in [" --by-word", "", " --by-word"] {
+      running = start_command("{watch_command} --gap 1{option}")
+      twin = start_command("watch c --reports expected --gap 1")
+      wait(1m)
+      for _ in 0..6 { change_something("c", edit rng) }
+      wait(1m)
+      for name in ["findings.txt", "words.txt", ".words-memory"] {
+        expect read_file_bytes("r/{name}") == read_file_bytes("expected/{name}")
+      }
+
+      expect without_uses(saved("report.txt")) == without_uses(io.read_text("expected/report.txt"))
+      stop(running)
+      stop(twin)
+    }
   })
 }

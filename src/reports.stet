@@ -77,15 +77,15 @@ fn word_lines(review: Review, positions: [Size]) -> List<Uses> {
   gathering.gather(all, review.list)
 }
 
-// How many causes each section of the short report has, and how many findings each cause.
+// How many causes each section of the short report has, and how many lines each cause.
 const most_shown = 4
 
 // Shows the latest findings, under the changes that caused them.
-pub fn short_report(history: History, time: Str) -> Text {
+pub fn short_report(history: History, time: Str, by_word: Bool) -> Text {
   review = history.review
   var out = "{time}. {wording.summary(review)}\n"
   add_list(edit out, "Problems", wording.problems(review), most_shown)
-  for section in Section.all { add_latest(edit out, section, history) }
+  for section in Section.all { add_latest(edit out, section, history, by_word) }
   add_excused_count(edit out, review)
   add_list(
     edit out,
@@ -96,7 +96,7 @@ pub fn short_report(history: History, time: Str) -> Text {
   out
 }
 
-fn add_latest(edit out: Text, section: Section, history: History) {
+fn add_latest(edit out: Text, section: Section, history: History, by_word: Bool) {
   positions = positions_in(section, history.review)
   new_count = positions.count(at => history.is_new(history.causes[at]))
   out.add(
@@ -113,11 +113,11 @@ fn add_latest(edit out: Text, section: Section, history: History) {
     }
 
     out.add("  {heading}:\n")
-    for at in group.value.first_items(most_shown) {
-      out.add("    {wording.finding(history.review, history.review.findings[at])}\n")
+    if by_word and section == :premature {
+      add_first_words(edit out, history.review, group.value)
+    } else {
+      add_first_findings(edit out, history.review, group.value)
     }
-
-    add_rest(edit out, "    ", group.value.size - most_shown)
   }
 
   add_rest(
@@ -125,6 +125,22 @@ fn add_latest(edit out: Text, section: Section, history: History) {
     "  ",
     positions.size - groups.first_items(most_shown).sum(group => group.value.size),
   )
+}
+
+fn add_first_findings(edit out: Text, review: Review, positions: [Size]) {
+  for at in positions.first_items(most_shown) {
+    out.add("    {wording.finding(review, review.findings[at])}\n")
+  }
+
+  add_rest(edit out, "    ", positions.size - most_shown)
+}
+
+// What's left out is counted in uses, since that's how findings.txt lists it.
+fn add_first_words(edit out: Text, review: Review, positions: [Size]) {
+  lines = word_lines(review, positions)
+  shown = lines.first_items(most_shown)
+  for line in shown { out.add("    {wording.gathered(review, line)}\n") }
+  add_rest(edit out, "    ", positions.size - shown.sum(line => line.size))
 }
 
 // Says where each word is taught, practiced and reviewed.

@@ -11,7 +11,7 @@ import ./review { Review }
 import ./settling { Settler }
 import ./snapshot
 
-pub data Options { thresholds: Thresholds, quiet: Duration }
+pub data Options { thresholds: Thresholds, quiet: Duration, by_word: Bool = false }
 
 // Another watcher has the reports folder.
 pub data FolderInUse {}
@@ -22,6 +22,7 @@ type Watcher {
   folder: Path,
   lock: io.Lock?,
   thresholds: Thresholds,
+  by_word: Bool,
   local: zone.Zone,
   settler: Settler,
   published: History?,
@@ -40,6 +41,7 @@ pub fn run(curriculum: Path, folder: Path, options: Options) {
     folder,
     lock,
     thresholds: options.thresholds,
+    by_word: options.by_word,
     local: zone.local(system.time_zone()),
     settler: Settler.start(curriculum, options.quiet),
     published: recall(folder, options.thresholds),
@@ -63,7 +65,7 @@ fn Watcher.judge_and_wait(edit self) {
 
   // The short report is laid out from that same history.
   claim before publish(_, history, shown, _) {
-    last reports.short_report(history, _) returned shown
+    last reports.short_report(history, _, _) returned shown
   }
 
   settled = @settler.next_settled()
@@ -73,7 +75,7 @@ fn Watcher.judge_and_wait(edit self) {
     none => History.begin(Review.of(settled, @thresholds))
   }
 
-  report = reports.short_report(history, time)
+  report = reports.short_report(history, time, @by_word)
   publish(@folder, history, report, edit @lock) catch io.Error(e) { return wait_to_retry(e) }
   known = copy history.review.snapshot
   is_unchanged = @published is some(earlier) and known.looks_like(earlier.review.snapshot)
