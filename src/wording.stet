@@ -23,7 +23,7 @@ pub fn summary(review: Review) -> Text {
 
 pub fn finding(review: Review, found: Finding) -> Text {
   match found {
-    :premature(early) => "{early.form} in {place_of(review, early)}: {when_taught(review, early)}"
+    :premature(early) => use_line(review, early.form, early, "")
     :gap(gap) => {
       missing = "{word_name(gap.word)}: missing from"
       length = gap.stretch.length().with_noun("lesson", "lessons")
@@ -42,18 +42,17 @@ pub fn gathered(review: Review, all: Uses) -> Text {
   name = word_name(Set.of(all.map(early => early.form)).keys())
   others = Set.of(all.map(early => early.lesson)).size - 1
   more = if others > 0 { ", and {others.with_noun("more lesson", "more lessons")}" } else { "" }
-  "{name} in {place_of(review, all[0])}{more}: {when_taught(review, all[0])}"
+  use_line(review, name, all[0], more)
 }
 
-fn place_of(review: Review, early: Premature) -> Text {
-  "{lesson(review, early.lesson)}, line {review.lessons[early.lesson].forms[early.form].line}"
-}
-
-fn when_taught(review: Review, early: Premature) -> Text {
-  match early.taught_later {
+fn use_line(review: Review, name: Str, early: Premature, more: Str) -> Text {
+  line = review.lessons[early.lesson].forms[early.form].line
+  taught = match early.taught_later {
     some(at) => "not taught until {lesson(review, at)}"
     none => "never taught"
   }
+
+  "{name} in {lesson(review, early.lesson)}, line {line}{more}: {taught}"
 }
 
 pub fn excused(review: Review, each: Excused) -> Text {
