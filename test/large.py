@@ -4,6 +4,7 @@
 import glob
 import os
 import random
+import re
 import subprocess
 import time
 
@@ -49,6 +50,20 @@ def step(name, expected):
     assert len(read("r/report.txt").splitlines()) < 80
 
 
+def scan_by_word(name, word_of):
+    """Checks that each word of the plain scan has one line, where `word_of` tells a form's word."""
+    began = time.monotonic()
+    scan = [PROGRAM, "scan", "c", "--by-word"]
+    gathered = subprocess.run(scan, capture_output=True, encoding="utf-8").stdout
+    print(f"{name}: {time.monotonic() - began:.1f} s", flush=True)
+    lessons = {}
+    for used, lesson in re.findall(r'^  (\S+) in (".*?")', read("r/findings.txt"), re.M):
+        lessons.setdefault(word_of(used), set()).add(lesson)
+    lines = re.findall(r'^  (\S+) .*, line \d+(?:, and ([\d,]+) more lessons?)?:', gathered, re.M)
+    counted = [(word_of(first), 1 + int(more.replace(",", "") or 0)) for first, more in lines]
+    assert counted and counted == [(word, len(places)) for word, places in lessons.items()]
+
+
 write("c/word-forms.txt", "\n".join(", ".join(form(w, v) for v in range(FORMS)) for w in range(WORDS)))
 for at in range(UNITS * LESSONS):
     taught = range(at * WORDS // (UNITS * LESSONS), (at + 1) * WORDS // (UNITS * LESSONS))
@@ -59,11 +74,13 @@ for at in range(UNITS * LESSONS):
 
 command = [PROGRAM, "watch", "c", "--reports", "r", "--settle", "500ms"]
 options = []
-watcher = subprocess.Popen(command, stdout=subprocess.DEVNULL)
+watcher = subprocess.Popen(command + ["--by-word"], stdout=subprocess.DEVNULL)
 try:
     step("first report", "taught: 0\n")
     os.rename("c/1", "c/999")
     step("the first unit moved to the end", 'New, because the lessons in "1" were moved to "999"')
+    words = {form(w, v): w for w in range(WORDS) for v in range(FORMS)}
+    scan_by_word("a scan by word", words.get)
     findings = read("r/findings.txt")
     os.mkdir("away")
     move_contents("c", "away")
@@ -73,6 +90,7 @@ try:
     assert read("r/findings.txt") == findings
     os.rename("c/word-forms.txt", "list")
     step("the list removed", 'New, because "word-forms.txt" was taken out')
+    scan_by_word("a scan by word, without the list", lambda used: used)
     write("c/known-words.txt", read("list"))
     step("every form known", "taught: 0\n")
 
