@@ -1,7 +1,8 @@
 // Lays out what people read.
-import ./gathering { Uses }
+import ./gathering { Uses, is_gathered }
 import ./history { Cause, History }
 import ./lessons { Role }
+import ./premature { Premature }
 import ./review { Finding, Review }
 import ./wording
 
@@ -59,6 +60,10 @@ fn add_excused_count(edit out: Text, review: Review) {
 }
 
 fn positions_in(section: Section, review: Review) -> List<Size> {
+  claim every at: Size {
+    result.has(at) == (at < review.findings.size and section_of(review.findings[at]) == section)
+  }
+
   var positions = List<Size>()
   for at, finding in review.findings {
     if section_of(finding) == section { positions.push(at) }
@@ -69,12 +74,24 @@ fn positions_in(section: Section, review: Review) -> List<Size> {
 
 // Gathers the premature uses that are at these positions among the findings.
 fn word_lines(review: Review, positions: [Size]) -> List<Uses> {
+  claim every early: Premature {
+    is_gathered(result, early)
+      == any at in positions { review.findings.get(at) == :premature(early) }
+  }
+
   all = positions.filter_map(at => match review.findings[at] {
     :premature(early) => some(early)
     :gap(_) => none
   })
 
   gathering.gather(all, review.list)
+}
+
+// A scan by word leaves out no reported use, and adds none.
+pub proof fn lines_have_just_the_reported_uses(review: Review, early: Premature) {
+  claim if positions_in(:premature, review) returns all and word_lines(review, all) returns lines {
+    is_gathered(lines, early) == review.findings.has(:premature(early))
+  }
 }
 
 // How many causes each section of the short report has, and how many lines each cause.

@@ -205,18 +205,57 @@ pub fn WordList.links(self, a: Str, b: Str) -> Bool {
   a == b or @positions_of(a).any(at => @positions_of(b).has(at))
 }
 
+pub spec fn are_linked(words: [Word], a: Text, b: Text) -> Bool {
+  a == b or any word in words { word.has(a) and word.has(b) }
+}
+
 // Goes through the forms, and keeps each that's linked to all those kept before it.
 pub fn WordList.all_linked(self, forms: [Text]) -> List<Text> {
+  claim every form in result { forms.has(form) }
+  claim forms.size == 0 or result.has(forms[0])
+  claim every a in result {
+    every b in result { are_linked(@words, a, b) }
+  }
+
+  claim every form in forms {
+    result.has(form) or any other in result { not are_linked(@words, other, form) }
+  }
+
   // A verb may have thousands of forms, so one stands for all that are on the same lines.
   var kept = List<Text>(), examples = Map<List<Size>, Text>()
-  for form in forms {
+  for index, form in forms {
+    invariant if index == 0 { kept.size == 0 } else { kept.has(forms[0]) }
+    invariant every each in kept { forms.has(each) and examples.has(@positions_of(each)) }
+    invariant every lines, example in examples {
+      kept.has(example) and @positions_of(example) == lines
+    }
+
+    invariant every a in kept {
+      every b in kept { are_linked(@words, a, b) }
+    }
+
+    invariant every done in 0..index {
+      kept.has(forms[done]) or any other in kept { not are_linked(@words, other, forms[done]) }
+    }
+
     if examples.all((_, example) => @links(example, form)) {
+      prove every each in kept { are_linked(@words, each, form) } by {
+        same_lines_link_alike(self, each, examples[@positions_of(each)], form)
+      }
+
       examples[copy @positions_of(form)] = form
       kept.push(form)
     }
   }
 
   kept
+}
+
+proof fn same_lines_link_alike(list: WordList, a: Text, b: Text, other: Text) {
+  require list.positions_of(a) == list.positions_of(b) and are_linked(list.words, a, b)
+  require are_linked(list.words, b, other)
+
+  claim are_linked(list.words, a, other)
 }
 
 // Whether the form is one of these, or is on one line of the list with one of them.
