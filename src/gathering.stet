@@ -44,6 +44,8 @@ pub fn gather(all: [Premature], list: WordList) -> List<Uses> {
 
   leaders = leaders_of(Set.of(all.map(early => early.form)).keys(), list)
   groups = all.group_by(early => leaders[early.form])
+
+  // A line has just the uses of its leader's forms, so what holds of the forms holds of the lines.
   prove every leader, line in groups {
     every early in line { leaders.has(early.form) and leaders[early.form] == leader }
   }
@@ -133,6 +135,7 @@ fn leaders_of(forms: [Text], list: WordList) -> Leaders {
   leaders
 }
 
+// Lines that had to be apart still do once another is added, and it has to be apart from them.
 proof fn new_line_keeps_apart(
   earlier: Leaders,
   leaders: Leaders,

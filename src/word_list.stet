@@ -54,6 +54,7 @@ pub fn WordList.parse(text: Str) -> WordList {
   var words = List<Word>(), bad_entries = List<BadEntry>(), seen = Set<Word>()
   lines = spelling.lines_without_notes(text)
   for index, line in lines {
+    // Each word has come from a line. The proof needs a long search without this.
     invariant every word in words {
       any line_at in 0..index { is_line(word, lines[line_at]) }
     }
