@@ -37,15 +37,30 @@ even after a restart.
 | `--gap LESSONS` | 10 | A taught word that's missing from more lessons in a row than this is reported |
 | `--learned LESSONS` | off | Excuses the gaps of a word that has been in this many lessons, which is at least 1 |
 | `--all` | | Has a scan list the excused findings, and not just count them |
+| `--by-word` | | Shows each premature word on one line, in a scan and in the short report |
 | `--settle TIME` | 10s | How long nothing has to change before the watcher judges |
 | `--reports FOLDER` | | Where the watcher writes the files below, over any of those names. It has to be outside the curriculum |
 
 | In that folder | |
 |-|-|
 | report.txt | The short report, with the latest causes first |
-| findings.txt | All that `scan --all` prints, with each known cause below its finding |
+| findings.txt | All that `scan --all` prints, with each known cause below its finding. It has a line for each use, even with `--by-word` |
 | words.txt | Where each word is taught, practiced and reviewed |
 | .words-memory | A copy of the last lessons that were judged, so that causes outlast a restart, and changes made meanwhile get theirs |
+
+## One line for each word
+Moving one lesson can make a word premature in dozens of others. `--by-word` gathers those uses:
+
+    Used before they're taught: 5
+      waya / ᏩᏯ in "1 a/1.txt", line 2, and 2 more lessons: not taught until "2 b/1.txt"
+      Meli in "1 a/2.txt", line 1: never taught
+
+A line names up to three of the forms that were used too early. Its place and its ending are those of
+its first use, and the lines go in the order of those. The heading and "… and N more" still count
+uses. Excused uses are left out, and the short report gathers each cause's uses separately.
+
+Forms only share a line if the list links every two of them. So a form that's on two lines of the
+list goes with just one of its words, and may be taught at another time than the rest (see NOTES.md).
 
 ## Writing the curriculum
 example/ is a small one. It only shows the format, and no speaker has checked it.
@@ -110,6 +125,13 @@ leave out the wording of the reports.
 - **Two forms are linked just when one line of the list has both** between its commas, spelled the
   same apart from spaces around them (src/word_list.stet). Cutting the file into lines, dropping
   notes and telling whether an entry is one form are only tested.
+- **The lines that `--by-word` gathers for a scan have every reported use, once, and no other**
+  (src/reports.stet and src/gathering.stet).
+  - Two forms only share a line if one line of the list has both. No form is on two lines, and two
+    linked forms are only apart if one of them isn't linked to some form on the other's line.
+  - Which line a form joins when two would do, the order of the lines, and printing and counting them
+    are only tested. So is that the short report gathers by cause, and that `--by-word` changes no
+    finding and no cause.
 - The lessons that are looked up for a word, as taught, practiced or reviewed, are just those that
   have one of its forms in that role (src/usage.stet).
 - **A scan that has printed its report exits with 0 just when** it found lessons, could read
@@ -135,7 +157,8 @@ The rest is only tested:
   are tried at both edges of a form, and every run of up to three joiners there and inside it.
 - **Reading and printing.** Random files, with forms that differ only by a capital or a mark, have to
   give a model's findings and index, line for line. That covers labels, notes, line numbers and the
-  order of lessons. The short report is tested by examples.
+  order of lessons. A scan by word has to equal the plain scan, gathered by a model. The short
+  report is tested by examples.
 - **Causes,** on random reshuffles. A finding has to be called old just when it was reported before,
   and to keep its cause through later reshuffles and restarts. Each reshuffle is also replayed with
   only some of its changes, to see that each blamed change had a part in the finding, and that each
@@ -148,4 +171,4 @@ The rest is only tested:
 - **Waiting** for a reshuffle to finish, and that the settled findings equal a scan's. Those run on a
   simulated machine, with several writers at once, half-written lessons that are moved, failing disks
   and power cuts, and on real kernel events in test/watch.sh.
-- **Size.** With 3,000 lessons and 900,000 words, test/large.py gets each report in 1 to 6 seconds.
+- **Size.** With 3,000 lessons and 900,000 words, test/large.py gets each report in 1 to 8 seconds.
