@@ -125,7 +125,7 @@ leave out the wording of the reports.
 - **Two forms are linked just when one line of the list has both** between its commas, spelled the
   same apart from spaces around them (src/word_list.stet). Cutting the file into lines, dropping
   notes and telling whether an entry is one form are only tested.
-- **The lines that `--by-word` gathers for a scan have every reported use, once, and no other**
+- **The lines that `--by-word` gathers for a scan have every reported use, and no other**
   (src/reports.stet and src/gathering.stet).
   - Two forms only share a line if one line of the list has both. No form is on two lines, and two
     linked forms are only apart if one of them isn't linked to some form on the other's line.
