@@ -1,0 +1,101 @@
+# Reviews
+
+## 2027-01-09, of 3d77907
+I found four bugs. The first three give a wrong cause for a finding that's itself right, and the
+fourth gives a false finding. I changed no code.
+
+### What I tried
+- Scans of odd files and names: pipes, sockets, links, names that aren't UTF-8, byte-order marks,
+  emoji, a curriculum inside another, and the edges of each option.
+- The watcher, with a curriculum that's linked to, replaced or emptied, a half-written lesson, a hard
+  link, a cut `.words-memory`, a second watcher, and links from the reports into the curriculum.
+- 19,200 random reshuffles through the built watcher, with restarts and every excuse. It never
+  panicked, always gave a cause, and always agreed with a fresh scan. In the half that had one change
+  each and no two lessons alike, it never blamed another change.
+- Five large reshuffles of 3,000 lessons, with and without `--learned`. Each took under 5 seconds.
+- I didn't try a full or shared disk, or files that the user has no permission to read.
+
+### Bugs
+For the first three, start `words watch c --reports r`, wait for its report, and then make the
+changes in one reshuffle.
+
+**1. If two lessons have the same text, renumbering can make an old finding new and replace its cause.**
+
+    Unit 1/1 hello.txt    teach: osiyo waya
+    Unit 1/9 song.txt     osiyo waya
+    Unit 2/1 wolf.txt     teach: waya
+    Unit 2/9 song.txt     osiyo waya
+
+Take `waya` out of `1 hello.txt`, and wait for the report, which rightly blames that edit. Then make
+room for a new first unit: `mv "Unit 2" "Unit 3"; mv "Unit 1" "Unit 2"`.
+- Right: nothing is new, and the edit is still the cause. No lesson's text or place in the order has
+  changed. NOTES.md says "A finding keeps the cause that it first had until it's mended", and "A
+  lesson that was only renumbered isn't blamed". See also its rule 7.
+- It said: `New, because "Unit 2/1 wolf.txt" was moved to "Unit 3/1 wolf.txt"`. The true cause is lost
+  for good. Numbering the units back gave `New, because "Unit 3/9 song.txt" was moved to
+  "Unit 1/9 song.txt"`, which nobody did.
+- It also happens within a unit, when `1.txt` to `4.txt` become `3.txt` to `6.txt`, and the second and
+  fourth have the same text.
+
+**2. If a lesson is dragged to a unit that's also renamed, the story that it passed is blamed.**
+
+In a copy of example/, make README.md's own move, and renumber that unit:
+
+    mv "2 Animals/2 wolf.txt" "3 Stories/"; mv "3 Stories" "4 Stories"
+
+- Right: `New, because "2 Animals/2 wolf.txt" was moved to "4 Stories/2 wolf.txt"`. Only that lesson
+  went to another unit, and renumbering alone would have done no harm. NOTES.md says that a tie goes
+  against "those that went to another unit", and that one "only renumbered isn't blamed".
+- It said: `New, because "3 Stories/1 night.txt" was moved to "4 Stories/1 night.txt"`, and didn't
+  name the drag. Giving the unit another title, with the same number, does the same.
+
+**3. A lesson that's renamed and slightly edited is said to be added, and its findings lose their causes.**
+
+In a copy of example/, make README.md's move and wait for the report. Then retitle the story, and
+change one word of its note. I did this while the watcher was stopped, and then started it again.
+
+    mv "3 Stories/1 night.txt" "3 Stories/1 at night.txt"
+    sed -i s/meets/greets/ "3 Stories/1 at night.txt"
+
+- Right: ᎠᏂᏩᏯ isn't new, and its cause is still the move of `2 wolf.txt`. The story has the same
+  forms, unit, number and place. NOTES.md only lets a lesson be told as added if it's "moved and
+  mostly rewritten".
+- It said: `New, because "3 Stories/1 at night.txt" was added`. The true cause is lost for good.
+- It also happens under a running watcher when `2 b` becomes `3 b`, and its `1.txt` gains a `!`. Both
+  saves put a new file in the old one's place, as many editors do.
+- With saves in place, it happens when `2.txt` (`osiyo gitli wado`) and `3.txt` (`osiyo gitli wado
+  waya`) become `3.txt` and `4.txt`, and each gains a `!`. It said that `4.txt` was added.
+
+**4. A taught word that directly follows some emoji is reported as never taught.**
+
+Scan `1 a/1.txt` with `teach: osiyo waya`, and `1 a/2.txt` with `⭐️waya ❤️osiyo 👍🏽osiyo`. The star and
+the heart each end with the invisible U+FE0F, and the thumb with the skin tone U+1F3FD.
+- Right: no findings. NOTES.md says that a form is "letters, accents, digits and apostrophes", and
+  part of an emoji is none of those.
+- It gave three findings. Two read as `waya in "1 a/2.txt", line 1: never taught` and the same for
+  `osiyo`, with U+FE0F unseen before the word, so a writer can't tell what's wrong. The third is
+  `🏽osiyo`.
+
+### For the owner to decide
+I saw each of these. They're documented or could be meant, but could hurt.
+- **A scan exits with 0 although lessons weren't checked.** `1 a/2.docx` and `Unit Two/1.txt`, each with
+  an untaught word, are only listed under "Not checked". A script that goes by the exit code passes them.
+- **A `--by-word` line can promise a lesson that doesn't teach the word.** The list has `ᎠᎹ, ama` and
+  `ᎠᎹ, a:ma`, a story has `ᎠᎹ ama`, and a later lesson teaches `a:ma`. The line is `ᎠᎹ / ama in …: not
+  taught until …`, but `ama` is never taught. This is the second open question in NOTES.md.
+- **Saving a file that isn't a lesson can hold the report back for as long as it goes on,** if each
+  save replaces the file. With `--settle 2s` and `1 a/plan.docx` saved each second, a deleted teacher
+  went unreported for all 20 seconds, with no message.
+- **A unit that's away for one report loses its findings' causes,** if other lessons stayed. On its
+  return they're blamed on its lessons being added.
+- **One run with a larger `--gap` erases the causes of the shorter gaps.** After `--gap 2`, `--gap 5` and
+  `--gap 2` again, a gap that had a cause has "no known cause".
+- **A half-written lesson is judged if its folder has only just arrived,** as NOTES.md says. Half of
+  `waya` was reported as `wa`, until the file was finished.
+- **A words.txt of the teachers' own in the reports folder is overwritten** with no message, as
+  README.md warns.
+- **`Lesson10.txt` is taken before `Lesson 2.txt`,** which gave a false finding with no warning.
+- **A folder such as `Backup 2026` is the last unit,** and the copy of word-forms.txt in it is a lesson.
+- **Some pasted text gives findings that are hard to understand.** Word's bullet U+F0B7 is a word that's
+  never taught. Backticks and `^` stick to a word. A byte-order mark in the middle of a file, as from
+  joining two lessons, stops the `teach:` after it from teaching.
