@@ -102,51 +102,54 @@ To the watcher an excused finding is mended. If it loses its excuse it's new, an
 what took the excuse away.
 
 ## What's proved, and what's tested
-These are proved for every curriculum, whenever the program gives an answer. They start from the
-lessons in order, each with the forms that it teaches, practices, reviews, previews and retires, and
-from the known forms and the lines of the list. They stop at the findings and the exit code, and
-leave out the wording of the reports.
-- **The reported and the excused findings together are exactly the premature uses and the long
-  gaps,** each once (src/review.stet).
-  - A form is premature in a lesson when neither that lesson nor an earlier one teaches it, or
-    teaches a form that shares a line of the list with it.
-  - "Not taught until" names the first lesson that does so, which is always a later one. "Never
-    taught" means that no lesson does.
-  - Any run of too many lessons without a word that has been taught lies inside a gap that's found.
-    Each gap lacks the word, and runs from one lesson with it to the next, or to the end.
-- **A finding is excused just when one of the four rules says so,** and has the first reason that
-  applies (src/review.stet, src/excuses.stet and src/timeline.stet).
-  - "Retired in" names the lesson whose line began that rest.
-  - A premature form that's on no line of the list is reported, unless that very form is known, or is
-    previewed in that very lesson. So is a long gap that follows a lesson which teaches the word,
-    unless it's retired in that lesson or the gap, or `--learned` is 1.
-  - Reading known-words.txt and the two labels is only tested. So is that their lines are otherwise
-    like notes, that excused findings keep their order, and that `--learned` is passed on.
+The rules below are proved for every curriculum, whenever the program gives an answer. The proofs
+begin once the files have been read and split into forms, and end before the reports are worded. So
+for all of them, these jobs are only tested:
+- telling which files are lessons, which can't be read, and what order they go in
+- finding the forms, labels and notes in a lesson, the list or known-words.txt
+- passing on the options, such as `--gap` and `--learned`
+- wording, ordering and counting what's in a report
+
+Findings
+- **Every premature use and every long gap is reported or excused, just once, and nothing else is**
+  (src/review.stet).
+  - A form is premature in a lesson if neither that lesson nor an earlier one teaches it, or a form
+    that's linked to it.
+  - "Not taught until" names the first lesson that does, which is always a later one. "Never taught"
+    means that no lesson does.
+  - Whenever a taught word is missing from too many lessons in a row, that's found. The gap runs from
+    one lesson with the word to the next, or to the end.
+- **A finding is excused just when it's known, previewed, retired or learned,** as the table above
+  says, and it has the first reason that applies. "Retired in" names the lesson that began the rest
+  (src/review.stet, src/excuses.stet and src/timeline.stet).
 - **Two forms are linked just when one line of the list has both** between its commas, spelled the
-  same apart from spaces around them (src/word_list.stet). Cutting the file into lines, dropping
-  notes and telling whether an entry is one form are only tested.
-- **The lines that `--by-word` gathers for a scan have every reported use, and no other**
-  (src/reports.stet and src/gathering.stet).
-  - Two forms only share a line if one line of the list has both. No form is on two lines, and two
-    linked forms are only apart if one of them isn't linked to some form on the other's line.
-  - Which line a form joins when two would do, the order of the lines, and printing and counting them
-    are only tested. So is that the short report gathers by cause, and that `--by-word` changes no
-    finding and no cause.
-- The lessons that are looked up for a word, as taught, practiced or reviewed, are just those that
-  have one of its forms in that role (src/usage.stet).
-- **A scan that has printed its report exits with 0 just when** it found lessons, could read
-  everything and has no findings but excused ones. Without lessons it exits with 2 (src/main.stet). Telling which
-  files are lessons or can't be read is only tested, and so is saying that there are no lessons.
-- **The watcher only saves reports for the latest reading that has settled,** and its history can't
-  make the findings differ from those of judging that reading afresh (src/watcher.stet and
-  src/history.stet). When a reading counts as settled is only tested.
-- It takes a lock before it saves them. That this keeps a second watcher out is only tested.
-- **Judging a folder without lessons changes nothing about what's judged next,** or in what's saved
-  for a restart, once there have been lessons (src/history.stet and src/memory.stet). That the watcher
-  carries its history from one reading to the next, and reads it back, is only tested.
-- A premature use counts as old just when it was reported for the same lesson before, and is then
-  matched with that very finding (src/causes.stet). Telling which lesson is the same one is only
-  tested.
+  same apart from spaces around them (src/word_list.stet).
+- **The lessons found for a word in words.txt are just those that teach, practice or review** one of
+  its forms (src/usage.stet).
+
+Scans
+- **A scan that has printed its report exits with 0 just when** it found lessons, has no file or unit
+  that it failed to read, and has no findings but excused ones. Without lessons it exits with 2
+  (src/main.stet). It can exit with 0 although files are "Not checked", such as a lesson saved as
+  .docx, or there are other "Problems", such as a bad entry in the list.
+- **`--by-word` gathers every reported use, and no other** (src/reports.stet and src/gathering.stet).
+  - Each form is on one line of the report, and all the forms on a line are linked to each other.
+    Linked forms share a line, unless that would bring together two that aren't linked.
+  - Which line a form joins when two would do is only tested. So is that the watcher gathers by cause,
+    and that `--by-word` changes no finding and no cause.
+  - A line's ending is that of its first use, and may be wrong for its other forms (see NOTES.md).
+
+The watcher
+- **The findings that it saves are those of a fresh scan** of the folder as it was when it last
+  settled, whatever came before (src/watcher.stet and src/history.stet). Noticing a change, telling
+  when the folder has settled, and going on to save the reports are only tested.
+- **It takes a lock before it saves the reports.** That this keeps a second watcher out is only tested.
+- **A spell with no lessons at all changes no later finding or cause,** and nothing that's saved for a
+  restart, once there have been lessons (src/history.stet and src/memory.stet). That the watcher
+  remembers from one report to the next, and after a restart, is only tested.
+- **A premature use counts as old just when the findings before had that form in the same lesson**
+  (src/causes.stet). Telling which lesson is the same one is only tested, and so is which change gets
+  the blame. Both can go wrong when lessons or units are renamed (see REVIEWS.md).
 
 The program may only write in the reports folder. The limits in package.stet say so, and they're
 checked as it's built and as it runs.
