@@ -99,3 +99,108 @@ I saw each of these. They're documented or could be meant, but could hurt.
 - **Some pasted text gives findings that are hard to understand.** Word's bullet U+F0B7 is a word that's
   never taught. Backticks and `^` stick to a word. A byte-order mark in the middle of a file, as from
   joining two lessons, stops the `teach:` after it from teaching.
+
+## 2027-01-09, of efd5828
+A second review of the same code, which looked where the first didn't. I found four more bugs, and
+numbered them on from those above, which are still open. Two give a wrong cause, one is slow, and one
+judges half a lesson. I changed no code.
+
+### What I tried
+- Lessons, units, a curriculum and reports that the program has no permission to read or write.
+- A save of the reports that fails partway, by a limit on file size, and output to a full device.
+- Copying a lesson, deleting one and writing another, empty placeholders, changing every line ending,
+  exchanging two units in one call, and turning a hidden or drafts folder into a unit.
+- Words with up to 21,262 forms, words that every lesson teaches again, and a restart with 750,000
+  findings, which took 3 seconds.
+- A second program at a half-written lesson, a slow restore, and scans while a lesson is being moved.
+- Time zones, odd paths for `--reports`, and one reports folder used for two curricula.
+- I didn't try a real shared or full disk.
+
+### Bugs
+For each, start `words watch c --reports r`, wait for its report, and then make the changes in one
+reshuffle. Except in 7, `c` is a copy of example/, and the commands are run inside it.
+
+**5. If a lesson is copied and the original is then edited, the report tells of a move that nobody made.**
+
+    cp "2 Animals/2 wolf.txt" "3 Stories/2 again.txt"
+    sed -i s/teach/review/ "2 Animals/2 wolf.txt"
+
+- Right: both findings are `New, because "2 Animals/2 wolf.txt" was edited`. That lesson still has its
+  path and all its forms, and the copy did no harm. See rule 7 in NOTES.md. It's what the program says
+  if the edit is saved in place, but `sed -i` puts a new file in the old one's place, as many editors do.
+- It gave two causes, and didn't name the edit: `"2 Animals/2 wolf.txt" was added`, and
+  `"2 Animals/2 wolf.txt" was moved to "3 Stories/2 again.txt"`.
+- It also loses old causes for good. Make README.md's move and wait for the report. Then copy
+  `1 night.txt` to `3 day.txt`, and run `sed -i s/meets/greets/` on `1 night.txt`, which only changes
+  a note. The old finding became `New, because "3 Stories/1 night.txt" was added`. That happens across
+  a restart too, so the copy and the edit may be days apart.
+- Unlike in 1 to 3, nothing is renamed, and no two lessons are the same in either report.
+
+**6. If a word's teacher is deleted and another lesson is written, the new lesson can get the blame.**
+
+    rm "2 Animals/2 wolf.txt"
+    printf '# The bear\nteach: ᏲᎾ\n\nᎣᏏᏲ, ᏲᎾ!\n' > "2 Animals/3 bear.txt"
+
+- Right: ᎠᏂᏩᏯ is `New, because "2 Animals/2 wolf.txt" was taken out`. It says that if the two commands
+  are run in the other order. The bear never taught or used the word, and rule 7 says that a cause is
+  "not one that had nothing to do with it".
+- It said: `New, because "2 Animals/3 bear.txt" was edited`, and didn't name the deleted lesson. Another
+  try, with a third lesson between the two, also said that the wolf `was moved to` the bear.
+- This was on ext4, where the new file can get the deleted one's inode, as `ls -i` shows. The two lessons
+  share only their greeting, which is half of their forms.
+
+**7. If words have thousands of forms, the watcher takes minutes over what a scan does at once.**
+
+In an empty `c`, with bash, before the watcher starts:
+
+    mkdir 1 2
+    for v in {1..10}; do echo v${v}f{1..10000},; done > word-forms.txt
+    echo teach: v{1..10}f1 > 1/1.txt
+    for n in {1..1000}; do echo v{1..10}f{2..21} > 2/$n.txt; done
+
+Then either run `mv 1 3`, or move word-forms.txt away.
+- Right: a report within seconds. README.md gives 1 to 8 seconds for three times as many lessons, and
+  that test's list has 100,000 forms too. The code's own comments expect a verb to have thousands.
+- With `--settle 300ms` it took 109 seconds for the move, and 162 for the list. A scan of either took
+  under 0.2 seconds. With only 21 forms on each line, the list's removal took 1.2 seconds.
+- Meanwhile it prints nothing, and report.txt still says that there are no findings.
+- With 100 words of 2,000 forms, in 1,000 random lessons of 300 words, the list's removal took 202 seconds.
+
+**8. A half-written lesson is judged if another program opens it for writing and closes it.**
+
+    exec 3> "2 Animals/2 wolf.txt"; printf tea >&3
+    sleep 1; touch "2 Animals/2 wolf.txt"; sleep 20
+    echo "ch: ᏩᏯ" >&3; exec 3>&-
+
+- Right: no report until the lesson is finished, as happens without the `touch`. NOTES.md says that if a
+  lesson "has been written to and is still open, the quiet period begins a minute after that write",
+  and none of its exceptions applies.
+- With the usual `--settle`, it reported `tea` and ᎠᏂᏩᏯ as never taught during the pause. The next
+  report takes them back.
+
+### For the owner to decide
+I saw each of these. They're documented or could be meant, but could hurt.
+- **Two lessons with the same number aren't reported,** though two such units are, and dragging a lesson
+  often makes a pair. With `2 wolf.txt` beside `2 night.txt` there's a finding. Retitle the story
+  `2 woods.txt`, and the scan exits with 0.
+- **A scan doesn't wait for a reshuffle, and can miss a lesson that's being moved.** With a story that
+  has an untaught word moved back and forth between two units, 11 of 200 scans exited with 0.
+- **If the curriculum's own folder goes with a shared disk, the watcher exits,** as NOTES.md says, and
+  report.txt keeps its last all-clear. README.md's "as when a shared disk drops out, the watcher …
+  keeps running" only holds if an empty folder is left behind. It also exited when the folder was
+  unreadable for a tenth of a second.
+- **A slow copy of a recording splits a restore in two.** While `song.mp4` was being written for longer
+  than `--settle`, the one lesson that had arrived was judged. The other lessons' findings were then
+  blamed on their being added.
+- **A lesson that's unreadable for one report loses its findings' causes.** They become `New, because
+  … can be read again`.
+- **One run on another curriculum, with the same `--reports`, erases every cause** with no warning.
+- **If one report file can't be saved, no findings are printed either.** With words.txt read-only, it
+  logs that it'll try again, and report.txt keeps its all-clear.
+- **A new lesson file that's open but not yet written to is judged as empty,** as when an editor has
+  renamed the old one to `2 wolf.txt~` and then stalls for longer than `--settle`.
+- **Setting just a lesson's modification time, without opening it, holds the report back for a minute.**
+- **A translation on a `teach:` line is taught.** After `teach: waya (wolf)`, English `wolf` passes in
+  every story, and gets gaps of its own.
+- **A form that's alone on one line of the list, and linked on another, gets false-looking gaps.** With
+  the lines `waya` and `waya, ᏩᏯ`, it said that `waya` was missing from lessons that have ᏩᏯ.
