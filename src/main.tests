@@ -1192,3 +1192,52 @@ test "--by-word changes no finding and no cause, even when it comes and goes wit
     }
   })
 }
+
+// Runs a test on a machine with these files, once a watcher has made its first report.
+fn with_watcher(files: [(Str, [u8])], scene: fn(HostProcess)) {
+  scenarios.run(main, autostart: false, files: files, () => {
+    running = start_command(watch_command)
+    wait(1m)
+    scene(running)
+  })
+}
+
+// Returns the premature uses in the report after a reshuffle. It's tried with the watcher running,
+// and with it stopped meanwhile.
+fn uses_after(running: HostProcess, reshuffle: fn()) -> Text {
+  is_stopped = each(false, true)
+  if is_stopped { stop(running) }
+  reshuffle()
+  if is_stopped { _ = start_command(watch_command) }
+  wait(1m)
+  copy (saved("report.txt").split_text("\n\n").get(1) else panic("every report has that section"))
+}
+
+// Puts a new file in the old one's place, as `sed -i` and many editors do.
+fn substitute(path: Path, from: Str, to: Str) {
+  io.save(path, io.read_text(path).replace(from, to))
+}
+
+const example: List<(Str, [u8])> = [
+  ("c/word-forms.txt", "ᎣᏏᏲ, ᏏᏲ, osiyo\nᏩᏯ, ᎠᏂᏩᏯ, waya\nᎩᏟ, gitli\n"),
+  ("c/1 Greetings/1 hello.txt", "# Hello, and thank you\nteach: ᎣᏏᏲ, ᏩᏙ\n\nᎣᏏᏲ! ᏩᏙ.\n"),
+  ("c/2 Animals/1 dog.txt", "# The dog\nteach: ᎩᏟ\nreview: ᏩᏙ\n\nᏏᏲ, ᎩᏟ!\n"),
+  ("c/2 Animals/2 wolf.txt", "# The wolf\nteach: ᏩᏯ\n\nᎣᏏᏲ, ᏩᏯ!\n"),
+  ("c/3 Stories/1 night.txt", "# The dog meets the wolves\nᎣᏏᏲ, ᎠᏂᏩᏯ!\nᏏᏲ, ᎩᏟ!\n"),
+]
+
+test "a lesson that's copied and then edited is said to have been edited" with scenarios {
+  with_watcher(example, running => {
+    uses = uses_after(running, () => {
+      io.copy_file("c/2 Animals/2 wolf.txt", "c/3 Stories/2 again.txt")
+      substitute("c/2 Animals/2 wolf.txt", "teach", "review")
+    })
+
+    expect uses == """
+      Used before they're taught: 2 (2 new)
+        New, because "2 Animals/2 wolf.txt" was edited:
+          ᏩᏯ in "2 Animals/2 wolf.txt", line 2: not taught until "3 Stories/2 again.txt"
+          ᎠᏂᏩᏯ in "3 Stories/1 night.txt", line 2: not taught until "3 Stories/2 again.txt"
+      """
+  })
+}
