@@ -28,6 +28,8 @@
     have been moved.
 13. A scan with `--by-word` leaves out no reported use, and adds none.
 14. `--by-word` changes no finding and no cause.
+15. Copying a lesson, within README.md's rules for telling lessons apart, never costs an old finding
+    its cause.
 
 ## Other rules
 Words
@@ -100,6 +102,11 @@ Causes
   cause.
 - A lesson that was only renumbered isn't blamed. If several renamings could explain the new order,
   the fewest are blamed, and in a tie those that went to another unit.
+- A lesson keeps its forms if it has the same ones under any labels. It may also gain or lose forms
+  that are only previewed or retired.
+- A lesson counts as having changed its path if its exact text has turned up at another, and its own
+  path has been given to another lesson's text, or has gone. One that has gone doesn't count if a
+  lesson whose path is still there had the same text.
 - A lesson that's moved and mostly rewritten in one reshuffle is told as one taken out and another
   added. One that's put at another's path may be told as an edit of it.
 - A cause names at most three changes, and counts the rest. Each section of the short report shows

@@ -48,6 +48,20 @@ even after a restart.
 | words.txt | Where each word is taught, practiced and reviewed |
 | .words-memory | A copy of the last lessons that were judged, so that causes outlast a restart, and changes made meanwhile get theirs |
 
+## Telling lessons apart
+A finding keeps its cause for as long as the watcher knows its lesson for the same one. It compares
+the folder with the one that it last reported on, so these rules also hold for changes that were made
+while it was stopped.
+
+- **Copying.** A lesson that keeps its path and its forms, while no other lesson changes its path, is
+  the same lesson, however it was saved. Its copy is the added one.
+
+**Beyond these rules it's a guess,** from the files' paths, inodes, titles and words. A wrong guess
+never changes a finding, but it can call an old one new, lose its cause for good, or blame the wrong
+change. That can happen if, between two reports, a lesson is copied or renamed and also gains or loses
+words, one is deleted and a similar one is written, or one is copied and edited while another is
+moved. Edits that leave the same texts as a move would are taken for that move.
+
 ## One line for each word
 Moving one lesson can make a word premature in dozens of others. `--by-word` gathers those uses:
 

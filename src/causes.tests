@@ -339,6 +339,14 @@ test "every new finding is blamed on something, and only on what was really done
       }
     }
 
+    // If the other has the same forms too, the lesson that it displaced is taken for a copy.
+    for was, file in before.snapshot.lessons {
+      if after.lessons.any(now => now.path == file.path and now.has_forms_of(before.lessons[was]))
+          and done.has("move {file.inode}") {
+        done.push("add {file.inode}")
+      }
+    }
+
     for causes in blamed(before, after) {
       expect not causes.is_empty() and causes.all(cause => done.has(cause))
     }

@@ -1,5 +1,6 @@
 // Follows each lesson from one review to the next. It goes by what's in the folder and not by
 // events, so it also works for changes that were made while the watcher wasn't running.
+import ./identity
 import ./lessons { Lesson }
 import ./review { Review }
 import ./snapshot { LessonFile }
@@ -21,9 +22,9 @@ pub type Changes {
   pub readonly stayed: List<Bool>,
 }
 
-// The signs that two files are one lesson, from the surest down. No one of them is enough:
-// renumbering gives a path to another lesson, many editors save to a new inode, and the system
-// hands a deleted file's inode to the next new one.
+// Where no rule in identity.stet settles it, these are the signs that two files are one lesson,
+// from the surest down. No one of them is enough: renumbering gives a path to another lesson, many
+// editors save to a new inode, and the system hands a deleted file's inode to the next new one.
 table Clue       | path: Bool | inode: Bool | text: Bool | title: Bool | needs_likeness: Bool {
   untouched      | true       | false       | true       | false       | false
   renamed        | false      | true        | true       | false       | false
@@ -64,6 +65,11 @@ pub fn Changes.between(before: Review, after: Review) -> Changes {
   var was_at = List<Size?>(), now_at = List<Size?>()
   was_at.grow_to(after.lessons.size, none)
   now_at.grow_to(before.lessons.size, none)
+  kept = identity.kept_in_place(before, after)
+  for (was, at) in kept { (was_at[at], now_at[was]) = (was, at) }
+
+  // What looks like a copy is a new lesson, unless it's the very file that another lesson was.
+  copies = identity.copies_of(kept, before.snapshot.lessons, after.snapshot.lessons)
   for clue in Clue.all {
     var unmatched = Map<ClueKey, List<Size>>()
     for was, file in before.snapshot.lessons {
@@ -71,7 +77,7 @@ pub fn Changes.between(before: Review, after: Review) -> Changes {
     }
 
     for at, file in after.snapshot.lessons {
-      if was_at[at] is not none { continue }
+      if was_at[at] is not none or (copies.has(at) and clue != :renamed) { continue }
       edit candidates = unmatched.get(key(clue, file)) else continue
       found = candidates.find_where(was => {
         not clue.needs_likeness or are_alike(before.lessons[was], after.lessons[at])

@@ -67,6 +67,28 @@ test "a copy is a new lesson, even if the original is then edited" {
   expect traced(["1/x@1=a b"], ["1/copy@2=a b", "1/x@1=a b c"]) == "+ 0"
 }
 
+test "a lesson that keeps its path and its forms is itself, even if the copy has its old inode" {
+  edited = each("review: a b", "b a!", "a b\npreview: c", "a\nretire: b")
+  copied = each("1/y@1=teach: a b", "1/y@3=teach: a b")
+  expect traced(["1/x@1=teach: a b"], ["1/x@2={edited}", copied]) == "0 +"
+}
+
+test "a copy isn't taken for a deleted lesson whose inode it has been given" {
+  expect traced(["1/w@1=a c", "1/x@2=a b"], ["1/x@2=a b", "1/y@1=a b"]) == "1 +"
+}
+
+test "a song that's renumbered isn't taken for a copy of the same song in another unit" {
+  before = ["1/1@1=a b", "2/1@2=a b"]
+  expect traced(before, ["1/1@1=a b", "2/1@3=c", "2/2@2=a b"]) == "0 + 1"
+  expect traced(before, ["1/1@3=a b", "2/2@4=a b"]) == "0 1"
+  expect traced(before, ["1/1@3=a b c", "2/2@2=a b c"]) == "0 1"
+  expect traced(before, ["1/1@3=a b!", "2/2@2=a b!"]) == "0 1"
+}
+
+test "without inodes, a new lesson that pushes the others along isn't taken for an edit" {
+  expect traced(["1/1@1=a", "1/2@2=b"], ["1/1@3=teach: a", "1/2@4=a", "1/3@5=b"]) == "+ 0 1"
+}
+
 fn rises(values: [u8]) -> Bool {
   every at in 1..values.size { values[at - 1] < values[at] }
 }

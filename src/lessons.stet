@@ -82,6 +82,14 @@ pub fn Lesson.teaches(self, form: Str) -> Bool {
   @forms.get(form) is some(mention) and mention.is_taught
 }
 
+// Whether the two have the same forms under any labels, with or without those that are only
+// previewed or retired.
+pub fn Lesson.has_forms_of(self, other: Lesson) -> Bool {
+  (used, others) = (Set.of(@forms.keys()), Set.of(other.forms.keys()))
+  used == others
+    or used.union(@previewed).union(@retired) == others.union(other.previewed).union(other.retired)
+}
+
 pub spec fn Lesson.has_form(self, form: Str, role: Role?) -> Bool {
   @forms.has(form) and @forms[form].is_in(role)
 }
