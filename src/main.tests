@@ -1241,3 +1241,20 @@ test "a lesson that's copied and then edited is said to have been edited" with s
       """
   })
 }
+
+test "a story that's retitled and has its note edited keeps its finding's cause" with scenarios {
+  with_watcher(example, running => {
+    io.rename("c/2 Animals/2 wolf.txt", "c/3 Stories/2 wolf.txt")
+    wait(1m)
+    uses = uses_after(running, () => {
+      io.rename("c/3 Stories/1 night.txt", "c/3 Stories/1 at night.txt")
+      substitute("c/3 Stories/1 at night.txt", "meets", "greets")
+    })
+
+    expect uses == """
+      Used before they're taught: 1
+        Since 2027-03-01 09:01, because "2 Animals/2 wolf.txt" was moved to "3 Stories/2 wolf.txt":
+          ᎠᏂᏩᏯ in "3 Stories/1 at night.txt", line 2: not taught until "3 Stories/2 wolf.txt"
+      """
+  })
+}
