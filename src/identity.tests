@@ -158,3 +158,54 @@ fn with_own_inodes(sheets: [Sheet]) -> Review {
   files = sheets.map(sheet => "{sheet.path}@{sheet.was else -1}={sheet.text()}")
   reviewed(files.map(file => file[..]))
 }
+
+// Whether this is the only one of the lessons with just these forms under just these labels.
+fn is_only_one(draft: Draft, sheets: [Sheet]) -> Bool {
+  wanted = under_labels(draft).map(forms => Set.of(forms))
+  sheets.count(sheet => under_labels(sheet.draft).map(forms => Set.of(forms)) == wanted) == 1
+}
+
+test "whatever else changes, a lesson whose forms and labels are its own is followed to a new path" (
+  seed: u64,
+) {
+  var rng = random.new(seed)
+  for _ in 0..10 {
+    old_sheets = random_sheets(edit rng)
+    var free = free_paths(old_sheets, edit rng)
+    var sheets = List<Sheet>(), renamed = List<Text>()
+    for was, old_sheet in old_sheets {
+      var sheet = Sheet { ..old_sheet, note: "{was}" }
+      match rng.below(6) {
+        0 => continue
+        1 => sheet = old_sheet
+        2 => sheet.draft = relabeled(sheet.draft, edit rng)
+        3 => sheet = Sheet {
+          ..sheet,
+          path: free.remove(0),
+          draft: relabeled(sheet.draft, edit rng),
+        }
+        else => {
+          sheet.path = free.remove(0)
+          sheet.draft.taught.reverse()
+          sheet.draft.practiced = sheet.draft.practiced.reversed() + sheet.draft.practiced
+          if is_only_one(sheet.draft, old_sheets) { renamed.push(sheet.path) }
+        }
+      }
+
+      sheets.push(sheet)
+    }
+
+    sheets.push(Sheet {
+      path: free[0],
+      draft: relabeled(old_sheets[0].draft, edit rng),
+      note: "new",
+    })
+
+    sheets.sort_by(sheet => copy sheet.path)
+    followed = renamed.filter_map(path => {
+      sheets.find_where(sheet => sheet.path == path and is_only_one(sheet.draft, sheets))
+    })
+
+    expect_followed(old_sheets, sheets, followed, edit rng)
+  }
+}
