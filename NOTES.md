@@ -28,8 +28,8 @@
     have been moved.
 13. A scan with `--by-word` leaves out no reported use, and adds none.
 14. `--by-word` changes no finding and no cause.
-15. Copying a lesson, within README.md's rules for telling lessons apart, never costs an old finding
-    its cause.
+15. Copying or retitling a lesson, within README.md's rules for telling lessons apart, never costs an
+    old finding its cause.
 
 ## Other rules
 Words
@@ -107,6 +107,8 @@ Causes
 - A lesson counts as having changed its path if its exact text has turned up at another, and its own
   path has been given to another lesson's text, or has gone. One that has gone doesn't count if a
   lesson whose path is still there had the same text.
+- For a lesson to be known by its forms and labels, no other may have just those, either before the
+  reshuffle or after it. Their order and how often they come make no difference.
 - A lesson that's moved and mostly rewritten in one reshuffle is told as one taken out and another
   added. One that's put at another's path may be told as an edit of it.
 - A cause names at most three changes, and counts the rest. Each section of the short report shows

@@ -55,6 +55,8 @@ while it was stopped.
 
 - **Copying.** A lesson that keeps its path and its forms, while no other lesson changes its path, is
   the same lesson, however it was saved. Its copy is the added one.
+- **Retitling.** If a vanished path and a new path have the same forms under the same labels, and no
+  other lesson has exactly those, that's one lesson renamed, whatever its notes and punctuation.
 
 **Beyond these rules it's a guess,** from the files' paths, inodes, titles and words. A wrong guess
 never changes a finding, but it can call an old one new, lose its cause for good, or blame the wrong

@@ -246,7 +246,7 @@ test "a lesson that the word could spare isn't blamed along with the one that st
   expect explained(learning, after, learned: 2) == "edited 1/f"
 }
 
-// A lesson's id is its inode, and is in a note in its text. Its place is its path.
+// A lesson's id is its inode, and is in a form that only it previews. Its place is its path.
 data Placed { id: Int, place: Int, draft: Draft }
 data World { lessons: List<Placed> = [], lines: List<List<Text>> = [], next_id: Int = 0 }
 type Act = add | remove | rewrite | move | edit_list
@@ -290,7 +290,7 @@ fn World.review(self, longest_gap: Size, renumber: Bool = false) -> Review {
   var files = List<Text>()
   for at, lesson in @lessons.sorted_by(each => each.place) {
     files.push(
-      "1/{if renumber { at } else { lesson.place }}@{lesson.id}={lesson.draft.text()}#{lesson.id}"
+      "1/{if renumber { at } else { lesson.place }}@{lesson.id}={lesson.draft.text()}\npreview: id{lesson.id}"
     )
   }
 

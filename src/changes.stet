@@ -66,7 +66,7 @@ pub fn Changes.between(before: Review, after: Review) -> Changes {
   was_at.grow_to(after.lessons.size, none)
   now_at.grow_to(before.lessons.size, none)
   kept = identity.kept_in_place(before, after)
-  for (was, at) in kept { (was_at[at], now_at[was]) = (was, at) }
+  for (was, at) in kept + identity.retitled(before, after) { (was_at[at], now_at[was]) = (was, at) }
 
   // What looks like a copy is a new lesson, unless it's the very file that another lesson was.
   copies = identity.copies_of(kept, before.snapshot.lessons, after.snapshot.lessons)

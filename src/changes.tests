@@ -89,6 +89,21 @@ test "without inodes, a new lesson that pushes the others along isn't taken for 
   expect traced(["1/1@1=a", "1/2@2=b"], ["1/1@3=teach: a", "1/2@4=a", "1/3@5=b"]) == "+ 0 1"
 }
 
+test "a retitled lesson is known by its forms and labels, whatever its notes and punctuation" {
+  expect traced(["1/x@1=teach: a\nb c"], ["1/y@2=# new\npractice: c, b!\nTeach: a"]) == "0"
+  expect traced(["1/x@1=a", "1/y@2=teach: b\npreview: c"], ["1/z@3=preview: c\nteach: b"]) == "1"
+  expect traced(["1/x@1=# old"], ["2/y@2=# new"]) == "0"
+
+  // That counts for more than an inode, which a similar lesson may have been given.
+  expect traced(["1/x@1=a b"], ["1/y@1=a b c", "1/z@2=a b!"]) == "+ 0"
+}
+
+test "it isn't if a label differs, or if another lesson has the same forms and labels" {
+  other = each("teach: a b", "review: a b", "a b\npreview: a", "a b\nretire: a")
+  expect traced(["1/x@1=a b"], ["1/y@2={other}"]) == "+"
+  expect traced(["1/w@3=b a", "1/x@1=a b"], ["1/w@3=b a", "1/y@2=a b!"]) == "0 +"
+}
+
 fn rises(values: [u8]) -> Bool {
   every at in 1..values.size { values[at - 1] < values[at] }
 }

@@ -1,5 +1,6 @@
 // The rules that say for certain which lessons of two reviews are the same. None goes by inodes,
 // so they hold however a lesson was saved.
+import ./lessons { Lesson, Vocabulary }
 import ./review { Review }
 import ./snapshot { LessonFile }
 
@@ -33,6 +34,28 @@ pub fn copies_of(kept: [Pair], old_files: [LessonFile], files: [LessonFile]) -> 
   }
 
   Set.of(only_in(files, old_files).filter(at => originals.has(files[at].text)))
+}
+
+// Pairs a path that has gone with a new one, if the two lessons have the same forms under the same
+// labels, and no other has just those in either review.
+pub fn retitled(before: Review, after: Review) -> List<Pair> {
+  (old_files, files) = (before.snapshot.lessons[..], after.snapshot.lessons[..])
+  (gone, new) = (only_in(old_files, files), only_in(files, old_files))
+  if gone.is_empty() or new.is_empty() { return [] }
+
+  (old_owners, owners) = (owners_of(before.lessons), owners_of(after.lessons))
+  arrivals = Set.of(new)
+  gone.filter_map(was => {
+    vocabulary = before.lessons[was].vocabulary()
+    [at] = (try owners.get(vocabulary))[..] else return none
+    if old_owners[vocabulary].size == 1 and arrivals.has(at) { some((was, at)) } else { none }
+  })
+}
+
+fn owners_of(all: [Lesson]) -> Map<Vocabulary, List<Size>> {
+  var owners = Map<Vocabulary, List<Size>>()
+  for at, lesson in all { owners.get_or_insert(lesson.vocabulary(), []).push(at) }
+  owners
 }
 
 // Whether a lesson's text has turned up at another path, and that isn't just a copy. It isn't if

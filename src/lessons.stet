@@ -90,6 +90,14 @@ pub fn Lesson.has_forms_of(self, other: Lesson) -> Bool {
     or used.union(@previewed).union(@retired) == others.union(other.previewed).union(other.retired)
 }
 
+// The forms under each of the five labels, sorted. Notes, punctuation and order make no difference.
+pub type Vocabulary = List<List<Text>>
+
+pub fn Lesson.vocabulary(self) -> Vocabulary {
+  used = Role.all.map(role => @forms.keys().filter(form => @forms[form].has_role(role)))
+  (used + [@previewed.keys(), @retired.keys()]).map(forms => forms.sorted())
+}
+
 pub spec fn Lesson.has_form(self, form: Str, role: Role?) -> Bool {
   @forms.has(form) and @forms[form].is_in(role)
 }

@@ -92,10 +92,12 @@ fn Shelf.edit_list(edit self, edit rng: random.Rng) {
 }
 
 // Every lesson also teaches the same five words. Those cause no findings, and leave it so like its
-// earlier self that it can be followed through any move and edit.
+// earlier self that it can be followed through any move and edit. It previews a form of its own
+// too, since a new lesson with just the forms and labels of a deleted one is that lesson, renamed.
 pub fn Shelf.review(self) -> Review {
-  files =
-    @cards.map(card => "1/{card.name}@{card.id}={card.draft.text()}\nteach: v w x y z #{card.id}")
+  files = @cards.map(
+    card => "1/{card.name}@{card.id}={card.draft.text()}\nteach: v w x y z\npreview: id{card.id}"
+  )
   reviewed(files.map(file => file[..]), list_text(@lines), @longest_gap, @known.join(" "), @learned)
 }
 
