@@ -1258,3 +1258,27 @@ test "a story that's retitled and has its note edited keeps its finding's cause"
       """
   })
 }
+
+test "renumbering units that have the same song changes no cause" with scenarios {
+  files: List<(Str, [u8])> = [
+    ("c/word-forms.txt", "# none yet\n"),
+    ("c/Unit 1/1 hello.txt", "teach: osiyo waya\n"),
+    ("c/Unit 1/9 song.txt", "osiyo waya\n"),
+    ("c/Unit 2/1 wolf.txt", "teach: waya\n"),
+    ("c/Unit 2/9 song.txt", "osiyo waya\n"),
+  ]
+  with_watcher(files, running => {
+    substitute("c/Unit 1/1 hello.txt", " waya", "")
+    wait(1m)
+    uses = uses_after(running, () => {
+      io.rename("c/Unit 2", "c/Unit 3")
+      io.rename("c/Unit 1", "c/Unit 2")
+    })
+
+    expect uses == """
+      Used before they're taught: 1
+        Since 2027-03-01 09:01, because "Unit 1/1 hello.txt" was edited:
+          waya in "Unit 2/9 song.txt", line 1: not taught until "Unit 3/1 wolf.txt"
+      """
+  })
+}
