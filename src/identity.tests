@@ -65,21 +65,24 @@ fn review_of(sheets: [Sheet], edit rng: random.Rng) -> Review {
   reviewed(files.map(file => file[..]), longest_gap: 1)
 }
 
+// Gives each finding a cause of its own. Half of the time, the history has been through a restart.
+fn with_causes(review: Review, edit rng: random.Rng) -> History {
+  history = History.resume(review, 1, finding => {
+    Cause { round: 1, time: "", changes: "{review.findings.find(finding) else -1}" }
+  })
+
+  if rng.below(2) == 0 { return history }
+  memory.decode(memory.encode(history), review.thresholds) else panic("it's whole")
+}
+
 // Checks that the lessons at these present positions are known for what they are, and that their
-// premature uses keep their causes, with or without a restart.
+// premature uses keep their causes.
 fn expect_followed(old_sheets: [Sheet], sheets: [Sheet], followed: [Int], edit rng: random.Rng) {
   (before, after) = (review_of(old_sheets, edit rng), review_of(sheets, edit rng))
   was_at = Changes.between(before, after).was_at
   expect followed.map(at => was_at[at]) == followed.map(at => sheets[at].was)
 
-  var history = History.resume(before, 1, finding => {
-    Cause { round: 1, time: "", changes: "{before.findings.find(finding) else -1}" }
-  })
-
-  if rng.below(2) == 0 {
-    history = memory.decode(memory.encode(history), before.thresholds) else panic("it's whole")
-  }
-
+  history = with_causes(before, edit rng)
   later = history.next(after.snapshot, "")
   for index, finding in later.review.findings {
     :premature(early) = finding else continue
@@ -207,5 +210,23 @@ test "whatever else changes, a lesson whose forms and labels are its own is foll
     })
 
     expect_followed(old_sheets, sheets, followed, edit rng)
+  }
+}
+
+test "if only names change and the texts keep their order, no lesson moves and no cause changes" (
+  seed: u64,
+) {
+  var rng = random.new(seed)
+  for _ in 0..10 {
+    old_sheets = random_sheets(edit rng)
+    paths = free_paths([], edit rng)[..old_sheets.size].sorted()
+    sheets = List.filled_by(paths.size, at => Sheet { ..old_sheets[at], path: paths[at] })
+    (before, after) = (review_of(old_sheets, edit rng), review_of(sheets, edit rng))
+    changes = Changes.between(before, after)
+    expect changes.was_at == sheets.map(sheet => sheet.was) and not changes.stayed.has(false)
+
+    history = with_causes(before, edit rng)
+    later = history.next(after.snapshot, "")
+    expect later.review.findings == before.findings and later.causes == history.causes
   }
 }
