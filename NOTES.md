@@ -28,8 +28,8 @@
     have been moved.
 13. A scan with `--by-word` leaves out no reported use, and adds none.
 14. `--by-word` changes no finding and no cause.
-15. Copying or retitling a lesson, within README.md's rules for telling lessons apart, never costs an
-    old finding its cause.
+15. Copying, retitling or renumbering a lesson, within README.md's rules for telling lessons apart,
+    never costs an old finding its cause.
 
 ## Other rules
 Words

@@ -57,6 +57,8 @@ while it was stopped.
   the same lesson, however it was saved. Its copy is the added one.
 - **Retitling.** If a vanished path and a new path have the same forms under the same labels, and no
   other lesson has exactly those, that's one lesson renamed, whatever its notes and punctuation.
+- **Renumbering.** If only names have changed, and the lessons' texts come in the same order as
+  before, each lesson is the one that had its place.
 
 **Beyond these rules it's a guess,** from the files' paths, inodes, titles and words. A wrong guess
 never changes a finding, but it can call an old one new, lose its cause for good, or blame the wrong
@@ -165,7 +167,8 @@ The watcher
   remembers from one report to the next, and after a restart, is only tested.
 - **A premature use counts as old just when the findings before had that form in the same lesson**
   (src/causes.stet). Telling which lesson is the same one is only tested, and so is which change gets
-  the blame. Both can go wrong when lessons or units are renamed (see REVIEWS.md).
+  the blame. The first is a guess beyond the rules under "Telling lessons apart". The second can go
+  wrong when a lesson is dragged to a unit that's also renamed (see REVIEWS.md).
 
 The program may only write in the reports folder. The limits in package.stet say so, and they're
 checked as it's built and as it runs.
@@ -182,9 +185,12 @@ The rest is only tested:
   and to keep its cause through later reshuffles and restarts. Each reshuffle is also replayed with
   only some of its changes, to see that each blamed change had a part in the finding, and that each
   change that it took to lose a word's teacher or a premature use's excuse is named. Other changes
-  with a part may go unnamed (see NOTES.md). Lessons that are hard to follow, and the wording of a
+  with a part may go unnamed (see NOTES.md). Lessons that have to be guessed at, and the wording of a
   cause, are mostly left to examples. In a much longer run than the tests make, the replay disputed a
   cause in about 1 reshuffle in 50,000. Each of those had three or more changes at once.
+- **Telling lessons apart.** Each of the three rules is tried on random curricula, in which lessons
+  often have the same forms or text, and files get any inodes. Old findings have to keep their causes,
+  with or without a restart.
 - **Spells without lessons.** A watcher whose lessons are taken away and brought back, with restarts
   and changes meanwhile, has to end with the same reports as one that was stopped for that time.
 - **Waiting** for a reshuffle to finish, and that the settled findings equal a scan's. Those run on a

@@ -62,6 +62,11 @@ fn are_alike(a: Lesson, b: Lesson) -> Bool {
 }
 
 pub fn Changes.between(before: Review, after: Review) -> Changes {
+  if identity.is_only_renamed(before.snapshot.lessons, after.snapshot.lessons) {
+    places = List.filled_by(after.lessons.size, at => some(Size(at)))
+    return Changes { stayed: List.filled(places.size, true), was_at: places, now_at: places }
+  }
+
   var was_at = List<Size?>(), now_at = List<Size?>()
   was_at.grow_to(after.lessons.size, none)
   now_at.grow_to(before.lessons.size, none)

@@ -7,6 +7,11 @@ import ./snapshot { LessonFile }
 // A lesson's earlier position, and its present one.
 pub type Pair = (Size, Size)
 
+// Whether the same texts come in the same order, so that each lesson is the one that had its place.
+pub fn is_only_renamed(old_files: [LessonFile], files: [LessonFile]) -> Bool {
+  old_files.size == files.size and every at, file in files { file.text == old_files[at].text }
+}
+
 // Returns the lessons that have kept their paths and their forms, unless another has changed its
 // path. In that case a path may have gone to a different lesson with the same forms.
 pub fn kept_in_place(before: Review, after: Review) -> List<Pair> {
