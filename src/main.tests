@@ -199,6 +199,65 @@ test "a dash separates words, and signs at a word's edges are punctuation" with 
   expect_run("scan c", files, CommandResult { stdout })
 }
 
+test "a taught word directly after an emoji is still taught" with scenarios {
+  files: List<(Str, [u8])> = [
+    ("c/word-forms.txt", "ᏩᏯ, waya\n"),
+    ("c/1 a/1.txt", "teach: osiyo waya\n"),
+    ("c/1 a/2.txt", "⭐\u{fe0f}waya ❤\u{fe0f}osiyo 👍\u{1f3fd}osiyo\n"),
+  ]
+  stdout = """
+    Checked 2 lessons in 1 unit.
+
+    Used before they're taught: 0
+
+    Long gaps in practice: 0
+
+    """
+  expect_run("scan c", files, CommandResult { stdout })
+}
+
+test "words are taught, known and practiced directly after an emoji" with scenarios {
+  files: List<(Str, [u8])> = [
+    ("c/word-forms.txt", "ᏩᏯ, waya\n"),
+    ("c/known-words.txt", "❤\u{fe0f}Meli\n"),
+    ("c/1 a/1.txt", "teach: ⭐\u{fe0f}ᏩᏯ\n"),
+    ("c/1 a/2.txt", "1\u{fe0f}\u{20e3}waya ☀\u{fe0e}Meli\n"),
+    ("c/1 a/3.txt", "👋\u{1f3fb}ᏩᏯ 👋\u{1f3ff}waya\n"),
+  ]
+  stdout = """
+    Checked 3 lessons in 1 unit.
+
+    Used before they're taught: 0
+
+    Long gaps in practice: 0
+
+    Excused: 1
+
+    """
+  expect_run("scan c --gap 0", files, CommandResult { stdout })
+}
+
+test "a premature word is reported without the emoji before it, and with its accent"
+    with scenarios {
+  files: List<(Str, [u8])> = [
+    ("c/word-forms.txt", "ᏩᏯ, waya\n"),
+    ("c/1 a/1.txt", "teach: ama\n"),
+    ("c/1 a/2.txt", "❤\u{fe0f}ama\n⭐\u{fe0f}gitli\n👍\u{1f3fd}ama\u{301}\n"),
+    ("c/1 a/3.txt", "teach: gitli\n"),
+  ]
+  stdout = """
+    Checked 3 lessons in 1 unit.
+
+    Used before they're taught: 2
+      gitli in "1 a/2.txt", line 2: not taught until "1 a/3.txt"
+      ama\u{301} in "1 a/2.txt", line 3: never taught
+
+    Long gaps in practice: 0
+
+    """
+  expect_run("scan c", files, CommandResult { exit_code: 1, stdout })
+}
+
 test "a scan of a unit's folder says that it found no lessons, and ends with 2" with scenarios {
   files: List<(Str, [u8])> = [
     ("c/word-forms.txt", "# none yet\n"),
