@@ -1,3 +1,4 @@
+import ./samples { emoji_parts }
 import ./spelling
 
 test is_unit {
@@ -25,6 +26,10 @@ test "whatever a lesson keeps whole at the edges of a word may be in a unit's wo
       expect unit_number("{word} 3") == unit_number("3")
     }
   }
+}
+
+test "part of an emoji in a unit's word doesn't leave the unit unchecked" {
+  for c in emoji_parts.chars { expect unit_number("{c}Un{c}it{c} 3") == unit_number("3") }
 }
 
 test "a unit's number is the same however it's padded" {

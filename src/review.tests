@@ -148,3 +148,43 @@ test "the reported and the excused are what there'd be without excuses, each in 
     expect wording.finding(review, finding) == wording.finding(plain, finding)
   }
 }
+
+// Types each of a text's spaces as one of the parts of emoji, or leaves it.
+fn with_emoji_parts(text: Str, edit rng: random.Rng) -> Text {
+  spaces = " {samples.emoji_parts}".char_list()
+  var typed = ""
+  for c in text.chars {
+    typed.push_char(if c == ' ' { spaces[rng.below(spaces.size)] } else { c })
+  }
+
+  typed
+}
+
+test "part of an emoji is read as a space is, in a lesson, a label, the list and the known words" (
+  seed: u64,
+) {
+  var rng = random.new(seed)
+  pieces = [
+    " ",
+    " ",
+    " ",
+    "a",
+    "ᏩᏯ",
+    "\u{301}",
+    "-",
+    ",",
+    ":",
+    "⭐",
+    "\n",
+    "\n teach :",
+    "\nretire :",
+  ]
+  texts = List.filled_by(3, _ => List.filled_by(30, _ => pieces[rng.below(pieces.size)]).join(""))
+  typed = texts.map(text => with_emoji_parts(text, edit rng))
+  expected = reviewed(["1/a={texts[0]}"], texts[1], known: texts[2])
+  review = reviewed(["1/a={typed[0]}"], typed[1], known: typed[2])
+  expect review.lessons == expected.lessons and review.known == expected.known
+  expect review.list.words == expected.list.words
+  expect review.list.bad_entries.map(entry => entry.line)
+    == expected.list.bad_entries.map(entry => entry.line)
+}

@@ -29,6 +29,9 @@ pub fn reviewed(
 // With so few forms, they often meet.
 pub const forms: List<Str> = ["a", "A", "b", "c", "ᏩᏯ"]
 
+// These end or color an emoji, and separate words as a space does.
+pub const emoji_parts = "\u{fe0e}\u{fe0f}\u{20e3}\u{1f3fb}\u{1f3fc}\u{1f3fd}\u{1f3fe}\u{1f3ff}"
+
 pub fn some_forms(edit rng: random.Rng, one_in: Int) -> List<Text> {
   var picked = List<Text>()
   for form in forms {

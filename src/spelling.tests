@@ -1,4 +1,5 @@
 import random
+import ./samples { emoji_parts }
 
 fn found(text: Str) -> Text { forms_in(text).join("|") }
 
@@ -31,7 +32,7 @@ const some_letters = "aAeáʔʼᏩᏯꮹᏸ"
 const marks = "\u{301}\u{323}3²˥´'’‘"
 const hyphens = "-\u{2010}\u{2011}"
 const joiners = "{hyphens}:·?\u{ad}\u{200c}\u{200d}\u{2060}"
-const separators = " \t\u{a0}\u{200b},.!;\"“”()/—…"
+const separators = " \t\u{a0}\u{200b},.!;\"“”()/—…⭐{emoji_parts}"
 
 fn is_in(set: Str, c: Char?) -> Bool { c is some(known) and set.char_list().has(known) }
 
@@ -109,6 +110,16 @@ test "no accent, tone number or apostrophe is dropped from either edge of a form
     }
 
     expect found("{mark}") == ""
+  }
+}
+
+test "of all Unicode's marks and modifiers, just the eight parts of emoji aren't part of a word" {
+  for c in chars_from(0, 0xd7ff) + chars_from(0xe000, 0x1ffff) + chars_from(0xe0000, 0xe0fff) {
+    if unicode.category(c) is :nonspacing_mark | :spacing_mark | :enclosing_mark
+        | :modifier_symbol {
+      text = "{c}a{c}ma{c}"
+      expect found(text) == if is_in(emoji_parts, c) { "a|ma" } else { text }
+    }
   }
 }
 
