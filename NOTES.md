@@ -30,12 +30,15 @@
 14. `--by-word` changes no finding and no cause.
 15. Copying, retitling or renumbering a lesson, within README.md's rules for telling lessons apart,
     never costs an old finding its cause.
+16. U+FE0E, U+FE0F, the keycap U+20E3 and the skin tones U+1F3FB to U+1F3FF are never part of a word.
 
 ## Other rules
 Words
 - A form is a run of letters, accents, digits and apostrophes with at least one letter. A run of
   hyphens, colons, middle dots, question marks and invisible joiners inside it is part of it, unless
   the run has two or more hyphens. A soft hyphen is invisible, and doesn't count as a hyphen.
+- The eight characters of rule 16 may stand around a label or an entry of the list, as a space may.
+  An entry with the rest of an emoji in it isn't one form.
 - An apostrophe may be straight, or curled either way: `'`, `’` or `‘`. It's always kept, so speech
   in single quotes sticks to its first and last words.
 - A capital, an accent typed another way or a curly apostrophe makes another spelling. Such forms
@@ -72,7 +75,8 @@ One line for each word
 
 Files
 - A name that begins with `.` or `~`, ends with `~` or is wrapped in `#` is ignored without a word.
-- The word before a unit's number may have accents and apostrophes, but no hyphen or other joiner.
+- The word before a unit's number may have accents, apostrophes and the characters of rule 16, but no
+  hyphen or other joiner.
 - A number in a name includes letters that touch it and further numbers after a dot, so the order
   is `3. Birds`, `3.1 Owls`, `3b Bats`.
 - Units with the same number are reported, and go by the rest of their names.

@@ -97,6 +97,9 @@ example/ is a small one. It only shows the format, and no speaker has checked it
 - Hyphens, colons, middle dots and question marks inside a word are part of it, as in `o-si-yo` or
   `ge:?i`. But a run of them with two or more hyphens is a dash, as in `ama--osiyo` or `ama?--osiyo`,
   and separates words.
+- The characters that end or color an emoji separate words as a space does, so `❤️waya` is read as
+  `waya`. They're U+FE0E, U+FE0F, the keycap U+20E3 and the five skin tones. Accents and other marks
+  are part of a word.
 - **At the start or end of a word, those signs are punctuation,** so `ama:` is read as `ama`. For a
   long vowel or a glottal stop there, write `ː` or `ʔ`, which are safe anywhere.
 
@@ -141,7 +144,7 @@ Findings
   says, and it has the first reason that applies. "Retired in" names the lesson that began the rest
   (src/review.stet, src/excuses.stet and src/timeline.stet).
 - **Two forms are linked just when one line of the list has both** between its commas, spelled the
-  same apart from spaces around them (src/word_list.stet).
+  same apart from spaces and parts of emoji around them (src/word_list.stet).
 - **The lessons found for a word in words.txt are just those that teach, practice or review** one of
   its forms (src/usage.stet).
 
@@ -176,7 +179,8 @@ checked as it's built and as it runs.
 The rest is only tested:
 - **Spelling.** Splitting text into forms is compared with a plain model, on every short arrangement
   of letters, marks, joiners and spaces, and on random text. Accents, tone numbers and apostrophes
-  are tried at both edges of a form, and every run of up to three joiners there and inside it.
+  are tried at both edges of a form, and every run of up to three joiners there and inside it. The
+  eight parts of emoji are tried in place of any space, in a lesson, the list and known-words.txt.
 - **Reading and printing.** Random files, with forms that differ only by a capital or a mark, have to
   give a model's findings and index, line for line. That covers labels, notes, line numbers and the
   order of lessons. A scan by word has to equal the plain scan, gathered by a model. The short

@@ -1,5 +1,4 @@
 // What one lesson does with each of its word forms.
-import unicode
 import ./spelling
 
 pub type Role = taught | practiced | reviewed
@@ -66,7 +65,7 @@ type Label = uses(Role) | previews | retires
 // Returns what a line does with its words, and the line without the label that says so.
 fn split_label(line: Str) -> (Label, Str) {
   (label, some(words)) = line.cut(':') else return (:uses(:practiced), line)
-  match unicode.trim(label).lower_ascii() {
+  match spelling.trim(label).lower_ascii() {
     "teach" => (:uses(:taught), words)
     "practice" => (:uses(:practiced), words)
     "review" => (:uses(:reviewed), words)

@@ -15,8 +15,10 @@ pub fn is_text_file(name: Str) -> Bool { name.lower_ascii().ends_with(".txt") }
 // A unit's number begins its name, or follows one word, as in "3 Animals" or "Unit 3". Returns the
 // name from the number on, or none if it isn't a unit's.
 fn from_number(name: Str) -> Str? {
-  (word, rest) =
-    unicode.split_prefix_where(name, c => spelling.is_letter_or_sign(c) and not c.is_digit())
+  (word, rest) = unicode.split_prefix_where(name, c => {
+    (spelling.is_letter_or_sign(c) or spelling.is_emoji_part(c)) and not c.is_digit()
+  })
+
   if not word.is_empty() and spelling.forms_in(word).is_empty() { return none }
   numbered = unicode.split_prefix_where(rest, c => c.is_space() or c is '-' | '_').1
   if (try numbered.get(0)).is_digit() { numbered } else { none }

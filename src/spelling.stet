@@ -9,7 +9,20 @@ type CharKind =
   | hyphen  // is a joiner too, as in o-si-yo, but a run of joiners with two hyphens is a dash
   | other
 
+// The two variation selectors, the keycap and the skin tones. Unicode files them with the accents,
+// but they belong to the emoji before them, so they're read as a space is.
+pub fn is_emoji_part(c: Char) -> Bool {
+  c is '\u{fe0e}' | '\u{fe0f}' | '\u{20e3}' | '\u{1f3fb}'..='\u{1f3ff}'
+}
+
+// Returns a label or an entry of the list without the spaces around it.
+pub fn trim(text: Str) -> Str {
+  unicode.trim_where(text, c => c.is_space() or is_emoji_part(c))
+}
+
 fn kind_of(c: Char) -> CharKind {
+  if is_emoji_part(c) { return :other }
+
   // An apostrophe may be a glottal stop. Taking it for a quotation mark would alter the spelling.
   // An editor that curls them types ‘ for one at the start of a word.
   if c is '\'' | '’' | '‘' { return :sign }

@@ -29,7 +29,7 @@ spec fn is_index(positions: Map<Text, List<Size>>, words: [Word]) -> Bool {
 
 // Whether the form, spelled just so, is all that stands between two of the line's commas.
 pub spec fn is_entry(line: Str, form: Str) -> Bool {
-  is_one_form(form) and any piece in line.split(',') { unicode.trim(piece) == form }
+  is_one_form(form) and any piece in line.split(',') { spelling.trim(piece) == form }
 }
 
 // Whether the word has the line's forms, and no others.
@@ -95,14 +95,14 @@ fn read_line(line: Str, number: Int, edit bad_entries: List<BadEntry>) -> Word {
   for at, piece in pieces {
     invariant every form in forms { is_entry(line, form) }
     invariant every done in 0..at {
-      if is_one_form(unicode.trim(pieces[done])) { forms.has(unicode.trim(pieces[done])) }
+      if is_one_form(spelling.trim(pieces[done])) { forms.has(spelling.trim(pieces[done])) }
     }
 
-    entry = unicode.trim(piece)
+    entry = spelling.trim(piece)
     if is_one_form(entry) {
       forms.add(entry)
     } else if not entry.is_empty() {
-      bad_entries.push(BadEntry { line: number, text: entry })
+      bad_entries.push(BadEntry { line: number, text: unicode.trim(piece) })
     }
   }
 

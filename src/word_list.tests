@@ -18,6 +18,12 @@ test "an entry that isn't one form links nothing" {
     == [BadEntry { line: 2, text: "ᎣᏍᏓ ᏑᎾᎴᎢ" }, BadEntry { line: 2, text: "(osi)" }]
 }
 
+test "part of an emoji is trimmed from an entry, but one that's reported is shown as it was typed" {
+  list = WordList.parse("\u{fe0f}ᏩᏯ, waya\u{fe0f} , \u{fe0f}, wahya ❤\u{fe0f} ")
+  expect list.words == [["ᏩᏯ", "waya"]]
+  expect list.bad_entries == [BadEntry { line: 1, text: "wahya ❤\u{fe0f}" }]
+}
+
 test "a repeated form or line counts once" {
   expect WordList.parse("a, b, a\nb, a").words == [["a", "b"]]
 }
