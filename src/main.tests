@@ -683,6 +683,70 @@ test "words that share a form have a line each, which ends as its first use does
   expect_run("scan c --by-word", files, CommandResult { exit_code: 1, stdout })
 }
 
+test "a word's line promises no lesson that doesn't teach one of its forms" with scenarios {
+  files: List<(Str, [u8])> = [
+    ("c/word-forms.txt", "ᎠᎹ, ama\nᎠᎹ, a:ma\n"),
+    ("c/1 a/1.txt", "ᎠᎹ\n"),
+    ("c/1 a/2.txt", "ama\n"),
+    ("c/1 a/3.txt", "teach: a:ma\n"),
+    ("c/1 a/4.txt", "ama\n"),
+  ]
+  stdout = """
+    Checked 4 lessons in 1 unit.
+
+    Used before they're taught: 3
+      ᎠᎹ in "1 a/1.txt", line 1: not taught until "1 a/3.txt"
+      ama in "1 a/2.txt", line 1, and 1 more lesson: never taught
+
+    Long gaps in practice: 0
+
+    """
+  expect_run("scan c --by-word", files, CommandResult { exit_code: 1, stdout })
+}
+
+test "a form passes over a linked line that has another ending" with scenarios {
+  files: List<(Str, [u8])> = [
+    ("c/word-forms.txt", "ᎠᎹ, ama\nᎠᎹ, a:ma\n"),
+    ("c/1 a/1.txt", "ama\n"),
+    ("c/1 a/2.txt", "a:ma\n"),
+    ("c/1 a/3.txt", "ᎠᎹ\n"),
+    ("c/1 a/4.txt", "teach: a:ma\n"),
+    ("c/1 a/5.txt", "teach: ama\n"),
+  ]
+  stdout = """
+    Checked 5 lessons in 1 unit.
+
+    Used before they're taught: 3
+      ama in "1 a/1.txt", line 1: not taught until "1 a/5.txt"
+      a:ma / ᎠᎹ in "1 a/2.txt", line 1, and 1 more lesson: not taught until "1 a/4.txt"
+
+    Long gaps in practice: 0
+
+    """
+  expect_run("scan c --by-word", files, CommandResult { exit_code: 1, stdout })
+}
+
+test "of two linked lines that have its ending, a form joins the first" with scenarios {
+  files: List<(Str, [u8])> = [
+    ("c/word-forms.txt", "ᎠᎹ, ama\nᎠᎹ, a:ma\n"),
+    ("c/1 a/1.txt", "ama\n"),
+    ("c/1 a/2.txt", "a:ma\n"),
+    ("c/1 a/3.txt", "ᎠᎹ\n"),
+    ("c/1 a/4.txt", "teach: ᎠᎹ\n"),
+  ]
+  stdout = """
+    Checked 4 lessons in 1 unit.
+
+    Used before they're taught: 3
+      ama / ᎠᎹ in "1 a/1.txt", line 1, and 1 more lesson: not taught until "1 a/4.txt"
+      a:ma in "1 a/2.txt", line 1: not taught until "1 a/4.txt"
+
+    Long gaps in practice: 0
+
+    """
+  expect_run("scan c --by-word", files, CommandResult { exit_code: 1, stdout })
+}
+
 const watch_command = "watch c --reports r"
 
 fn saved(name: Str) -> Text { read_file("r/{name}") else "(missing)" }
@@ -1339,5 +1403,23 @@ test "renumbering units that have the same song changes no cause" with scenarios
         Since 2027-03-01 09:01, because "Unit 1/1 hello.txt" was edited:
           waya in "Unit 2/9 song.txt", line 1: not taught until "Unit 3/1 wolf.txt"
       """
+  })
+}
+
+test "the short report keeps forms with different endings apart" with scenarios {
+  with_curriculum(() => {
+    write_file("c/word-forms.txt", "ᏩᏯ, ᎠᏂᏩᏯ\nᎠᎹ, ama\nᎠᎹ, a:ma")
+    write_file("c/3/2.txt", "teach: a:ma")
+    _ = start_command("{watch_command} --by-word")
+    wait(1m)
+    write_file("c/3/1.txt", "ᎠᎹ ama a:ma")
+    wait(1m)
+    expect saved("report.txt").contains("""
+        New, because "3/1.txt" was added:
+          ᎠᎹ / a:ma in "3/1.txt", line 1: not taught until "3/2.txt"
+          ama in "3/1.txt", line 1: never taught
+
+      Long gaps
+      """)
   })
 }
