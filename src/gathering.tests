@@ -32,14 +32,23 @@ test "linked forms stay together wherever that joins no two that aren't linked" 
   expect gathered("a b c", "a, b\nb, c\nc, a") == "a b c"
 }
 
-test "each use goes on the first line whose forms are all linked to its own" (seed: u64) {
+test "each use goes on the first line whose forms are all linked to its own, and have its ending" (
+  seed: u64,
+) {
   var rng = random.new(seed)
   listed = random_lines(edit rng) + random_lines(edit rng)
-  all = uses_of(List.filled_by(rng.below(12), _ => forms[rng.below(forms.size)]))
+  endings = forms.map(_ => Size.of(rng.below(3) - 1))
+  all = List.filled_by(rng.below(12), lesson => {
+    picked = rng.below(forms.size)
+    Premature { lesson, form: forms[picked], taught_later: endings[picked] }
+  })
+
   var expected = List<Uses>()
   for early in all {
     fitting = expected.find_where(line => line.all(other => {
-      other.form == early.form or listed.any(word => word.has(other.form) and word.has(early.form))
+      is_linked = other.form == early.form
+        or listed.any(word => word.has(other.form) and word.has(early.form))
+      is_linked and other.taught_later == early.taught_later
     }))
 
     if fitting is some(at) { expected[at].push(early) } else { expected.push([early]) }

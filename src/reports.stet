@@ -2,7 +2,7 @@
 import ./gathering { Uses, is_gathered }
 import ./history { Cause, History }
 import ./lessons { Role }
-import ./premature { Premature }
+import ./premature { Premature, is_first_teacher }
 import ./review { Finding, Review }
 import ./wording
 
@@ -77,6 +77,13 @@ fn word_lines(review: Review, positions: [Size]) -> List<Uses> {
   claim every early: Premature {
     is_gathered(result, early)
       == any at in positions { review.findings.get(at) == :premature(early) }
+  }
+
+  // A line ends as its first use does, and that ending is true of every use on it.
+  claim every line in result {
+    every early in line {
+      is_first_teacher(review.lessons, review.list.words, early.form, line[0].taught_later)
+    }
   }
 
   all = positions.filter_map(at => match review.findings[at] {

@@ -164,6 +164,7 @@ fn Book.gathered_by_hand(self, printed: [Str]) -> List<Text> {
   for line in printed {
     fitting = piles.find_where(pile => pile.all(other => {
       @words().any(word => word.has(form_in(line)) and word.has(form_in(other)))
+        and line.cut_last(':').1 == other.cut_last(':').1
     }))
 
     if fitting is some(at) { piles[at].push(line) } else { piles.push([line]) }
