@@ -1,13 +1,7 @@
 # Notes
 
 ## Open questions
-- With `--by-word`, where should a form go that's on two lines of the list, as ᎠᎹ is in `ᎠᎹ, ama`
-  and `ᎠᎹ, a:ma`? If all three are used too early, keeping linked forms together would make one word
-  of `ama` and `a:ma`, against rule 3. So for now ᎠᎹ goes with whichever of them is reported first,
-  and the other gets a line of its own.
-- Such a form can also be taught sooner than the others on its line, by its other word. Should the
-  line say so? For now it ends as its first use does, and only a scan without `--by-word` or
-  findings.txt gives each form's own ending.
+None.
 
 ## Rules that must always hold
 1. I'm told of every word that a lesson uses before the children have been taught it, and of no
@@ -31,6 +25,7 @@
 15. Copying, retitling or renumbering a lesson, within README.md's rules for telling lessons apart,
     never costs an old finding its cause.
 16. U+FE0E, U+FE0F, the keycap U+20E3 and the skin tones U+1F3FB to U+1F3FF are never part of a word.
+17. A `--by-word` line's ending is true of every use on it.
 
 ## Other rules
 Words
@@ -69,7 +64,8 @@ Excuses
 
 One line for each word
 - With `--by-word`, each form goes, with all its uses, on the first line whose forms are all linked
-  to it, or else begins a line. Forms take their turns in the order that they're first reported.
+  to it and have its ending, or else begins a line. Forms take their turns in the order that they're
+  first reported.
 - Only the uses that are being gathered have a say in that: those that are reported, and in the short
   report just those that have one cause.
 

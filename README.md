@@ -73,12 +73,12 @@ Moving one lesson can make a word premature in dozens of others. `--by-word` gat
       waya / ᏩᏯ in "1 a/1.txt", line 2, and 2 more lessons: not taught until "2 b/1.txt"
       Meli in "1 a/2.txt", line 1: never taught
 
-A line names up to three of the forms that were used too early. Its place and its ending are those of
-its first use, and the lines go in the order of those. The heading and "… and N more" still count
+A line names up to three of the forms that were used too early. Its place is that of its first use,
+and the lines go in the order of those. The heading and "… and N more" still count
 uses. Excused uses are left out, and the short report gathers each cause's uses separately.
 
-Forms only share a line if the list links every two of them. So a form that's on two lines of the
-list goes with just one of its words, and may be taught at another time than the rest (see NOTES.md).
+Forms only share a line if the list links every two of them and they have the same ending. So a form
+that's on two lines of the list joins the first line where both are so, or else begins its own.
 
 ## Writing the curriculum
 example/ is a small one. It only shows the format, and no speaker has checked it.
@@ -155,10 +155,11 @@ Scans
   .docx, or there are other "Problems", such as a bad entry in the list.
 - **`--by-word` gathers every reported use, and no other** (src/reports.stet and src/gathering.stet).
   - Each form is on one line of the report, and all the forms on a line are linked to each other.
-    Linked forms share a line, unless that would bring together two that aren't linked.
+    Linked forms share a line, unless their endings differ or that would bring together two that
+    aren't linked.
+  - A line's ending, "not taught until" or "never taught", is true of every use on it.
   - Which line a form joins when two would do is only tested. So is that the watcher gathers by cause,
     and that `--by-word` changes no finding and no cause.
-  - A line's ending is that of its first use, and may be wrong for its other forms (see NOTES.md).
 
 The watcher
 - **The findings that it saves are those of a fresh scan** of the folder as it was when it last

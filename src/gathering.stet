@@ -36,48 +36,100 @@ pub fn gather(all: [Premature], list: WordList) -> List<Uses> {
     every early in line { fits(line, early.form, list.words) }
   }
 
-  // No form is on two lines. Two linked forms are only apart if one of them isn't linked to
-  // some form on the other's line.
-  claim every at, line in result {
-    every earlier in 0..at { must_be_apart(line, result[earlier], list.words) }
+  // All the uses on a line have one ending.
+  claim every line in result {
+    every early in line { early.taught_later == line[0].taught_later }
   }
 
-  leaders = leaders_of(Set.of(all.map(early => early.form)).keys(), list)
-  groups = all.group_by(early => leaders[early.form])
+  // Of the lines that have one ending, no two have the same form. Two linked forms there are only
+  // apart if one of them isn't linked to some form on the other's line.
+  claim every at, line in result {
+    every earlier in 0..at {
+      line[0].taught_later != result[earlier][0].taught_later
+        or must_be_apart(line, result[earlier], list.words)
+    }
+  }
+
+  leaders = leaders_by_ending(all, list)
+  groups = all.group_by(early => line_key(early, leaders))
 
   // A line has just the uses of its leader's forms, so what holds of the forms holds of the lines.
-  prove every leader, line in groups {
-    every early in line { leaders.has(early.form) and leaders[early.form] == leader }
+  prove every (ending, leader), line in groups {
+    leaders.has(ending) and every early in line {
+      early.taught_later == ending
+        and leaders[ending].has(early.form)
+        and leaders[ending][early.form] == leader
+    }
   }
 
   prove every _, line in groups {
     every early in line { fits(line, early.form, list.words) }
   }
 
-  prove every leader, line in groups {
-    every form, its_leader in leaders {
+  prove every (ending, leader), line in groups {
+    every form, its_leader in leaders[ending] {
       if its_leader == leader {
         any early in line { early.form == form }
       }
     }
   }
 
-  prove every leader, line in groups {
+  prove every (ending, leader), line in groups {
     every form: Text {
-      if fits(line, form, list.words) { not shuts_out(leaders, leader, form, list.words) }
+      if fits(line, form, list.words) { not shuts_out(leaders[ending], leader, form, list.words) }
     }
   }
 
-  prove every leader, line in groups {
-    every first, other in groups { leader == first or must_be_apart(line, other, list.words) }
+  prove every key, line in groups {
+    every other_key, other in groups {
+      key == other_key or key.0 != other_key.0 or must_be_apart(line, other, list.words)
+    }
   }
 
-  prove every leader, line in groups { line == all.filter(early => leaders[early.form] == leader) }
-  prove every leader, line in groups {
-    every early in all { line.has(early) == (leaders[early.form] == leader) }
+  prove every key, line in groups { line == all.filter(early => line_key(early, leaders) == key) }
+
+  prove every key, line in groups {
+    every early in all { line.has(early) == (line_key(early, leaders) == key) }
   }
 
   groups.values()
+}
+
+// A line is known by its ending and its first form.
+fn line_key(early: Premature, leaders: Map<Size?, Leaders>) -> (Size?, Text) {
+  (early.taught_later, leaders[early.taught_later][early.form])
+}
+
+// A form that's on two lines of the list may be taught sooner than those that it's linked to, so
+// the forms that have each ending are gathered by themselves.
+fn leaders_by_ending(all: [Premature], list: WordList) -> Map<Size?, Leaders> {
+  claim every early in all {
+    result.has(early.taught_later) and result[early.taught_later].has(early.form)
+  }
+
+  claim every _, leaders in result { are_gathered(leaders, list.words) }
+  claim every ending, leaders in result {
+    every form, _ in leaders {
+      any early in all { early.taught_later == ending and early.form == form }
+    }
+  }
+
+  groups = all.group_by(early => early.taught_later)
+  prove every early in all {
+    groups.has(early.taught_later) and groups[early.taught_later].has(early)
+  }
+
+  var by_ending = Map<Size?, Leaders>()
+  for ending, same in groups {
+    invariant every done, group in groups {
+      _rest.has(done)
+        or (by_ending.has(done) and every early in group { by_ending[done].has(early.form) })
+    }
+
+    by_ending[ending] = leaders_of(Set.of(same.map(early => early.form)).keys(), list)
+  }
+
+  by_ending
 }
 
 type Leaders = Map<Text, Text>

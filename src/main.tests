@@ -663,7 +663,8 @@ test "a scan by word passes when every use is excused" with scenarios {
   expect_run("scan c --by-word", files, CommandResult { stdout })
 }
 
-test "words that share a form have a line each, which ends as its first use does" with scenarios {
+test "words that share a form have a line each, and the form goes where its ending is true"
+    with scenarios {
   files: List<(Str, [u8])> = [
     ("c/word-forms.txt", "ᎠᎹ, ama\nᎠᎹ, a:ma\n"),
     ("c/1 a/1.txt", "ama\n"),
@@ -674,8 +675,8 @@ test "words that share a form have a line each, which ends as its first use does
     Checked 3 lessons in 1 unit.
 
     Used before they're taught: 3
-      ama / ᎠᎹ in "1 a/1.txt", line 1, and 1 more lesson: never taught
-      a:ma in "1 a/2.txt", line 1: not taught until "1 a/3.txt"
+      ama in "1 a/1.txt", line 1: never taught
+      ᎠᎹ / a:ma in "1 a/2.txt", line 1: not taught until "1 a/3.txt"
 
     Long gaps in practice: 0
 

@@ -86,6 +86,15 @@ fn word_lines(review: Review, positions: [Size]) -> List<Uses> {
     }
   }
 
+  // No form is on two lines.
+  claim every at, line in result {
+    every earlier in 0..at {
+      every a in line {
+        every b in result[earlier] { a.form != b.form }
+      }
+    }
+  }
+
   all = positions.filter_map(at => match review.findings[at] {
     :premature(early) => some(early)
     :gap(_) => none
