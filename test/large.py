@@ -5,6 +5,7 @@ import glob
 import os
 import random
 import re
+import signal
 import subprocess
 import time
 
@@ -88,6 +89,14 @@ try:
     move_contents("away", "c")
     step("everything put back", 'New, because the lessons in "1" were moved to "999"')
     assert read("r/findings.txt") == findings
+    causes = re.findall("^    since .*", findings, re.M)
+    watcher.send_signal(signal.SIGSTOP)  # so that it's one reshuffle, however slow the disk is
+    for path in glob.glob("c/*/*.txt"):
+        write(path.replace(".txt", " story.txt"), read(path) + "# retitled\n")
+        os.remove(path)
+    watcher.send_signal(signal.SIGCONT)
+    step("every lesson retitled, with a new note", ' story.txt", line')
+    assert re.findall("^    since .*", read("r/findings.txt"), re.M) == causes
     os.rename("c/word-forms.txt", "list")
     step("the list removed", 'New, because "word-forms.txt" was taken out')
     scan_by_word("a scan by word, without the list", lambda used: used)

@@ -119,6 +119,22 @@ cp -R untouched/* c
 wait_for reported 'New, because "1 Animals/2 dog.txt" was taken out'
 cmp before r/findings.txt
 
+echo "A lesson is copied, and the original is saved as a new file."
+cp 'c/0 Woods/1 wolf.txt' 'c/4/again.txt'
+sed -i 's/teach/review/' 'c/0 Woods/1 wolf.txt'
+wait_for reported 'New, because "0 Woods/1 wolf.txt" was edited'
+wait_for equals_scan
+grep '^    since ' r/findings.txt > causes
+
+echo "A story is retitled and gains a note, and then the units are renumbered."
+mv 'c/2 Stories/1 night.txt' 'c/2 Stories/1 at night.txt'
+sed -i '$a # at night' 'c/2 Stories/1 at night.txt'
+wait_for reported '"2 Stories/1 at night.txt"'
+mv c/4 c/5
+mv 'c/2 Stories' c/4
+wait_for reported '"4/1 at night.txt"'
+grep '^    since ' r/findings.txt | cmp - causes
+
 echo "The curriculum goes away."
 mv c gone
 wait_for grep -q 'no such file or folder' err
