@@ -100,6 +100,7 @@ Causes
   aren't named. Nor is the loss of a `retire:` line that would no longer have counted anyway.
 - A gap that's only reported because of another `--gap` or `--learned` isn't new, and has no known
   cause.
+- A finding that an earlier version reported with part of an emoji in its form has no known cause.
 - A lesson that was only renumbered isn't blamed. If several renamings could explain the new order,
   the fewest are blamed, and in a tie those that went to another unit.
 - A lesson keeps its forms if it has the same ones under any labels. It may also gain or lose forms

@@ -62,9 +62,13 @@ while it was stopped.
 
 **Beyond these rules it's a guess,** from the files' paths, inodes, titles and words. A wrong guess
 never changes a finding, but it can call an old one new, lose its cause for good, or blame the wrong
-change. That can happen if, between two reports, a lesson is copied or renamed and also gains or loses
-words, one is deleted and a similar one is written, or one is copied and edited while another is
-moved. Edits that leave the same texts as a move would are taken for that move.
+change. That can happen if, between two reports:
+- a lesson is copied or renamed, and also gains or loses words
+- one is copied and edited, while another is moved or renamed
+- one is edited and renamed, and has the same words as another or takes another's path
+- one is deleted, and a similar one is written
+
+Edits that leave just the texts that a move would leave may be taken for that move (see NOTES.md).
 
 ## One line for each word
 Moving one lesson can make a word premature in dozens of others. `--by-word` gathers those uses:

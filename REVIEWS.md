@@ -1,4 +1,7 @@
 # Reviews
+Bugs 1, 4 and 5 below have been mended since, and so has the untrue `--by-word` ending. So has 3, apart
+from its last case, where edited lessons take each other's paths. That one and 6 are among the
+guesses that README.md lists under "Telling lessons apart". Bugs 2, 7 and 8 are open.
 
 ## 2027-01-09, of 3d77907
 I found four bugs. The first three give a wrong cause for a finding that's itself right, and the

@@ -63,8 +63,8 @@ fn owners_of(all: [Lesson]) -> Map<Vocabulary, List<Size>> {
   owners
 }
 
-// Whether a lesson's text has turned up at another path, and that isn't just a copy. It isn't if
-// its old path has been given to another lesson, or has gone and left no lesson to be the original.
+// Whether a lesson's text has turned up at another path, and left its own to another lesson or to
+// none. If its path has gone but a lesson that's still there had the same text, that may be a copy.
 fn has_any_moved(old_files: [LessonFile], files: [LessonFile]) -> Bool {
   (left, arrived) = (changed_texts(old_files, files), changed_texts(files, old_files))
   positions = positions_by_path(files)
