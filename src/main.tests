@@ -120,6 +120,144 @@ fn expect_run(command: Str, files: [(Str, [u8])], expected: CommandResult) {
   })
 }
 
+test "units and lessons go by their numbers, however those are written" with scenarios {
+  files: List<(Str, [u8])> = [
+    ("c/word-forms.txt", "ᏩᏯ, waya\n"),
+    ("c/Unit 2/10 story.txt", "ama waya\n"),
+    ("c/Unit 2/9 water.txt", "teach: ama\n"),
+    ("c/3. Birds/1.txt", "uguku\n"),
+    ("c/3.1 Owls/1.txt", "teach: uguku\ntlameha\n"),
+    ("c/3b Bats/1.txt", "teach: tlameha\nuguku\n"),
+    ("c/10 Wolves/1.txt", "teach: ᏩᏯ\n"),
+  ]
+  stdout = """
+    Checked 6 lessons in 5 units.
+
+    Used before they're taught: 3
+      waya in "Unit 2/10 story.txt", line 1: not taught until "10 Wolves/1.txt"
+      uguku in "3. Birds/1.txt", line 1: not taught until "3.1 Owls/1.txt"
+      tlameha in "3.1 Owls/1.txt", line 2: not taught until "3b Bats/1.txt"
+
+    Long gaps in practice: 0
+
+    """
+  expect_run("scan c", files, CommandResult { exit_code: 1, stdout })
+}
+
+test "drafts and backups are ignored, and other folders are listed as not checked" with scenarios {
+  files: List<(Str, [u8])> = [
+    ("c/2 Animals/1.txt", "teach: ᏩᏯ\n"),
+    ("c/2 Stories/1.txt", "ᏩᏯ\n"),
+    ("c/2 Stories/.draft.txt", "yona\n"),
+    ("c/2 Stories/~lock.txt", "yona\n"),
+    ("c/2 Stories/1.txt~", "yona\n"),
+    ("c/2 Stories/#1.txt#", "yona\n"),
+    ("c/2 Stories/old/1.txt", "yona\n"),
+    ("c/Drafts/1.txt", "yona\n"),
+  ]
+  stdout = """
+    Checked 2 lessons in 2 units.
+
+    Problems: 2
+      No forms are linked, without word-forms.txt
+      "2 Animals" and "2 Stories" have the same number, and are taken in that order
+
+    Used before they're taught: 0
+
+    Long gaps in practice: 0
+
+    Not checked: 2
+      "2 Stories/old"
+      "Drafts"
+
+    """
+  expect_run("scan c", files, CommandResult { stdout })
+}
+
+test "a word is reported after eleven lessons without it, and not after ten" with scenarios {
+  files: List<(Str, [u8])> = [
+    ("c/word-forms.txt", "ᏩᏯ, waya\n"),
+    ("c/1 a/1.txt", "teach: ama, ᏩᏯ\n"),
+    ("c/1 a/2.txt", "waya\n"),
+    ("c/1 a/3.txt", ""),
+    ("c/1 a/4.txt", ""),
+    ("c/1 a/5.txt", ""),
+    ("c/1 a/6.txt", ""),
+    ("c/1 a/7.txt", ""),
+    ("c/1 a/8.txt", ""),
+    ("c/1 a/9.txt", ""),
+    ("c/1 a/10.txt", ""),
+    ("c/1 a/11.txt", ""),
+    ("c/1 a/12.txt", ""),
+  ]
+  stdout = """
+    Checked 12 lessons in 1 unit.
+
+    Used before they're taught: 0
+
+    Long gaps in practice: 1
+      ama: missing from the last 11 lessons, after "1 a/1.txt"
+
+    """
+  expect_run("scan c", files, CommandResult { exit_code: 1, stdout })
+}
+
+test "a capital or a curly apostrophe makes another form, whatever ends its line" with scenarios {
+  files: List<(Str, [u8])> = [
+    ("c/word-forms.txt", "ᏩᏯ, waya\n"),
+    ("c/1 a/1.txt", "\u{feff}Teach: osiyo, a'da # wado\r\nOsiyo osiyo\ra’da a'da\u{2028}wado\n"),
+  ]
+  stdout = """
+    Checked 1 lesson in 1 unit.
+
+    Used before they're taught: 3
+      Osiyo in "1 a/1.txt", line 2: never taught
+      a’da in "1 a/1.txt", line 3: never taught
+      wado in "1 a/1.txt", line 4: never taught
+
+    Long gaps in practice: 0
+
+    """
+  expect_run("scan c", files, CommandResult { exit_code: 1, stdout })
+}
+
+test "a lesson that can't be read counts as an empty one" with scenarios {
+  files: List<(Str, [u8])> = [
+    ("c/word-forms.txt", "ᏩᏯ, waya\n"),
+    ("c/1 a/1.txt", "teach: ama\n"),
+    ("c/1 a/2.txt", "teach: waya\nama\n\0"),
+    ("c/1 a/3.txt", "ama waya\n"),
+  ]
+  stdout = """
+    Checked 3 lessons in 1 unit.
+
+    Problems: 1
+      "1 a/2.txt" can't be read: it isn't saved as UTF-8 text
+
+    Used before they're taught: 1
+      waya in "1 a/3.txt", line 1: never taught
+
+    Long gaps in practice: 1
+      ama: missing from 1 lesson between "1 a/1.txt" and "1 a/3.txt"
+
+    """
+  expect_run("scan c --gap 0", files, CommandResult { exit_code: 2, stdout })
+}
+
+test "a command that can't begin prints only why, and ends with 2" with scenarios {
+  files: List<(Str, [u8])> = [("c/word-forms.txt", "ᏩᏯ, waya\n"), ("c/1 a/1.txt", "teach: waya\n")]
+  scenarios.run(main, autostart: false, files: files, () => {
+    for (command, reason) in [
+      ("watch c --reports c/r", "outside"),
+      ("scan nowhere", "nowhere"),
+      ("scan c --learned 0", "learned"),
+    ] {
+      refused = run_command(command)
+      expect refused.exit_code == 2 and refused.stdout == "" and refused.stderr.contains(reason)
+    }
+  })
+}
+
 test "a word with two signs in a row is taught and reported whole" with scenarios {
   files: List<(Str, [u8])> = [
     ("c/word-forms.txt", "# none yet\n"),
