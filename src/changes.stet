@@ -1,9 +1,8 @@
-// Follows each lesson from one review to the next. It goes by what's in the folder and not by
-// events, so it also works for changes that were made while the watcher wasn't running.
-import ./identity
-import ./lessons { Lesson }
+// What became of each lesson from one review to the next: where it is, and whether it was moved.
+// That goes by what's in the folder and not by events, so it also works for changes that were made
+// while the watcher wasn't running.
+import ./identity { Matching }
 import ./review { Review }
-import ./snapshot { LessonFile }
 
 // A removed lesson is named by its earlier position, and the others by their present ones.
 pub type Change =
@@ -22,77 +21,15 @@ pub type Changes {
   pub readonly stayed: List<Bool>,
 }
 
-// Where no rule in identity.stet settles it, these are the signs that two files are one lesson,
-// from the surest down. No one of them is enough: renumbering gives a path to another lesson, many
-// editors save to a new inode, and the system hands a deleted file's inode to the next new one.
-table Clue       | path: Bool | inode: Bool | text: Bool | title: Bool | needs_likeness: Bool {
-  untouched      | true       | false       | true       | false       | false
-  renamed        | false      | true        | true       | false       | false
-  rewritten      | true       | true        | false      | false       | true
-  copied         | false      | false       | true       | false       | false
-  saved_anew     | true       | false       | false      | false       | true
-  renamed_edited | false      | true        | false      | false       | true
-  renumbered     | false      | false       | false      | true        | true
-  replaced       | true       | false       | false      | false       | false
-}
-
-type ClueKey = (Text?, Int?, Text?, Text?)
-
-fn key(clue: Clue, file: LessonFile) -> ClueKey {
-  (
-    if clue.path { file.path } else { none },
-    if clue.inode { file.inode } else { none },
-    if clue.text { file.text } else { none },
-    if clue.title { title(file.path) } else { none },
-  )
-}
-
-const numbering = ascii_set("0123456789 .-_")
-
-// Returns a lesson's name without its number. One that's only a number is known by its whole path.
-fn title(path: Str) -> Str {
-  name = (path.cut('/').1 else panic("a lesson is in a unit")).cut_last('.').0
-  start = name.bytes.skip(0, numbering)
-  if start < name.size { name[start..] } else { path }
-}
-
-// Whether at least half of the forms in each lesson are in the other.
-fn are_alike(a: Lesson, b: Lesson) -> Bool {
-  a.forms.count((form, _) => b.forms.has(form)) * 2 >= max(a.forms.size, b.forms.size)
-}
-
 pub fn Changes.between(before: Review, after: Review) -> Changes {
-  if identity.is_only_renamed(before.snapshot.lessons, after.snapshot.lessons) {
-    places = List.filled_by(after.lessons.size, at => some(Size(at)))
-    return Changes { stayed: List.filled(places.size, true), was_at: places, now_at: places }
-  }
+  Matching { was_at, now_at } = Matching.between(before, after)
+  Changes { stayed: find_stayed(was_at, before, after), was_at, now_at }
+}
 
-  var was_at = List<Size?>(), now_at = List<Size?>()
-  was_at.grow_to(after.lessons.size, none)
-  now_at.grow_to(before.lessons.size, none)
-  kept = identity.kept_in_place(before, after)
-  for (was, at) in kept + identity.retitled(before, after) { (was_at[at], now_at[was]) = (was, at) }
-
-  // What looks like a copy is a new lesson, unless it's the very file that another lesson was.
-  copies = identity.copies_of(kept, before.snapshot.lessons, after.snapshot.lessons)
-  for clue in Clue.all {
-    var unmatched = Map<ClueKey, List<Size>>()
-    for was, file in before.snapshot.lessons {
-      if now_at[was] is none { unmatched.get_or_insert(key(clue, file), []).push(was) }
-    }
-
-    for at, file in after.snapshot.lessons {
-      if was_at[at] is not none or (copies.has(at) and clue != :renamed) { continue }
-      edit candidates = unmatched.get(key(clue, file)) else continue
-      found = candidates.find_where(was => {
-        not clue.needs_likeness or are_alike(before.lessons[was], after.lessons[at])
-      }) else continue
-
-      was = candidates.remove(found)
-      (was_at[at], now_at[was]) = (was, at)
-    }
-  }
-
+// Explains the new order by as few moves as possible. A lesson that has kept its path wasn't moved,
+// so those divide the rest into runs, and in each run the most that are still in order have stayed.
+// In a tie, it's those that are still in their units.
+fn find_stayed(was_at: [Size?], before: Review, after: Review) -> List<Bool> {
   kept_path = List.filled_by(was_at.size, at => {
     was_at[at] is some(was) and before.lessons[was].path == after.lessons[at].path
   })
@@ -101,13 +38,6 @@ pub fn Changes.between(before: Review, after: Review) -> Changes {
     was_at[at] is some(was) and before.lessons[was].unit() == after.lessons[at].unit()
   })
 
-  Changes { stayed: find_stayed(was_at, kept_path, kept_unit), was_at, now_at }
-}
-
-// Explains the new order by as few moves as possible. A lesson that has kept its path wasn't moved,
-// so those divide the rest into runs, and in each run the most that are still in order have stayed.
-// In a tie, it's those that are still in their units.
-fn find_stayed(was_at: [Size?], kept_path: [Bool], kept_unit: [Bool]) -> List<Bool> {
   var stayed = copy kept_path, start = 0, low = -1
   for end in 0..=was_at.size {
     if end < was_at.size and not kept_path[end] { continue }
