@@ -171,7 +171,9 @@ fn Reshuffle.extent(
           is_new = not (minds_excuses and shelf.excuses(found))
             and not @old_faults.any(earlier => continues(@before, shelf, earlier, :hole(found)))
           found.inside.count(id => hole.inside.has(id))
-            + [is_new, found.after == hole.after, found.until == hole.until].count(holds => holds)
+            + [is_new, found.last_seen == hole.last_seen, found.until == hole.until].count(
+              holds => holds
+            )
         })
         .max()
       else 0
@@ -183,10 +185,10 @@ fn Reshuffle.extent(
 fn Reshuffle.left_a_moved_stretch(self, step: Step, fault: Fault) -> Bool {
   (:removed(id) | :moved(id), :hole(hole)) = (step, fault) else return false
   (some(start), some(end)) = (
-    @before.position(hole.after),
+    @before.position(hole.last_seen),
     hole.until.map(until => @before.position(until) else 0),
   ) else return false
-  @steps().has(:moved(hole.after))
+  @steps().has(:moved(hole.last_seen))
     and start < end
     and @before.cards[start..end + 1].all(card => not @stayed.has(card.id))
     and @before.cards[start + 1..end].any(card => card.id == id and has_word(card, hole.word))
@@ -195,8 +197,8 @@ fn Reshuffle.left_a_moved_stretch(self, step: Step, fault: Fault) -> Bool {
 // The same for a lesson that had helped to excuse a gap whose start was moved.
 fn Reshuffle.left_a_moved_excuse(self, step: Step, fault: Fault) -> Bool {
   (:removed(id) | :moved(id), :hole(hole)) = (step, fault) else return false
-  if id == hole.after or not @steps().has(:moved(hole.after)) { return false }
-  earlier = hole_after(@before, hole.word, hole.after) else return false
+  if id == hole.last_seen or not @steps().has(:moved(hole.last_seen)) { return false }
+  earlier = hole_after(@before, hole.word, hole.last_seen) else return false
   without = Shelf { ..@before, cards: @before.cards.filter(card => card.id != id) }
   shorter = Hole { ..earlier, inside: earlier.inside.filter(other => other != id) }
   (had, has) = (@before.grounds(earlier), without.grounds(shorter))

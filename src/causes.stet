@@ -205,16 +205,16 @@ fn Comparison.earlier_gap(self, stretch: Stretch, old_words: [Word]) -> Size? {
 
 // Returns how many of a stretch's lessons were in an earlier one.
 fn Comparison.overlap(self, old_stretch: Stretch, stretch: Stretch) -> Int {
-  @changes.was_at[stretch.after + 1..stretch.until].count(
-    was => was is some(old_at) and old_stretch.after < old_at < old_stretch.until
+  @changes.was_at[stretch.last_seen + 1..stretch.until].count(
+    was => was is some(old_at) and old_stretch.last_seen < old_at < old_stretch.until
   )
 }
 
 // Returns where the two ends of a stretch were, if both were there and in that order.
 fn Comparison.old_ends(self, stretch: Stretch) -> Stretch? {
-  after = try @changes.was_at[stretch.after]
+  last_seen = try @changes.was_at[stretch.last_seen]
   until = try (@changes.was_at.get(stretch.until) else some(@before.lessons.size))
-  if after < until { Stretch { after, until } } else { none }
+  if last_seen < until { Stretch { last_seen, until } } else { none }
 }
 
 fn Comparison.gap_causes(self, gap: Gap, old_words: [Word]) -> List<Change> {
@@ -223,7 +223,7 @@ fn Comparison.gap_causes(self, gap: Gap, old_words: [Word]) -> List<Change> {
   unchanged = old_words.first_where(word => {
     gaps.of_word(word, @after.lessons, @after.usage, @after.thresholds.longest_gap).has(gap.stretch)
       and Timeline.of(word, @after.lessons, @after.usage)
-          .excuse(gap.stretch.after, @after.thresholds)
+          .excuse(gap.stretch.last_seen, @after.thresholds)
         is none
   })
 
@@ -235,7 +235,7 @@ fn Comparison.gap_causes(self, gap: Gap, old_words: [Word]) -> List<Change> {
       and (if unchanged is none { old_words } else { [word] }).any(
         each => @was_excused(each, gap.stretch)
       ) {
-    return causes + @why_gap_not_excused(word, gap.stretch, ends.after)
+    return causes + @why_gap_not_excused(word, gap.stretch, ends.last_seen)
   }
 
   (low, high) = @old_span(gap.stretch)
@@ -249,7 +249,7 @@ fn Comparison.gap_causes(self, gap: Gap, old_words: [Word]) -> List<Change> {
   // Lessons that were put into the gap are only blamed if it took them to make it a long one, or
   // to make it more than what's left of an earlier one.
   var inserted = List<Change>()
-  for at in gap.stretch.after + 1..gap.stretch.until {
+  for at in gap.stretch.last_seen + 1..gap.stretch.until {
     if not (@changes.was_at[at] is some(was) and low < was < high) { inserted.append(@arrival(at)) }
   }
 
@@ -268,45 +268,50 @@ fn Comparison.gap_causes(self, gap: Gap, old_words: [Word]) -> List<Change> {
 // have stayed, unless the stretch was moved in one piece.
 fn Comparison.old_span(self, stretch: Stretch) -> (Int, Int) {
   if @old_ends(stretch) is some(ends)
-      and not @changes.stayed[stretch.after..min(stretch.until + 1, @after.lessons.size)].has(true)
-      and not @changes.now_at[ends.after..ends.until].any(
+      and not @changes.stayed[stretch.last_seen..min(stretch.until + 1, @after.lessons.size)].has(
+        true
+      )
+      and not @changes.now_at[ends.last_seen..ends.until].any(
         at => at is some(now) and @changes.stayed[now]
       ) {
-    return (ends.after, ends.until)
+    return (ends.last_seen, ends.until)
   }
 
-  (@anchor_before(stretch.after), @anchor_after(stretch.until))
+  (@anchor_before(stretch.last_seen), @anchor_after(stretch.until))
 }
 
 // The word hadn't been taught by the start of the stretch, and now it has.
 fn Comparison.why_taught(self, word: Word, stretch: Stretch, low: Int, high: Int) -> List<Change> {
-  teachers = @after.usage.lessons_with(word, :taught).filter(at => at <= stretch.after)
+  teachers = @after.usage.lessons_with(word, :taught).filter(at => at <= stretch.last_seen)
   old_teachers = teachers.filter(at => @taught_before(at, word))
 
   // If the stretch was moved past a teacher, the others make no difference.
-  if old_teachers.any(at => @changes.stayed[at]) { return @arrival(stretch.after) }
+  if old_teachers.any(at => @changes.stayed[at]) { return @arrival(stretch.last_seen) }
 
   // Otherwise the teachers have changed, though the stretch may have had to come to them too.
-  has_come = teachers[0] < stretch.after
-    and @changes.was_at[stretch.after] is some(was)
+  has_come = teachers[0] < stretch.last_seen
+    and @changes.was_at[stretch.last_seen] is some(was)
     and was < @anchor_before(teachers[0])
-  moves: List<Change> = if has_come { @arrival(stretch.after) } else { [] }
+  moves: List<Change> = if has_come { @arrival(stretch.last_seen) } else { [] }
 
   // One that has come forward out of the stretch is enough, and is blamed as lost practice.
   if old_teachers.any(at => @changes.was_at[at] is some(was) and was < high) { return moves }
 
   // The gap needs the lesson that it follows, so if that one teaches the word, it's enough too.
-  if teachers.has(stretch.after) { return @why_teacher(stretch.after, word, stretch.after, low) }
-  teachers.flat_map(at => @why_teacher(at, word, stretch.after, low)) + moves
+  if teachers.has(stretch.last_seen) {
+    return @why_teacher(stretch.last_seen, word, stretch.last_seen, low)
+  }
+
+  teachers.flat_map(at => @why_teacher(at, word, stretch.last_seen, low)) + moves
 }
 
-// Returns what made this lesson teach the word in time for a stretch that follows `after`.
-fn Comparison.why_teacher(self, at: Size, word: Word, after: Size, low: Int) -> List<Change> {
+// Returns what made this lesson teach the word in time for a stretch that follows `last_seen`.
+fn Comparison.why_teacher(self, at: Size, word: Word, last_seen: Size, low: Int) -> List<Change> {
   was = @changes.was_at[at] else return [:added(at)]
   edits: List<Change> = if @taught_before(at, word) { [] } else { [:edited(at)] }
   if was <= low { return edits }
-  is_swapped = @changes.was_at[after] is some(start) and start < was
-  edits + if is_swapped { @why_swapped(at, after) } else { @arrival(at) }
+  is_swapped = @changes.was_at[last_seen] is some(start) and start < was
+  edits + if is_swapped { @why_swapped(at, last_seen) } else { @arrival(at) }
 }
 
 fn Comparison.taught_before(self, at: Size, word: Word) -> Bool {
@@ -326,7 +331,7 @@ fn Comparison.lost_practice(
     was_inside = low < was < high
     match @changes.now_at[was] {
       none => if was_inside { causes.push(:removed(was)) }
-      some(at) => if stretch.after < at < stretch.until {
+      some(at) => if stretch.last_seen < at < stretch.until {
         causes.push(:edited(at))
       } else if was_inside {
         causes.append(@arrival(at))

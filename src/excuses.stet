@@ -71,5 +71,5 @@ pub fn Excuser.for_gap(edit self, gap: Gap) -> Excuse? {
 
   timeline = @timelines.get_or_insert_by(gap.word, () => Timeline.of(gap.word, @lessons, @usage))
   proof timeline.follows_the_rules(@lessons, gap, @thresholds)
-  timeline.excuse(gap.stretch.after, @thresholds)
+  timeline.excuse(gap.stretch.last_seen, @thresholds)
 }

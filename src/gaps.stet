@@ -3,11 +3,11 @@ import ./lessons { Lesson }
 import ./usage { Usage }
 import ./word_list { Word, WordList, is_word }
 
-// The word is in the lesson at `after`, and then in none before `until`, which is either its next
-// lesson or the number of lessons.
-pub data Stretch { after: Size, until: Size } where after < until
+// The word is in the lesson at `last_seen`, and then in none before `until`, which is either its
+// next lesson or the number of lessons.
+pub data Stretch { last_seen: Size, until: Size } where last_seen < until
 
-pub fn Stretch.length(self) -> Int { @until - @after - 1 }
+pub fn Stretch.length(self) -> Int { @until - @last_seen - 1 }
 
 pub data Gap { word: Word, stretch: Stretch }
 
@@ -27,11 +27,11 @@ pub spec fn is_taught_by(lessons: [Lesson], word: Word, last: Int) -> Bool {
 // many.
 pub spec fn is_long_gap(lessons: [Lesson], word: Word, stretch: Stretch, longest: Int) -> Bool {
   stretch.until <= lessons.size
-    and stretch.until - stretch.after - 1 > longest
-    and is_taught_by(lessons, word, stretch.after)
-    and lessons[stretch.after].has_word(word, none)
+    and stretch.until - stretch.last_seen - 1 > longest
+    and is_taught_by(lessons, word, stretch.last_seen)
+    and lessons[stretch.last_seen].has_word(word, none)
     and (stretch.until == lessons.size or lessons[stretch.until].has_word(word, none))
-    and every at in stretch.after + 1..stretch.until { not lessons[at].has_word(word, none) }
+    and every at in stretch.last_seen + 1..stretch.until { not lessons[at].has_word(word, none) }
 }
 
 // Returns the long gaps of every word, from the longest down.
@@ -80,8 +80,8 @@ pub fn of_word(word: Word, lessons: [Lesson], usage: Usage, longest: Size) -> Li
   prove every stretch: Stretch {
     if is_long_gap(lessons, word, stretch, longest) { stretches.has(stretch) }
   } by {
-    prove seen.has(stretch.after)
-    prove every at in seen { at <= stretch.after or at >= stretch.until }
+    prove seen.has(stretch.last_seen)
+    prove every at in seen { at <= stretch.last_seen or at >= stretch.until }
   }
 
   stretches
@@ -108,27 +108,27 @@ fn long_stretches(seen: [Size], lesson_count: Size, longest: Size) -> List<Stret
 
   // Each is too long, lacks the word, and can't be extended.
   claim every found in result {
-    found.until - found.after - 1 > longest
-      and seen.has(found.after)
+    found.until - found.last_seen - 1 > longest
+      and seen.has(found.last_seen)
       and (seen.has(found.until) or found.until == lesson_count)
-      and every at in seen { at <= found.after or at >= found.until }
+      and every at in seen { at <= found.last_seen or at >= found.until }
   }
 
   // If the word doesn't come back in time after a lesson, and the curriculum goes on, that's found.
   claim every last in seen {
     last + longest + 1 >= lesson_count
       or (any next in seen { last < next <= last + longest + 1 })
-      or any found in result { found.after == last }
+      or any found in result { found.last_seen == last }
   }
 
   claim result.all_distinct(stretch => stretch)
 
   var stretches = List<Stretch>()
-  for index, after in seen {
-    invariant every found in stretches { index == seen.size or found.after < seen[index] }
+  for index, last_seen in seen {
+    invariant every found in stretches { index == seen.size or found.last_seen < seen[index] }
 
     until = if index + 1 < seen.size { seen[index + 1] } else { lesson_count }
-    if until - after - 1 > longest { stretches.push(Stretch { after, until }) }
+    if until - last_seen - 1 > longest { stretches.push(Stretch { last_seen, until }) }
   }
 
   stretches

@@ -4,7 +4,7 @@ import ./lessons { Lesson }
 fn found(texts: Str, longest: Size) -> Text {
   lessons = texts.split(',').map(text => Lesson.parse("", text))
   stretches = of_word(["a", "b"], lessons, Usage.of(lessons), longest)
-  stretches.map(each => "{each.after}..{each.until}").join(" ")
+  stretches.map(each => "{each.last_seen}..{each.until}").join(" ")
 }
 
 test found {

@@ -27,9 +27,9 @@ fn Comparison.why_gap_not_excused(self, word: Word, stretch: Stretch, start: Int
   if earlier.excuse(start, thresholds) is none { return [] }
 
   timeline = Timeline.of(word, @after.lessons, @after.usage)
-  teacher = timeline.fresh_start(stretch.after) else panic("only a taught word has gaps")
-  teacher_changes = @why_teacher(teacher, word, stretch.after, start)
-  was_moved = @anchor_before(stretch.after) != start
+  teacher = timeline.fresh_start(stretch.last_seen) else panic("only a taught word has gaps")
+  teacher_changes = @why_teacher(teacher, word, stretch.last_seen, start)
+  was_moved = @anchor_before(stretch.last_seen) != start
   lapse = Lapse { word, stretch, start, was_moved, teacher, teacher_changes, timeline }
 
   // A rest that only began once the word had come back didn't excuse anything here.
@@ -58,12 +58,12 @@ fn decisive(losses: [List<Change>], needed: Int) -> List<Change> {
 // Returns why a lesson that retired the word in time no longer excuses the gap. Its own change is
 // only blamed if it would still count without that.
 fn Comparison.why_no_rest(self, was: Size, lapse: Lapse) -> List<Change> {
-  after = lapse.stretch.after
-  latest = after + @after.thresholds.longest_gap
+  last_seen = lapse.stretch.last_seen
+  latest = last_seen + @after.thresholds.longest_gap
   now = @changes.now_at[was]
   if now is some(at) and lapse.teacher <= at <= latest { return [:edited(at)] }
   if @afresh_since(was, lapse) is some(causes) { return causes }
-  if @changes.stayed[after] and @place_left_by(was) is some(place) and place > latest {
+  if @changes.stayed[last_seen] and @place_left_by(was) is some(place) and place > latest {
     return @why_late(was, place, lapse)
   }
 
@@ -73,15 +73,15 @@ fn Comparison.why_no_rest(self, was: Size, lapse: Lapse) -> List<Change> {
 
 // Returns why a lesson that had the word no longer counts toward its being learned, if it doesn't.
 fn Comparison.why_not_counted(self, was: Size, lapse: Lapse) -> List<Change> {
-  after = lapse.stretch.after
+  last_seen = lapse.stretch.last_seen
   now = @changes.now_at[was]
-  if now is some(at) and lapse.teacher < at <= after {
+  if now is some(at) and lapse.teacher < at <= last_seen {
     return if between(lapse.timeline.seen, at, at).is_empty() { [:edited(at)] } else { [] }
   }
 
   if @afresh_since(was, lapse) is some(causes) { return causes }
   at = now else return @why_gone(was, lapse)
-  if at > after { @why_swapped(after, at) } else { @why_afresh(was, at, lapse) }
+  if at > last_seen { @why_swapped(last_seen, at) } else { @why_afresh(was, at, lapse) }
 }
 
 // Returns the changes that made the word start afresh after this earlier position, if it does. Only
@@ -131,20 +131,24 @@ fn Comparison.why_afresh(self, was: Size, at: Size, lapse: Lapse) -> List<Change
 // Returns what put too many lessons between the start of the gap and one that had retired the word.
 // Lessons that were put there are only blamed if it took them, and the word isn't resting in them.
 fn Comparison.why_late(self, was: Size, at: Size, lapse: Lapse) -> List<Change> {
-  after = lapse.stretch.after
+  last_seen = lapse.stretch.last_seen
   last = min(at, lapse.stretch.until)
-  end = between(lapse.timeline.retired, after, last).first() else last
-  var moves: List<Change> = if was <= lapse.start { @why_swapped(after, at) } else { [] }
+  end = between(lapse.timeline.retired, last_seen, last).first() else last
+  var moves: List<Change> = if was <= lapse.start { @why_swapped(last_seen, at) } else { [] }
   var inserted = List<Change>()
-  for other in after + 1..end {
+  for other in last_seen + 1..end {
     match @changes.was_at[other] {
       some(old_at) if lapse.start < old_at < was => {}
       // One of the two was moved past this lesson.
       some(old_at) if @changes.stayed[other] =>
-        moves.append(@arrival(if old_at <= lapse.start { after } else { at }))
+        moves.append(@arrival(if old_at <= lapse.start { last_seen } else { at }))
       else => inserted.append(@arrival(other))
     }
   }
 
-  if end - after - inserted.size > @after.thresholds.longest_gap { moves } else { moves + inserted }
+  if end - last_seen - inserted.size > @after.thresholds.longest_gap {
+    moves
+  } else {
+    moves + inserted
+  }
 }

@@ -19,7 +19,7 @@ data FindingName { is_gap: Bool, lesson: Size, forms: List<Text> }
 fn name_of(finding: Finding) -> FindingName {
   match finding {
     :premature(early) => FindingName { is_gap: false, lesson: early.lesson, forms: [early.form] }
-    :gap(gap) => FindingName { is_gap: true, lesson: gap.stretch.after, forms: gap.word }
+    :gap(gap) => FindingName { is_gap: true, lesson: gap.stretch.last_seen, forms: gap.word }
   }
 }
 

@@ -110,7 +110,7 @@ pub fn Shelf.words(self) -> List<List<Text>> {
 }
 
 // A gap's `until` is none at the end of the curriculum.
-pub data Hole { word: List<Text>, after: Int, inside: List<Int>, until: Int? }
+pub data Hole { word: List<Text>, last_seen: Int, inside: List<Int>, until: Int? }
 pub type Fault = early(id: Int, form: Text) | hole(Hole)
 
 pub fn Shelf.fault(self, finding: Finding) -> Fault {
@@ -118,8 +118,8 @@ pub fn Shelf.fault(self, finding: Finding) -> Fault {
     :premature(early) => :early(@cards[early.lesson].id, early.form)
     :gap(gap) => :hole(Hole {
       word: gap.word.sorted(),
-      after: @cards[gap.stretch.after].id,
-      inside: @cards[gap.stretch.after + 1..gap.stretch.until].map(card => card.id),
+      last_seen: @cards[gap.stretch.last_seen].id,
+      inside: @cards[gap.stretch.last_seen + 1..gap.stretch.until].map(card => card.id),
       until: @cards.get(gap.stretch.until)?.id,
     })
   }
@@ -145,7 +145,7 @@ pub fn hole_after(shelf: Shelf, word: List<Text>, id: Int) -> Hole? {
   rest = shelf.cards[at + 1..]
   size = rest.find_where(card => has_word(card, word)) else rest.size
   if size <= shelf.longest_gap { return none }
-  Hole { word, after: id, inside: rest[..size].map(card => card.id), until: rest.get(size)?.id }
+  Hole { word, last_seen: id, inside: rest[..size].map(card => card.id), until: rest.get(size)?.id }
 }
 
 // What there is toward a gap's excuse, since the word was last taught.
@@ -156,18 +156,18 @@ pub data Grounds {
 }
 
 pub fn Shelf.grounds(self, hole: Hole) -> Grounds {
-  after = @position(hole.after) else panic("the gap is on this shelf")
+  last_seen = @position(hole.last_seen) else panic("the gap is on this shelf")
   var grounds = Grounds { awake: 0, retirers: 0, met: 0 }, is_resting = false
-  for at, card in @cards[..after + 1 + hole.inside.size] {
+  for at, card in @cards[..last_seen + 1 + hole.inside.size] {
     if is_taught([card], hole.word) {
       (grounds, is_resting) = (Grounds { awake: 0, retirers: 0, met: 0 }, false)
     }
 
     if has_word(card, hole.word) { grounds.met += 1 }
-    if at > after and not is_resting { grounds.awake += 1 }
+    if at > last_seen and not is_resting { grounds.awake += 1 }
     if hole.word.any(form => card.draft.retired.has(form)) {
       is_resting = true
-      if at - after <= @longest_gap { grounds.retirers += 1 }
+      if at - last_seen <= @longest_gap { grounds.retirers += 1 }
     }
   }
 
@@ -181,7 +181,7 @@ pub fn Shelf.excuses(self, hole: Hole) -> Bool {
 
 // Whether the word has an excused gap with the same ends as this one.
 pub fn Shelf.excuses_same(self, word: List<Text>, hole: Hole) -> Bool {
-  hole_after(self, word, hole.after) is some(same) and same.has_ends_of(hole) and @excuses(same)
+  hole_after(self, word, hole.last_seen) is some(same) and same.has_ends_of(hole) and @excuses(same)
 }
 
 // Whether a gap's word was `earlier`. A word that the list had already was only itself. Any other
@@ -192,7 +192,7 @@ pub fn was_word(before: Shelf, after: Shelf, earlier: List<Text>, word: List<Tex
 }
 
 pub fn Hole.has_ends_of(self, other: Hole) -> Bool {
-  @after == other.after and @until == other.until
+  @last_seen == other.last_seen and @until == other.until
 }
 
 // Whether a finding is one that was reported before the reshuffle, as NOTES.md tells that.

@@ -183,7 +183,7 @@ pub proof fn no_word_is_dropped_unnoticed(review: Review, word: Word, start: Siz
     (review.findings.has(finding) or is_excused(review.excused, finding))
       and finding is :gap(gap)
       and gap.word == word
-      and gap.stretch.after < start
+      and gap.stretch.last_seen < start
       and end <= gap.stretch.until
   }
 
@@ -194,7 +194,7 @@ pub proof fn no_word_is_dropped_unnoticed(review: Review, word: Word, start: Siz
   } else if end < review.lessons.size and not review.lessons[end].has_word(word, none) {
     no_word_is_dropped_unnoticed(review, word, start, end + 1)
   } else {
-    found = Finding.gap(Gap { word, stretch: Stretch { after: start - 1, until: end } })
+    found = Finding.gap(Gap { word, stretch: Stretch { last_seen: start - 1, until: end } })
     prove review.findings.has(found) or is_excused(review.excused, found)
   }
 }
@@ -213,8 +213,8 @@ pub proof fn unlisted_use_is_reported(review: Review, early: Premature) {
 // from then on or one lesson is all that --learned asks for.
 pub proof fn word_dropped_at_once_is_reported(review: Review, gap: Gap) {
   require is_true(:gap(gap), review.lessons, review.list.words, review.thresholds.longest_gap)
-  require review.lessons[gap.stretch.after].has_word(gap.word, :taught)
-  require every at in gap.stretch.after..gap.stretch.until {
+  require review.lessons[gap.stretch.last_seen].has_word(gap.word, :taught)
+  require every at in gap.stretch.last_seen..gap.stretch.until {
     not review.lessons[at].retires(gap.word)
   }
 

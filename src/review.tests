@@ -93,7 +93,7 @@ fn model_gaps(drafts: [Draft], lines: [List<Text>], thresholds: Thresholds) -> S
 fn told(finding: Finding) -> Text {
   match finding {
     :premature(early) => "{early.form} in {early.lesson}, taught in {early.taught_later else -1}"
-    :gap(gap) => "{gap.word.sorted()} from {gap.stretch.after} to {gap.stretch.until}"
+    :gap(gap) => "{gap.word.sorted()} from {gap.stretch.last_seen} to {gap.stretch.until}"
   }
 }
 

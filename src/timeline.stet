@@ -32,7 +32,7 @@ spec fn met_count(lessons: [Lesson], word: Word, first: Int, end: Int) -> Int {
 
 // Whether the gap wouldn't be long without the lessons in which the word rests.
 spec fn is_retired(lessons: [Lesson], gap: Gap, longest: Int) -> Bool {
-  awake_count(lessons, gap.word, gap.stretch.after + 1, gap.stretch.until) <= longest
+  awake_count(lessons, gap.word, gap.stretch.last_seen + 1, gap.stretch.until) <= longest
 }
 
 // Whether this lesson began the rest that the word is in at the end of the gap.
@@ -51,8 +51,8 @@ spec fn is_last_teacher(lessons: [Lesson], word: Word, start: Int, at: Int) -> B
 // Whether, when the gap begins, enough lessons have had the word, from the last that taught it on.
 spec fn is_learned(lessons: [Lesson], gap: Gap, thresholds: Thresholds) -> Bool {
   thresholds.learned is some(enough) and any start in 0..lessons.size {
-    is_last_teacher(lessons, gap.word, start, gap.stretch.after)
-      and met_count(lessons, gap.word, start, gap.stretch.after + 1) >= enough
+    is_last_teacher(lessons, gap.word, start, gap.stretch.last_seen)
+      and met_count(lessons, gap.word, start, gap.stretch.last_seen + 1) >= enough
   }
 }
 
@@ -108,10 +108,10 @@ pub fn Timeline.fresh_start(self, at: Int) -> Size? {
 }
 
 // Returns the lessons whose `retire:` lines would each excuse a gap that follows the lesson at
-// `after`. The word is still resting from each, and has been missing too briefly until then.
-pub fn Timeline.retirements(self, after: Int, longest_gap: Size) -> [Size] {
-  start = @fresh_start(after) else return []
-  between(@retired, start, after + longest_gap)
+// `last_seen`. The word is still resting from each, and has been missing too briefly until then.
+pub fn Timeline.retirements(self, last_seen: Int, longest_gap: Size) -> [Size] {
+  start = @fresh_start(last_seen) else return []
+  between(@retired, start, last_seen + longest_gap)
 }
 
 // Returns the lessons up to `at` that have had the word since the last one that taught it.
@@ -120,12 +120,12 @@ pub fn Timeline.repeats(self, at: Int) -> [Size] {
   between(@seen, start + 1, at)
 }
 
-// Returns the excuse for a long gap that follows the lesson at `after`.
-pub fn Timeline.excuse(self, after: Int, thresholds: Thresholds) -> Excuse? {
-  if @retirements(after, thresholds.longest_gap).first() is some(at) { return :retired(at) }
+// Returns the excuse for a long gap that follows the lesson at `last_seen`.
+pub fn Timeline.excuse(self, last_seen: Int, thresholds: Thresholds) -> Excuse? {
+  if @retirements(last_seen, thresholds.longest_gap).first() is some(at) { return :retired(at) }
 
   // The lesson that taught it counts too.
-  if 1 + @repeats(after).size >= (try thresholds.learned) { :learned } else { none }
+  if 1 + @repeats(last_seen).size >= (try thresholds.learned) { :learned } else { none }
 }
 
 // Returns the positions from `first` to `last`, including both.
@@ -143,26 +143,27 @@ pub proof fn Timeline.follows_the_rules(self, lessons: [Lesson], gap: Gap, thres
   require @is_of(lessons, gap.word)
   require is_long_gap(lessons, gap.word, gap.stretch, thresholds.longest_gap)
 
-  claim if @excuse(gap.stretch.after, thresholds) returns excuse {
+  claim if @excuse(gap.stretch.last_seen, thresholds) returns excuse {
     is_gap_excuse(lessons, gap, thresholds, excuse)
   }
 
-  (word, after, until) = (gap.word, gap.stretch.after, gap.stretch.until)
-  start = @fresh_start(after) else return
-  prove is_last_teacher(lessons, word, start, after)
+  (word, last_seen, until) = (gap.word, gap.stretch.last_seen, gap.stretch.until)
+  start = @fresh_start(last_seen) else return
+  prove is_last_teacher(lessons, word, start, last_seen)
 
   // The word rests in just those of the gap's lessons that follow the first line since it was
   // taught.
   from = between(@retired, start, until).first() else until
-  prove every at in after + 1..until { rests(lessons, word, at) == (at > from) } by {
+  prove every at in last_seen + 1..until { rests(lessons, word, at) == (at > from) } by {
     prove if at > from { rests_from(lessons, word, from, at) }
   }
 
-  count_awake(lessons, word, after + 1, until, from)
-  prove is_retired(lessons, gap, thresholds.longest_gap) == (from <= after + thresholds.longest_gap)
+  count_awake(lessons, word, last_seen + 1, until, from)
+  prove is_retired(lessons, gap, thresholds.longest_gap)
+    == (from <= last_seen + thresholds.longest_gap)
   prove if from < until - 1 { began_rest(lessons, gap, from) }
 
-  count_met(lessons, word, start, after + 1, @repeats(after))
+  count_met(lessons, word, start, last_seen + 1, @repeats(last_seen))
 }
 
 proof fn count_awake(lessons: [Lesson], word: Word, first: Int, end: Int, from: Int) {
@@ -189,8 +190,8 @@ proof fn count_met(lessons: [Lesson], word: Word, start: Size, end: Int, repeats
 
 pub proof fn fresh_word_has_no_excuse(lessons: [Lesson], gap: Gap, thresholds: Thresholds) {
   require is_long_gap(lessons, gap.word, gap.stretch, thresholds.longest_gap)
-  require lessons[gap.stretch.after].has_word(gap.word, :taught) and thresholds.learned != 1
-  require every at in gap.stretch.after..gap.stretch.until { not lessons[at].retires(gap.word) }
+  require lessons[gap.stretch.last_seen].has_word(gap.word, :taught) and thresholds.learned != 1
+  require every at in gap.stretch.last_seen..gap.stretch.until { not lessons[at].retires(gap.word) }
 
   claim not is_retired(lessons, gap, thresholds.longest_gap)
   claim not is_learned(lessons, gap, thresholds)

@@ -27,11 +27,11 @@ pub fn finding(review: Review, found: Finding) -> Text {
     :gap(gap) => {
       missing = "{word_name(gap.word)}: missing from"
       length = gap.stretch.length().with_noun("lesson", "lessons")
-      after = lesson(review, gap.stretch.after)
+      last_seen = lesson(review, gap.stretch.last_seen)
       if gap.stretch.until == review.lessons.size {
-        "{missing} the last {length}, after {after}"
+        "{missing} the last {length}, after {last_seen}"
       } else {
-        "{missing} {length} between {after} and {lesson(review, gap.stretch.until)}"
+        "{missing} {length} between {last_seen} and {lesson(review, gap.stretch.until)}"
       }
     }
   }
