@@ -1,5 +1,40 @@
-// Tells which changes took away the excuse for a gap.
+// Tells which changes took an excuse away, first from a premature use and then from a gap.
 part of causes
+
+// Returns what stopped the form from being known or previewed. `linked` has every form that the
+// earlier list linked to it.
+fn Comparison.why_use_not_excused(self, early: Premature, linked: [Text]) -> List<Change> {
+  causes = @why_not_reached(early.form, linked, @before.known, @after.known, :known_edited)
+
+  // A preview excused nothing until its lesson had the form.
+  had = match @changes.was_at[early.lesson] {
+    some(was) if @before.lessons[was].forms.has(early.form) => @before.lessons[was].previewed
+    else => Set<Text>()
+  }
+
+  has = @after.lessons[early.lesson].previewed
+  causes + @why_not_reached(early.form, linked, had, has, :edited(early.lesson))
+}
+
+// Some text used to excuse the forms in `had`, and now has those in `has`. If the old list
+// links either to the premature form, returns the text's edit, the list's or both.
+fn Comparison.why_not_reached(
+  self,
+  form: Text,
+  linked: [Text],
+  had: Set<Text>,
+  has: Set<Text>,
+  text_edited: Change,
+) -> List<Change> {
+  was_excused = linked.any(other => had.has(other))
+  old_list_would_do = linked.any(other => has.has(other))
+  if not was_excused and not old_list_would_do { return [] }
+
+  // Both edits are blamed if it took both, or if either was enough.
+  old_text_would_do = @after.list.words_with([form]).join([]).any(other => had.has(other))
+  if old_list_would_do == old_text_would_do { return [text_edited, :list_edited] }
+  if old_list_would_do { [:list_edited] } else { [text_edited] }
+}
 
 // A gap that's reported now, and that would have been excused before.
 data Lapse {
