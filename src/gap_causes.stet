@@ -42,127 +42,144 @@ fn Comparison.old_ends(self, stretch: Stretch) -> Stretch? {
   if last_seen < until { Stretch { last_seen, until } } else { none }
 }
 
-fn Comparison.gap_causes(self, gap: Gap, old_words: [Word]) -> List<Change> {
-  // If the lessons would have this gap under the old list too, and no excuse, the list isn't to
-  // blame.
-  unchanged = old_words.first_where(word => {
-    gaps.of_word(word, @after.lessons, @after.usage, @after.thresholds.longest_gap).has(gap.stretch)
-      and Timeline.of(word, @after.lessons, @after.usage)
-          .excuse(gap.stretch.last_seen, @after.thresholds)
-        is none
-  })
+// The two earlier positions between which a gap's lessons lay. They may be -1 and the number of
+// lessons, for the two ends of the curriculum.
+data OldPlace { start: Int, end: Int }
 
-  var causes: List<Change> = if unchanged is none { [:list_edited] } else { [] }
-  word = unchanged else gap.word
+fn OldPlace.has(self, was: Size) -> Bool { @start < was < @end }
+
+// A gap that wasn't reported before, with what's known of its past.
+data NewGap {
+  word: read Word,  // as the earlier list had it, unless the list is to blame
+  stretch: Stretch,
+  old_place: OldPlace,
+  is_list_to_blame: Bool,
+  was_excused: Bool,  // whether it was there already, between the same two ends
+}
+
+fn Comparison.gap_causes(self, found: Gap, old_words: [Word]) -> List<Change> {
+  gap = @new_gap(found, old_words)
+  list: List<Change> = if gap.is_list_to_blame { [:list_edited] } else { [] }
 
   // If the gap was there already, all that matters is what took its excuse away.
-  if @old_ends(gap.stretch) is some(ends)
-      and (if unchanged is none { old_words } else { [word] }).any(
-        each => @was_excused(each, gap.stretch)
-      ) {
-    return causes + @why_gap_not_excused(word, gap.stretch, ends.last_seen)
-  }
+  if gap.was_excused { return list + @why_gap_not_excused(gap) }
 
-  (low, high) = @old_span(gap.stretch)
-  if not @before.usage.lessons_with(word, :taught).any(was => was <= low) {
-    causes.append(@why_taught(word, gap.stretch, low, high))
-  }
-
-  causes.append(@lost_practice(word, gap.stretch, low, high))
-  causes.append(@why_gap_not_excused(word, gap.stretch, low))
-
-  // Lessons that were put into the gap are only blamed if it took them to make it a long one, or
-  // to make it more than what's left of an earlier one.
-  var inserted = List<Change>()
-  for at in gap.stretch.last_seen + 1..gap.stretch.until {
-    if not (@changes.was_at[at] is some(was) and low < was < high) { inserted.append(@arrival(at)) }
-  }
-
-  if inserted.is_empty() { return causes }
-  rest = gap.stretch.length() - inserted.size
-  was_a_gap = @old_gaps.get(word) is some(earlier)
-    and earlier.any(((old_stretch, _)) => @overlap(old_stretch, gap.stretch) >= rest)
-  if causes.is_empty() or rest <= @after.thresholds.longest_gap or was_a_gap {
-    causes.append(inserted)
-  }
-
-  causes
+  causes = list + @why_taught(gap) + @lost_practice(gap) + @why_gap_not_excused(gap)
+  causes + @lessons_put_in(gap, has_other_causes: not causes.is_empty())
 }
 
-// Returns the earlier positions between which a stretch lay. Those are the nearest lessons that
-// have stayed, unless the stretch was moved in one piece.
-fn Comparison.old_span(self, stretch: Stretch) -> (Int, Int) {
-  if @old_ends(stretch) is some(ends)
-      and not @changes.stayed[stretch.last_seen..min(stretch.until + 1, @after.lessons.size)].has(
-        true
-      )
-      and not @changes.now_at[ends.last_seen..ends.until].any(
-        at => at is some(now) and @changes.stayed[now]
-      ) {
-    return (ends.last_seen, ends.until)
+// The list is to blame, unless the gap would be reported under the earlier list too.
+fn Comparison.new_gap(self, gap: Gap, old_words: [Word]) -> NewGap {
+  stretch = gap.stretch
+  if old_words.first_where(word => @would_report(word, stretch)) is some(word) {
+    was_excused = @was_excused(word, stretch)
+    old_place = @old_place(stretch, was_excused)
+    return NewGap { word, stretch, old_place, is_list_to_blame: false, was_excused }
   }
 
-  (@anchor_before(stretch.last_seen), @anchor_after(stretch.until))
+  was_excused = old_words.any(word => @was_excused(word, stretch))
+  old_place = @old_place(stretch, was_excused)
+  NewGap { word: gap.word, stretch, old_place, is_list_to_blame: true, was_excused }
 }
 
-// The word hadn't been taught by the start of the stretch, and now it has.
-fn Comparison.why_taught(self, word: Word, stretch: Stretch, low: Int, high: Int) -> List<Change> {
-  teachers = @after.usage.lessons_with(word, :taught).filter(at => at <= stretch.last_seen)
-  old_teachers = teachers.filter(at => @taught_before(at, word))
+// Whether the present lessons leave the word with this gap, and with no excuse for it.
+fn Comparison.would_report(self, word: Word, stretch: Stretch) -> Bool {
+  (lessons, thresholds) = (@after.lessons[..], @after.thresholds)
+  gaps.of_word(word, lessons, @after.usage, thresholds.longest_gap).has(stretch)
+    and Timeline.of(word, lessons, @after.usage).excuse(stretch.last_seen, thresholds) is none
+}
+
+// A stretch lay between the nearest lessons that have stayed. But if it was a gap already, or was
+// moved in one piece, it lay between its own two ends.
+fn Comparison.old_place(self, stretch: Stretch, was_excused: Bool) -> OldPlace {
+  if @old_ends(stretch) is some(ends) and (was_excused or @was_moved_whole(stretch, ends)) {
+    return OldPlace { start: ends.last_seen, end: ends.until }
+  }
+
+  OldPlace { start: @anchor_before(stretch.last_seen), end: @anchor_after(stretch.until) }
+}
+
+// Whether no lesson has stayed, either where the stretch is or where it was.
+fn Comparison.was_moved_whole(self, stretch: Stretch, old_ends: Stretch) -> Bool {
+  end = min(stretch.until + 1, @after.lessons.size)
+  not @changes.stayed[stretch.last_seen..end].has(true)
+    and not @changes.now_at[old_ends.last_seen..old_ends.until].any(
+      at => at is some(now) and @changes.stayed[now]
+    )
+}
+
+// If the word hadn't been taught by the start of the gap, returns why it now has.
+fn Comparison.why_taught(self, gap: NewGap) -> List<Change> {
+  if @before.usage.lessons_with(gap.word, :taught).any(was => was <= gap.old_place.start) {
+    return []
+  }
+
+  last_seen = gap.stretch.last_seen
+  teachers = @after.usage.lessons_with(gap.word, :taught).filter(at => at <= last_seen)
+  old_teachers = teachers.filter(at => @taught_before(at, gap.word))
 
   // If the stretch was moved past a teacher, the others make no difference.
-  if old_teachers.any(at => @changes.stayed[at]) { return @arrival(stretch.last_seen) }
+  if old_teachers.any(at => @changes.stayed[at]) { return @arrival(last_seen) }
 
   // Otherwise the teachers have changed, though the stretch may have had to come to them too.
-  has_come = teachers[0] < stretch.last_seen
-    and @changes.was_at[stretch.last_seen] is some(was)
-    and was < @anchor_before(teachers[0])
-  moves: List<Change> = if has_come { @arrival(stretch.last_seen) } else { [] }
+  has_come = teachers[0] < last_seen and @was_ahead(last_seen, @anchor_before(teachers[0]))
+  moves: List<Change> = if has_come { @arrival(last_seen) } else { [] }
 
   // One that has come forward out of the stretch is enough, and is blamed as lost practice.
-  if old_teachers.any(at => @changes.was_at[at] is some(was) and was < high) { return moves }
+  if old_teachers.any(at => @was_ahead(at, gap.old_place.end)) { return moves }
 
   // The gap needs the lesson that it follows, so if that one teaches the word, it's enough too.
-  if teachers.has(stretch.last_seen) {
-    return @why_teacher(stretch.last_seen, word, stretch.last_seen, low)
-  }
-
-  teachers.flat_map(at => @why_teacher(at, word, stretch.last_seen, low)) + moves
+  if teachers.has(last_seen) { return @why_teacher(last_seen, gap) }
+  teachers.flat_map(at => @why_teacher(at, gap)) + moves
 }
 
-// Returns what made this lesson teach the word in time for a stretch that follows `last_seen`.
-fn Comparison.why_teacher(self, at: Size, word: Word, last_seen: Size, low: Int) -> List<Change> {
+// Returns what made this lesson teach the word in time for the gap.
+fn Comparison.why_teacher(self, at: Size, gap: NewGap) -> List<Change> {
   was = @changes.was_at[at] else return [:added(at)]
-  edits: List<Change> = if @taught_before(at, word) { [] } else { [:edited(at)] }
-  if was <= low { return edits }
-  is_swapped = @changes.was_at[last_seen] is some(start) and start < was
-  edits + if is_swapped { @why_swapped(at, last_seen) } else { @arrival(at) }
+  edits: List<Change> = if @taught_before(at, gap.word) { [] } else { [:edited(at)] }
+  if was <= gap.old_place.start { return edits }
+  last_seen = gap.stretch.last_seen
+  edits + if @was_ahead(last_seen, was) { @why_swapped(at, last_seen) } else { @arrival(at) }
 }
 
 fn Comparison.taught_before(self, at: Size, word: Word) -> Bool {
   @changes.was_at[at] is some(was) and word.any(form => @before.lessons[was].teaches(form))
 }
 
+// Whether the lesson at `at` used to come before this earlier position.
+fn Comparison.was_ahead(self, at: Size, was: Int) -> Bool {
+  @changes.was_at[at] is some(old_at) and old_at < was
+}
+
 // Returns what became of the lessons that had kept the word in practice there.
-fn Comparison.lost_practice(
-  self,
-  word: Word,
-  stretch: Stretch,
-  low: Int,
-  high: Int,
-) -> List<Change> {
+fn Comparison.lost_practice(self, gap: NewGap) -> List<Change> {
   var causes = List<Change>()
-  for was in @before.usage.lessons_with(word) {
-    was_inside = low < was < high
+  for was in @before.usage.lessons_with(gap.word) {
     match @changes.now_at[was] {
-      none => if was_inside { causes.push(:removed(was)) }
-      some(at) => if stretch.last_seen < at < stretch.until {
+      none => if gap.old_place.has(was) { causes.push(:removed(was)) }
+      some(at) => if gap.stretch.last_seen < at < gap.stretch.until {
         causes.push(:edited(at))
-      } else if was_inside {
+      } else if gap.old_place.has(was) {
         causes.append(@arrival(at))
       }
     }
   }
 
   causes
+}
+
+// Lessons that were put into the gap are only blamed if nothing else is, or if it took them to make
+// it a long one, or to make it more than what's left of an earlier one.
+fn Comparison.lessons_put_in(self, gap: NewGap, has_other_causes: Bool) -> List<Change> {
+  var inserted = List<Change>()
+  for at in gap.stretch.last_seen + 1..gap.stretch.until {
+    was_there = @changes.was_at[at] is some(was) and gap.old_place.has(was)
+    if not was_there { inserted.append(@arrival(at)) }
+  }
+
+  if inserted.is_empty() or not has_other_causes { return inserted }
+  rest = gap.stretch.length() - inserted.size
+  was_a_gap = @old_gaps.get(gap.word) is some(earlier)
+    and earlier.any(((old_stretch, _)) => @overlap(old_stretch, gap.stretch) >= rest)
+  if rest <= @after.thresholds.longest_gap or was_a_gap { inserted } else { [] }
 }

@@ -38,10 +38,8 @@ fn Comparison.why_not_reached(
 
 // A gap that's reported now, and that would have been excused before.
 data Lapse {
-  word: read Word,
-  stretch: Stretch,
-  start: Int,       // the earlier position that it would have followed
-  was_moved: Bool,  // whether it has left that place among the lessons that stayed
+  gap: NewGap,
+  was_moved: Bool,  // whether it has left its old place among the lessons that stayed
   teacher: Size,    // the last lesson that teaches the word before it
   // What made that lesson teach the word ahead of the gap, if it didn't already.
   teacher_changes: List<Change>,
@@ -55,17 +53,17 @@ fn Comparison.was_excused(self, word: Word, stretch: Stretch) -> Bool {
     and earlier.has(ends)
 }
 
-// Returns what became of the excuses that a gap after the earlier position `start` would have had.
-fn Comparison.why_gap_not_excused(self, word: Word, stretch: Stretch, start: Int) -> List<Change> {
-  thresholds = @after.thresholds
-  earlier = Timeline.of(word, @before.lessons, @before.usage)
+// Returns what became of the excuses that the gap would have had in its old place.
+fn Comparison.why_gap_not_excused(self, gap: NewGap) -> List<Change> {
+  (start, thresholds) = (gap.old_place.start, @after.thresholds)
+  earlier = Timeline.of(gap.word, @before.lessons, @before.usage)
   if earlier.excuse(start, thresholds) is none { return [] }
 
-  timeline = Timeline.of(word, @after.lessons, @after.usage)
-  teacher = timeline.fresh_start(stretch.last_seen) else panic("only a taught word has gaps")
-  teacher_changes = @why_teacher(teacher, word, stretch.last_seen, start)
-  was_moved = @anchor_before(stretch.last_seen) != start
-  lapse = Lapse { word, stretch, start, was_moved, teacher, teacher_changes, timeline }
+  timeline = Timeline.of(gap.word, @after.lessons, @after.usage)
+  teacher = timeline.fresh_start(gap.stretch.last_seen) else panic("only a taught word has gaps")
+  teacher_changes = @why_teacher(teacher, gap)
+  was_moved = @anchor_before(gap.stretch.last_seen) != start
+  lapse = Lapse { gap, was_moved, teacher, teacher_changes, timeline }
 
   // A rest that only began once the word had come back didn't excuse anything here.
   back_at = between(earlier.seen, start + 1, @before.lessons.size).first() else @before.lessons.size
@@ -93,7 +91,7 @@ fn decisive(losses: [List<Change>], needed: Int) -> List<Change> {
 // Returns why a lesson that retired the word in time no longer excuses the gap. Its own change is
 // only blamed if it would still count without that.
 fn Comparison.why_no_rest(self, was: Size, lapse: Lapse) -> List<Change> {
-  last_seen = lapse.stretch.last_seen
+  last_seen = lapse.gap.stretch.last_seen
   latest = last_seen + @after.thresholds.longest_gap
   now = @changes.now_at[was]
   if now is some(at) and lapse.teacher <= at <= latest { return [:edited(at)] }
@@ -108,7 +106,7 @@ fn Comparison.why_no_rest(self, was: Size, lapse: Lapse) -> List<Change> {
 
 // Returns why a lesson that had the word no longer counts toward its being learned, if it doesn't.
 fn Comparison.why_not_counted(self, was: Size, lapse: Lapse) -> List<Change> {
-  last_seen = lapse.stretch.last_seen
+  last_seen = lapse.gap.stretch.last_seen
   now = @changes.now_at[was]
   if now is some(at) and lapse.teacher < at <= last_seen {
     return if between(lapse.timeline.seen, at, at).is_empty() { [:edited(at)] } else { [] }
@@ -125,10 +123,6 @@ fn Comparison.afresh_since(self, was: Size, lapse: Lapse) -> List<Change>? {
   if lapse.was_moved or @anchor_before(lapse.teacher) <= was { return none }
   if @was_ahead(lapse.teacher, was) { return lapse.teacher_changes + @arrival(lapse.teacher) }
   lapse.teacher_changes
-}
-
-fn Comparison.was_ahead(self, at: Size, was: Size) -> Bool {
-  @changes.was_at[at] is some(old_at) and old_at < was
 }
 
 // If a new teacher may have come either side of a lesson that was taken out, both are blamed.
@@ -149,7 +143,7 @@ fn Comparison.place_left_by(self, was: Size) -> Size? {
 fn Comparison.why_afresh(self, was: Size, at: Size, lapse: Lapse) -> List<Change> {
   // If the lesson and an old teacher have swapped, no other teacher was needed.
   for teacher in reverse between(lapse.timeline.taught, at + 1, lapse.teacher) {
-    if @was_ahead(teacher, was) and @taught_before(teacher, lapse.word) {
+    if @was_ahead(teacher, was) and @taught_before(teacher, lapse.gap.word) {
       return @why_swapped(at, teacher)
     }
   }
@@ -166,17 +160,17 @@ fn Comparison.why_afresh(self, was: Size, at: Size, lapse: Lapse) -> List<Change
 // Returns what put too many lessons between the start of the gap and one that had retired the word.
 // Lessons that were put there are only blamed if it took them, and the word isn't resting in them.
 fn Comparison.why_late(self, was: Size, at: Size, lapse: Lapse) -> List<Change> {
-  last_seen = lapse.stretch.last_seen
-  last = min(at, lapse.stretch.until)
+  (last_seen, old_place) = (lapse.gap.stretch.last_seen, lapse.gap.old_place)
+  last = min(at, lapse.gap.stretch.until)
   end = between(lapse.timeline.retired, last_seen, last).first() else last
-  var moves: List<Change> = if was <= lapse.start { @why_swapped(last_seen, at) } else { [] }
+  var moves: List<Change> = if was <= old_place.start { @why_swapped(last_seen, at) } else { [] }
   var inserted = List<Change>()
   for other in last_seen + 1..end {
     match @changes.was_at[other] {
-      some(old_at) if lapse.start < old_at < was => {}
+      some(old_at) if old_place.start < old_at < was => {}
       // One of the two was moved past this lesson.
       some(old_at) if @changes.stayed[other] =>
-        moves.append(@arrival(if old_at <= lapse.start { last_seen } else { at }))
+        moves.append(@arrival(if old_at <= old_place.start { last_seen } else { at }))
       else => inserted.append(@arrival(other))
     }
   }
