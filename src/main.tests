@@ -9,6 +9,11 @@ import server/scenarios {
   start_command, wait, write_file,
 }
 
+// Runs a test on a machine that has just these files.
+fn with_files(files: [(Str, [u8])], scene: fn()) {
+  scenarios.run(main, autostart: false, files: files, scene)
+}
+
 // Runs a test on a machine with a curriculum in c, which has no findings.
 fn with_curriculum(scene: fn()) {
   files: List<(Str, [u8])> = [
@@ -17,7 +22,111 @@ fn with_curriculum(scene: fn()) {
     ("c/1 Animals/2 dog.txt", "teach: ᎩᏟ\n"),
     ("c/2 Stories/1 night.txt", "# At night\nᎠᏂᏩᏯ. ᎩᏟ!\n"),
   ]
-  scenarios.run(main, autostart: false, files: files, scene)
+  with_files(files, scene)
+}
+
+// The lessons in example/, and its list.
+const example: List<(Str, [u8])> = [
+  ("c/word-forms.txt", "ᎣᏏᏲ, ᏏᏲ, osiyo\nᏩᏯ, ᎠᏂᏩᏯ, waya\nᎩᏟ, gitli\n"),
+  ("c/1 Greetings/1 hello.txt", "# Hello, and thank you\nteach: ᎣᏏᏲ, ᏩᏙ\n\nᎣᏏᏲ! ᏩᏙ.\n"),
+  ("c/2 Animals/1 dog.txt", "# The dog\nteach: ᎩᏟ\nreview: ᏩᏙ\n\nᏏᏲ, ᎩᏟ!\n"),
+  ("c/2 Animals/2 wolf.txt", "# The wolf\nteach: ᏩᏯ\n\nᎣᏏᏲ, ᏩᏯ!\n"),
+  ("c/3 Stories/1 night.txt", "# The dog meets the wolves\nᎣᏏᏲ, ᎠᏂᏩᏯ!\nᏏᏲ, ᎩᏟ!\n"),
+]
+
+// Runs a command on a machine that has just these files.
+fn expect_run(command: Str, files: [(Str, [u8])], expected: CommandResult) {
+  with_files(files, () => { expect run_command(command) == expected })
+}
+
+const watch_command = "watch c --reports r"
+
+// Runs a test on a machine with these files, once a watcher has made its first report.
+fn with_watcher(files: [(Str, [u8])], scene: fn(HostProcess)) {
+  with_files(files, () => {
+    running = start_command(watch_command)
+    wait(1m)
+    scene(running)
+  })
+}
+
+fn stop(process: HostProcess) {
+  process.signal(:kill)
+  expect process.wait_for_exit(1s) is not none
+}
+
+// Returns the short report after a reshuffle. It's tried with the watcher running, and with it
+// stopped meanwhile.
+fn report_after(running: HostProcess, reshuffle: fn()) -> Text {
+  is_stopped = each(false, true)
+  if is_stopped { stop(running) }
+  reshuffle()
+  if is_stopped { _ = start_command(watch_command) }
+  wait(1m)
+  saved("report.txt")
+}
+
+// The same, but returns just the section on premature uses.
+fn uses_after(running: HostProcess, reshuffle: fn()) -> Text {
+  report = report_after(running, reshuffle)
+  copy (report.split_text("\n\n").get(1) else panic("every report has that section"))
+}
+
+// Puts a new file in the old one's place, as `sed -i` and many editors do.
+fn substitute(path: Path, from: Str, to: Str) {
+  io.save(path, io.read_text(path).replace(from, to))
+}
+
+fn move_contents(from: Path, to: Path) {
+  io.make_folders(to)
+  for name in io.list_names(from) { io.rename("{from}/{name}", "{to}/{name}") }
+}
+
+// Saves, drags or deletes something at random.
+fn change_something(top: Path, edit rng: random.Rng) {
+  (unit, other) = (rng.below(4), rng.below(4))
+  (name, new_name) = (rng.below(3), rng.below(3))
+  act = rng.below(9)
+  text = Draft.random(edit rng).text()
+  list = list_text(random_lines(edit rng))
+  {
+    io.make_folders("{top}/{unit}")
+    match act {
+      0..=2 => io.save("{top}/{unit}/{name}.txt", text)
+      3 | 4 => io.rename("{top}/{unit}/{name}.txt", "{top}/{other}/{new_name}.txt")
+      5 => io.rename("{top}/{unit}", "{top}/{other}")
+      6 => io.remove("{top}/{unit}/{name}.txt")
+      7 => io.save("{top}/known-words.txt", list)
+      else => io.save("{top}/word-forms.txt", list)
+    }
+  } catch io.Error { reason: :missing | :not_empty | :exists, .. } {}  // It may be another writer's.
+}
+
+// The pauses are both shorter and longer than the quiet period.
+fn meddle(seed: u64) {
+  var rng = random.new(seed)
+  for _ in 0..6 {
+    change_something("c", edit rng)
+    _ = tasks.sleep(100ms * rng.below(130))
+  }
+}
+
+fn saved(name: Str) -> Text { read_file("r/{name}") else "(missing)" }
+
+fn without_causes(findings: Str) -> Text {
+  findings.split('\n').filter(line => not line.starts_with("    since ")).join("\n")
+}
+
+// Returns the lines of a short report, apart from those below each cause of premature uses.
+fn without_uses(report: Str) -> Text {
+  (uses, some(rest)) = report.cut_text("Long gaps") else panic("every report has that heading")
+  uses.split('\n').filter(line => not line.starts_with("    ")).join("\n") + rest
+}
+
+const no_lessons = "No lessons were found. A lesson is a .txt file directly in a numbered folder"
+
+fn first_problem(report: Str) -> Text? {
+  copy try (try report.cut_text("\nProblems: ").1).lines().get(1)
 }
 
 test "a scan of a sound curriculum finds nothing" with scenarios {
@@ -110,13 +219,6 @@ test "a scan that couldn't read everything ends with 2" with scenarios {
     expect run_command("scan x")
       == CommandResult { exit_code: 2, stderr: "words: \"x\": no such file or folder\n" }
     expect run_command("scan c --gap -1").exit_code == 2
-  })
-}
-
-// Runs a command on a machine that has just these files.
-fn expect_run(command: Str, files: [(Str, [u8])], expected: CommandResult) {
-  scenarios.run(main, autostart: false, files: files, () => {
-    expect run_command(command) == expected
   })
 }
 
@@ -246,7 +348,7 @@ test "a lesson that can't be read counts as an empty one" with scenarios {
 
 test "a command that can't begin prints only why, and ends with 2" with scenarios {
   files: List<(Str, [u8])> = [("c/word-forms.txt", "ᏩᏯ, waya\n"), ("c/1 a/1.txt", "teach: waya\n")]
-  scenarios.run(main, autostart: false, files: files, () => {
+  with_files(files, () => {
     for (command, reason) in [
       ("watch c --reports c/r", "outside"),
       ("scan nowhere", "nowhere"),
@@ -886,14 +988,6 @@ test "of two linked lines that have its ending, a form joins the first" with sce
   expect_run("scan c --by-word", files, CommandResult { exit_code: 1, stdout })
 }
 
-const watch_command = "watch c --reports r"
-
-fn saved(name: Str) -> Text { read_file("r/{name}") else "(missing)" }
-
-fn without_causes(findings: Str) -> Text {
-  findings.split('\n').filter(line => not line.starts_with("    since ")).join("\n")
-}
-
 // None of these is a lesson, and some are problems of their own.
 const not_lessons: List<(Str, [u8])> = [
   ("c/1.txt", "a"),
@@ -905,16 +999,10 @@ const not_lessons: List<(Str, [u8])> = [
   ("c/word-forms.txt", "a b, c d, e f, g h, i j"),
 ]
 
-const no_lessons = "No lessons were found. A lesson is a .txt file directly in a numbered folder"
-
-fn first_problem(report: Str) -> Text? {
-  copy try (try report.cut_text("\nProblems: ").1).lines().get(1)
-}
-
 test "whatever else is there, the first problem is that there are no lessons, just when it's so" (
   is_there: [Bool; 7],
 ) with scenarios {
-  scenarios.run(main, autostart: false, () => {
+  with_files([], () => {
     io.make_folders("c")
     for at, (path, contents) in not_lessons {
       if is_there[at] { write_file(path, contents) }
@@ -1106,11 +1194,6 @@ test "causes outlast a restart, and changes made meanwhile get theirs" with scen
   })
 }
 
-fn move_contents(from: Path, to: Path) {
-  io.make_folders(to)
-  for name in io.list_names(from) { io.rename("{from}/{name}", "{to}/{name}") }
-}
-
 test "a move is still the cause after everything is taken out and put back" with scenarios {
   with_curriculum(() => {
     write_file("c/2 Stories/2 day.txt", "ᎠᎹ")
@@ -1143,7 +1226,7 @@ test "a move is still the cause after everything is taken out and put back" with
 }
 
 test "the first lessons that the watcher ever sees count as added" with scenarios {
-  scenarios.run(main, autostart: false, () => {
+  with_files([], () => {
     io.make_folders("c")
     _ = start_command(watch_command)
     wait(1m)
@@ -1182,35 +1265,6 @@ test "whatever fails as the reports are saved, the finding and its cause survive
   })
 }
 
-// Saves, drags or deletes something at random.
-fn change_something(top: Path, edit rng: random.Rng) {
-  (unit, other) = (rng.below(4), rng.below(4))
-  (name, new_name) = (rng.below(3), rng.below(3))
-  act = rng.below(9)
-  text = Draft.random(edit rng).text()
-  list = list_text(random_lines(edit rng))
-  {
-    io.make_folders("{top}/{unit}")
-    match act {
-      0..=2 => io.save("{top}/{unit}/{name}.txt", text)
-      3 | 4 => io.rename("{top}/{unit}/{name}.txt", "{top}/{other}/{new_name}.txt")
-      5 => io.rename("{top}/{unit}", "{top}/{other}")
-      6 => io.remove("{top}/{unit}/{name}.txt")
-      7 => io.save("{top}/known-words.txt", list)
-      else => io.save("{top}/word-forms.txt", list)
-    }
-  } catch io.Error { reason: :missing | :not_empty | :exists, .. } {}  // It may be another writer's.
-}
-
-// The pauses are both shorter and longer than the quiet period.
-fn meddle(seed: u64) {
-  var rng = random.new(seed)
-  for _ in 0..6 {
-    change_something("c", edit rng)
-    _ = tasks.sleep(100ms * rng.below(130))
-  }
-}
-
 test "after several writers at once, the settled findings are a fresh scan's" (seeds: [u64; 3])
     with scenarios {
   with_curriculum(() => {
@@ -1223,11 +1277,6 @@ test "after several writers at once, the settled findings are a fresh scan's" (s
   })
 }
 
-fn stop(process: HostProcess) {
-  process.signal(:kill)
-  expect process.wait_for_exit(1s) is not none
-}
-
 // Each of these takes a minute, while the lessons are away.
 type Interlude = idle | other_list | empty_unit | restart
 type Interludes = List<Interlude> where it.size <= 2
@@ -1236,7 +1285,7 @@ test "after any spell without lessons, the reports are those of a watcher that n
   seed: u64,
   spells: [Interludes; 3],
 ) with scenarios {
-  scenarios.run(main, autostart: false, () => {
+  with_files([], () => {
     write_file("c/9/last.txt", "a b c")
     (command, twin_command) = ("{watch_command} --gap 1", "watch c --reports expected --gap 1")
     var running = start_command(command), twin = start_command(twin_command)
@@ -1316,13 +1365,9 @@ test "a finding that was excused meanwhile doesn't get its old cause back" with 
     wait(1m)
     write_file("c/known-words.txt", "Meli")
     wait(1m)
-    is_stopped = each(false, true)
-    if is_stopped { stop(running) }
-    write_file("c/known-words.txt", "# Meli")
-    if is_stopped { _ = start_command(watch_command) }
-    wait(1m)
-    expect saved("report.txt").contains(`New, because "known-words.txt" was edited:`)
-    expect not saved("report.txt").contains("Excused")
+    report = report_after(running, () => write_file("c/known-words.txt", "# Meli"))
+    expect report.contains(`New, because "known-words.txt" was edited:`)
+    expect not report.contains("Excused")
   })
 }
 
@@ -1427,12 +1472,6 @@ test "the causes that a report by word leaves out are counted in uses" with scen
   })
 }
 
-// Returns the lines of a short report, apart from those below each cause of premature uses.
-fn without_uses(report: Str) -> Text {
-  (uses, some(rest)) = report.cut_text("Long gaps") else panic("every report has that heading")
-  uses.split('\n').filter(line => not line.starts_with("    ")).join("\n") + rest
-}
-
 test "--by-word changes no finding and no cause, even when it comes and goes with restarts" (
   seed: u64,
 ) with scenarios {
@@ -1454,39 +1493,6 @@ test "--by-word changes no finding and no cause, even when it comes and goes wit
     }
   })
 }
-
-// Runs a test on a machine with these files, once a watcher has made its first report.
-fn with_watcher(files: [(Str, [u8])], scene: fn(HostProcess)) {
-  scenarios.run(main, autostart: false, files: files, () => {
-    running = start_command(watch_command)
-    wait(1m)
-    scene(running)
-  })
-}
-
-// Returns the premature uses in the report after a reshuffle. It's tried with the watcher running,
-// and with it stopped meanwhile.
-fn uses_after(running: HostProcess, reshuffle: fn()) -> Text {
-  is_stopped = each(false, true)
-  if is_stopped { stop(running) }
-  reshuffle()
-  if is_stopped { _ = start_command(watch_command) }
-  wait(1m)
-  copy (saved("report.txt").split_text("\n\n").get(1) else panic("every report has that section"))
-}
-
-// Puts a new file in the old one's place, as `sed -i` and many editors do.
-fn substitute(path: Path, from: Str, to: Str) {
-  io.save(path, io.read_text(path).replace(from, to))
-}
-
-const example: List<(Str, [u8])> = [
-  ("c/word-forms.txt", "ᎣᏏᏲ, ᏏᏲ, osiyo\nᏩᏯ, ᎠᏂᏩᏯ, waya\nᎩᏟ, gitli\n"),
-  ("c/1 Greetings/1 hello.txt", "# Hello, and thank you\nteach: ᎣᏏᏲ, ᏩᏙ\n\nᎣᏏᏲ! ᏩᏙ.\n"),
-  ("c/2 Animals/1 dog.txt", "# The dog\nteach: ᎩᏟ\nreview: ᏩᏙ\n\nᏏᏲ, ᎩᏟ!\n"),
-  ("c/2 Animals/2 wolf.txt", "# The wolf\nteach: ᏩᏯ\n\nᎣᏏᏲ, ᏩᏯ!\n"),
-  ("c/3 Stories/1 night.txt", "# The dog meets the wolves\nᎣᏏᏲ, ᎠᏂᏩᏯ!\nᏏᏲ, ᎩᏟ!\n"),
-]
 
 test "a lesson that's copied and then edited is said to have been edited" with scenarios {
   with_watcher(example, running => {
