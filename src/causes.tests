@@ -11,8 +11,8 @@ fn explained(
   list: Str = "",
   learned: LessonCount? = none,
 ) -> Text {
-  (earlier, later) =
-    (reviewed(before, old_list, 2, "", learned), reviewed(after, list, 2, "", learned))
+  earlier = reviewed(before, list: old_list, longest_gap: 2, learned: learned)
+  later = reviewed(after, list: list, longest_gap: 2, learned: learned)
   changes = Changes.between(earlier, later)
   comparison = Comparison.of(earlier, later, changes)
   later.findings
@@ -40,13 +40,18 @@ test "each way of making a word premature is named" {
   expect explained(start, ["1/b=a", "1/d=a"]) == "edited 1/b; edited 1/b"
   expect explained(start, ["1/b=teach: a", "1/d=a x"]) == "edited 1/d"
   expect explained(start, ["1/a=a!", "1/b=teach: a", "1/d=a"]) == "added 1/a"
-  expect explained(["1/b=teach: a", "1/d=b"], ["1/b=teach: a", "1/d=b"], "a, b", "a") == "list"
+  expect explained(
+    ["1/b=teach: a", "1/d=b"],
+    ["1/b=teach: a", "1/d=b"],
+    old_list: "a, b",
+    list: "a",
+  ) == "list"
 }
 
 test "of several changes at once, each finding gets its own" {
   before = ["1/a=teach: a", "1/b=teach: b", "1/c=a b"]
   after = ["1/b=teach: b\n# a note", "1/c=a b c", "1/d=teach: a"]
-  expect explained(before, after, "", "y, z") == "moved 1/d; edited 1/c"
+  expect explained(before, after, old_list: "", list: "y, z") == "moved 1/d; edited 1/c"
 }
 
 test "two changes that it took together are both named" {
@@ -69,14 +74,18 @@ test "a lesson that was renumbered to make room isn't blamed for one that was dr
 
 test "a teacher isn't blamed for an edit after which it still teaches the form" {
   both = "a, b\na, c"
-  expect explained(["1/b=teach: b\nc", "1/d=a"], ["1/a=a", "1/b=teach: c\nb"], both, both)
-    == "moved 1/a; edited 1/b"
+  expect explained(
+    ["1/b=teach: b\nc", "1/d=a"],
+    ["1/a=a", "1/b=teach: c\nb"],
+    old_list: both,
+    list: both,
+  ) == "moved 1/a; edited 1/b"
 }
 
 test "respelling a word in its lesson and in the list blames both" {
   before: List<Str> = ["1/b=teach: gitli", "1/d=gitli"]
   after: List<Str> = ["1/b=teach: gihli", "1/d=gitli"]
-  expect explained(before, after, "gitli, gihli", "gihli") == "edited 1/b and list"
+  expect explained(before, after, old_list: "gitli, gihli", list: "gihli") == "edited 1/b and list"
 }
 
 test "a finding isn't new because its lesson was renamed or edited" {
@@ -85,13 +94,14 @@ test "a finding isn't new because its lesson was renamed or edited" {
 
 test "a use that's no longer previewed is blamed on its lesson, the list or both" {
   start = ["1/a=preview: a\nb"]
-  expect explained(start, ["1/a=b"], "a, b", "a, b") == "edited 1/a"
-  expect explained(start, start, "a, b", "") == "list"
-  expect explained(["1/a=preview: b\nb"], start, "a, b", "") == "edited 1/a and list"
+  expect explained(start, ["1/a=b"], old_list: "a, b", list: "a, b") == "edited 1/a"
+  expect explained(start, start, old_list: "a, b", list: "") == "list"
+  expect explained(["1/a=preview: b\nb"], start, old_list: "a, b", list: "")
+    == "edited 1/a and list"
 
   // The edit alone would have left these excused or taught.
-  expect explained(start, ["1/a=teach: a\nb"], "a, b", "") == "edited 1/a and list"
-  expect explained(["1/a=teach: a\nb"], start, "a, b", "") == "edited 1/a and list"
+  expect explained(start, ["1/a=teach: a\nb"], old_list: "a, b", list: "") == "edited 1/a and list"
+  expect explained(["1/a=teach: a\nb"], start, old_list: "a, b", list: "") == "edited 1/a and list"
 }
 
 const steady: List<Str> = ["1/b=teach: a", "1/d=#1", "1/f=a", "1/h=#2", "1/j=#3", "1/l=a."]
@@ -105,12 +115,12 @@ test "each way of opening a gap is named" {
   expect explained(steady, ["1/b=teach: a x"] + steady[1..]) == "edited 1/b"
 
   linked = steady[..2] + ["1/f=teach: b"] + steady[3..]
-  expect explained(linked, linked, "a, b", "") == "list; list"
+  expect explained(linked, linked, old_list: "a, b", list: "") == "list; list"
 }
 
 test "a gap isn't blamed on changes that it didn't need" {
   after = steady[..2] + ["1/e=#4"] + steady[3..]
-  expect explained(steady, after, "a", "a, unused") == "removed 1/f"
+  expect explained(steady, after, old_list: "a", list: "a, unused") == "removed 1/f"
 }
 
 test "a gap isn't blamed on a second teacher that made no difference" {
@@ -145,9 +155,9 @@ test "a word doesn't take over the gap of another that shares a form with it" {
   both = "a, b\na, c"
   start = ["1/a=teach: a", "1/b=#1", "1/c=c", "1/d=#2", "1/e=a"]
   without = start[..2] + ["1/c=#3"] + start[3..]
-  expect explained(start, without, both, both) == "old; edited 1/c"
-  expect explained(without, without, "a, b", both) == "old; list"
-  expect explained(without, without, both, "c, a\nb, a, d") == "old; old"
+  expect explained(start, without, old_list: both, list: both) == "old; edited 1/c"
+  expect explained(without, without, old_list: "a, b", list: both) == "old; list"
+  expect explained(without, without, old_list: both, list: "c, a\nb, a, d") == "old; old"
 }
 
 const resting: List<Str> = ["1/b=teach: a", "1/d=#1", "1/f=retire: a", "1/h=#2", "1/j=#3", "1/l=#4"]
@@ -164,13 +174,17 @@ test "each way of ending a rest is named" {
   expect explained(resting, resting[1..3] + ["1/g=teach: a"] + resting[3..]) == "moved 1/g"
 
   linked = resting[..2] + ["1/f=retire: b"] + resting[3..]
-  expect explained(linked, linked, "a, b", "") == "list"
-  expect explained(resting, linked, "a, b", "") == "list and edited 1/f"
+  expect explained(linked, linked, old_list: "a, b", list: "") == "list"
+  expect explained(resting, linked, old_list: "a, b", list: "") == "list and edited 1/f"
 }
 
 test "a lesson that makes an excused gap longer isn't blamed for ending the rest" {
-  expect explained(resting, resting[..2] + ["1/f=#", "1/g=#5"] + resting[3..], "", "x, y")
-    == "edited 1/f"
+  expect explained(
+    resting,
+    resting[..2] + ["1/f=#", "1/g=#5"] + resting[3..],
+    old_list: "",
+    list: "x, y",
+  ) == "edited 1/f"
   expect explained(resting, resting[..2] + resting[3..] + ["1/m=#5", "1/z=retire: a"])
     == "moved 1/z"
 }
@@ -238,7 +252,7 @@ test "each way of undoing a word's being learned is named" {
   }
 
   linked = learning[..1] + ["1/d=b"] + learning[2..]
-  expect explained(linked, linked, "a, b", "", 3) == "list; list"
+  expect explained(linked, linked, old_list: "a, b", list: "", learned: 3) == "list; list"
 }
 
 test "a lesson that the word could spare isn't blamed along with the one that starts it afresh" {
@@ -294,7 +308,7 @@ fn World.review(self, longest_gap: Size, renumber: Bool = false) -> Review {
     )
   }
 
-  reviewed(files.map(file => file[..]), list_text(@lines), longest_gap)
+  reviewed(files, list: list_text(@lines), longest_gap: longest_gap)
 }
 
 fn named(change: Change, before: Review, after: Review) -> Text {

@@ -32,12 +32,7 @@ test "when one lesson is dragged to another unit and all are renumbered, no othe
   after.insert(to, (unit, from))
   if unit == units[from] or not after.map(lesson => lesson.0).is_sorted() { return }
 
-  (old_files, files) = (numbered(before), numbered(after))
-  changes = Changes.between(
-    reviewed(old_files.map(file => file[..])),
-    reviewed(files.map(file => file[..])),
-  )
-
+  changes = Changes.between(reviewed(numbered(before)), reviewed(numbered(after)))
   expect changes.stayed == List.filled_by(5, at => at != to or to == from)
 }
 

@@ -30,7 +30,8 @@ test "a finding keeps its cause until it's mended" {
 test "words that share a form each keep their own cause" {
   states: List<List<Str>> = [["1/a=teach: a", "1/b=b", "1/c=a"], ["1/a=teach: a", "1/b=", "1/c=a"]]
   list = "a, c\na, b"
-  history = History.begin(reviewed(states[0], list, 0)).next(reviewed(states[1], list).snapshot, "")
+  before = reviewed(states[0], list: list, longest_gap: 0)
+  history = History.begin(before).next(reviewed(states[1], list: list).snapshot, "")
   expect history.causes.map(cause => cause?.changes) == [none, `"1/b" was edited`]
   expect history.next(history.review.snapshot, "").causes == history.causes
 }
@@ -85,13 +86,13 @@ test "a unit that can't be read isn't said to have been taken out" {
 }
 
 test "a list that has gone is said to have been taken out" {
-  history = History.begin(reviewed(["1/a=teach: a", "1/b=b"], "a, b"))
+  history = History.begin(reviewed(["1/a=teach: a", "1/b=b"], list: "a, b"))
   unlisted = Snapshot { ..history.review.snapshot, word_list: none }
   expect history.next(unlisted, "").causes[0]?.changes == `"word-forms.txt" was taken out`
 }
 
 test "a word that's no longer known is new, and its cause says what became of the file" {
-  history = History.begin(reviewed(["1/a=Meli"], "ᎺᎵ, Meli", known: "ᎺᎵ"))
+  history = History.begin(reviewed(["1/a=Meli"], list: "ᎺᎵ, Meli", known: "ᎺᎵ"))
   start = history.review.snapshot
   unread = [Unread { path: "known-words.txt", reason: "access is denied" }]
   (changed, expected) = each(

@@ -62,7 +62,7 @@ fn review_of(sheets: [Sheet], edit rng: random.Rng) -> Review {
   var inodes = List.filled_by(sheets.size + 2, inode => inode)
   rng.shuffle(edit inodes)
   files = List.filled_by(sheets.size, at => "{sheets[at].path}@{inodes[at]}={sheets[at].text()}")
-  reviewed(files.map(file => file[..]), longest_gap: 1)
+  reviewed(files, longest_gap: 1)
 }
 
 // Gives each finding a cause of its own. Half of the time, the history has been through a restart.
@@ -158,8 +158,7 @@ test "lessons that take each other's paths are still followed, even if they have
 
 // Each lesson keeps its inode, as it does when it's renamed.
 fn with_own_inodes(sheets: [Sheet]) -> Review {
-  files = sheets.map(sheet => "{sheet.path}@{sheet.was else -1}={sheet.text()}")
-  reviewed(files.map(file => file[..]))
+  reviewed(sheets.map(sheet => "{sheet.path}@{sheet.was else -1}={sheet.text()}"))
 }
 
 // Whether this is the only one of the lessons with just these forms under just these labels.

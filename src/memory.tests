@@ -4,8 +4,8 @@ import ./samples { reviewed }
 fn gap(longest_gap: Size) -> Thresholds { Thresholds { longest_gap } }
 
 fn sample() -> History {
-  before = reviewed(["1/a=teach: a, b\nx", "1/b=a b", "1/c=b", "1/d=a"], "", 1)
-  after = reviewed(["1/a=teach: a, b\nx y", "1/b=", "1/c=b", "1/d=a"], "", 1)
+  before = reviewed(["1/a=teach: a, b\nx", "1/b=a b", "1/c=b", "1/d=a"], longest_gap: 1)
+  after = reviewed(["1/a=teach: a, b\nx y", "1/b=", "1/c=b", "1/d=a"], longest_gap: 1)
   History.begin(before).next(after.snapshot, "Monday")
 }
 

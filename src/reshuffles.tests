@@ -98,7 +98,13 @@ pub fn Shelf.review(self) -> Review {
   files = @cards.map(
     card => "1/{card.name}@{card.id}={card.draft.text()}\nteach: v w x y z\npreview: id{card.id}"
   )
-  reviewed(files.map(file => file[..]), list_text(@lines), @longest_gap, @known.join(" "), @learned)
+  reviewed(
+    files,
+    list: list_text(@lines),
+    longest_gap: @longest_gap,
+    known: @known.join(" "),
+    learned: @learned,
+  )
 }
 
 pub fn Shelf.position(self, id: Int) -> Size? { @cards.find_where(card => card.id == id) }

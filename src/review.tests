@@ -108,8 +108,13 @@ test "the findings and their excuses are the model's, each once" (seed: u64) {
     (longest, learned) = (rng.below(4), random_learned(edit rng))
 
     files = drafts.map(draft => "1/x={draft.text()}")
-    review =
-      reviewed(files.map(file => file[..]), list_text(lines), longest, known.join(" "), learned)
+    review = reviewed(
+      files,
+      list: list_text(lines),
+      longest_gap: longest,
+      known: known.join(" "),
+      learned: learned,
+    )
     found = review.findings.map(finding => "{told(finding)}: reported")
       + review.excused.map(each => "{told(each.finding)}: {each.reason}")
 
@@ -130,14 +135,14 @@ test "the reported and the excused are what there'd be without excuses, each in 
   // The new lines come first, so that they'd upset the order and the line numbers if they could.
   files = drafts.map(draft => "1/x={draft.text().lines().reversed().join("\n")}")
   review = reviewed(
-    files.map(file => file[..]),
-    list,
-    longest,
-    some_forms(edit rng, 8).join(" "),
-    random_learned(edit rng),
+    files,
+    list: list,
+    longest_gap: longest,
+    known: some_forms(edit rng, 8).join(" "),
+    learned: random_learned(edit rng),
   )
   noted = files.map(file => file.replace("preview:", "#").replace("retire:", "#"))
-  plain = reviewed(noted.map(file => file[..]), list, longest)
+  plain = reviewed(noted, list: list, longest_gap: longest)
 
   excused = review.excused.map(each => each.finding)
   expect plain.excused.is_empty()
@@ -181,8 +186,8 @@ test "part of an emoji is read as a space is, in a lesson, a label, the list and
   ]
   texts = List.filled_by(3, _ => List.filled_by(30, _ => pieces[rng.below(pieces.size)]).join(""))
   typed = texts.map(text => with_emoji_parts(text, edit rng))
-  expected = reviewed(["1/a={texts[0]}"], texts[1], known: texts[2])
-  review = reviewed(["1/a={typed[0]}"], typed[1], known: typed[2])
+  expected = reviewed(["1/a={texts[0]}"], list: texts[1], known: texts[2])
+  review = reviewed(["1/a={typed[0]}"], list: typed[1], known: typed[2])
   expect review.lessons == expected.lessons and review.known == expected.known
   expect review.list.words == expected.list.words
   expect review.list.bad_entries.map(entry => entry.line)

@@ -6,16 +6,16 @@ import ./review { Review }
 import ./snapshot { LessonFile, Snapshot }
 
 // Each file is written as PATH=TEXT, or as PATH@INODE=TEXT, and they're given in order. Without an
-// inode, a file's is made from its path.
-pub fn reviewed(
-  files: [Str],
+// inode, a file's is made from its path. They may be literals or built texts.
+pub fn reviewed<T: Shown>(
+  files: [T],
   list: Str = "",
   longest_gap: Size = 100,
   known: Str = "",
   learned: LessonCount? = none,
 ) -> Review {
   var snapshot = Snapshot { word_list: list, known_words: known }
-  for file in files {
+  for file in files.map(each => "{each}") {
     (name, some(text)) = file.cut('=') else panic("a file needs a text")
     (path, number) = name.cut('@')
     inode = number?.to_int() else Int(crc.crc32(0, path))
