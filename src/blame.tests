@@ -1,39 +1,11 @@
 // Checks causes by replaying a reshuffle with only some of its changes. A change had a part in a
 // finding if, after some choice of the other changes, making it brings the finding nearer.
 import random
-import ./causes { Comparison }
-import ./changes { Change, Changes }
 import ./reshuffles {
-  Card, Fault, Hole, Shelf, continues, has_word, hole_after, is_taught, was_word,
+  Card, Fault, Hole, Shelf, Step, continues, has_word, hole_after, is_taught, was_word,
 }
 import ./samples { random_lines, some_forms }
-
-// These name lessons by id.
-type Step = added(Int) | removed(Int) | edited(Int) | moved(Int) | list_edited | known_edited
-
-data Reshuffle { before: Shelf, after: Shelf, stayed: List<Int>, old_faults: List<Fault> }
-
-fn Reshuffle.of(before: Shelf, after: Shelf, changes: Changes) -> Reshuffle {
-  Reshuffle {
-    before,
-    after,
-    stayed: after.cards
-      .map(card => card.id)
-      .filter(id => after.position(id) is some(at) and changes.stayed[at]),
-    old_faults: before.review().findings.map(finding => before.fault(finding)),
-  }
-}
-
-fn Reshuffle.step(self, change: Change) -> Step {
-  match change {
-    :added(at) => :added(@after.cards[at].id)
-    :removed(was) => :removed(@before.cards[was].id)
-    :edited(at) => :edited(@after.cards[at].id)
-    :moved(at) => :moved(@after.cards[at].id)
-    :list_edited => :list_edited
-    :known_edited => :known_edited
-  }
-}
+import ./verdicts { Reshuffle }
 
 fn Reshuffle.steps(self) -> List<Step> {
   var all: List<Step> = if @before.lines == @after.lines { [] } else { [:list_edited] }
@@ -271,25 +243,19 @@ test "each change that's blamed had a part in the finding, and together they exp
 ) {
   var rng = random.new(seed)
   for _ in 0..5 {
-    shelf = Shelf.random(edit rng)
-    next = shelf.reshuffled(edit rng)
-    (before, after) = (shelf.review(), next.review())
-    changes = Changes.between(before, after)
-    reshuffle = Reshuffle.of(shelf, next, changes)
+    reshuffle = Reshuffle.random(edit rng)
 
     // Only a renamed lesson may be said to have moved, and those moves have to give the new order.
-    expect shelf.cards.all(
-      old_card => next.cards.all(
+    expect reshuffle.before.cards.all(
+      old_card => reshuffle.after.cards.all(
         card => card.name != old_card.name or reshuffle.stayed.has(card.id)
       )
     )
     expect reshuffle.replay(reshuffle.steps(), 0).cards.map(card => card.id)
-      == next.cards.map(card => card.id)
+      == reshuffle.after.cards.map(card => card.id)
 
-    comparison = Comparison.of(before, after, changes)
-    for finding in after.findings {
-      :caused_by(causes) = comparison.origin(finding) else continue
-      (fault, blamed) = (next.fault(finding), causes.map(change => reshuffle.step(change)))
+    for (fault, verdict) in reshuffle.verdicts {
+      :blamed_on(blamed) = verdict else continue
       expect blamed.filter(step => not reshuffle.had_a_part(step, fault)) == []
       expect not blamed.is_empty() and reshuffle.account_for(blamed, fault)
     }
@@ -330,14 +296,9 @@ test "each change that it took to leave a word without its teacher or excuse is 
       }
     }
 
-    (before, after) = (shelf.review(), next.review())
-    changes = Changes.between(before, after)
-    reshuffle = Reshuffle.of(shelf, next, changes)
-    comparison = Comparison.of(before, after, changes)
-    for finding in after.findings {
-      (:caused_by(causes), :early(id, form)) =
-        (comparison.origin(finding), next.fault(finding)) else continue
-      blamed = causes.map(change => reshuffle.step(change))
+    reshuffle = Reshuffle.of(shelf, next)
+    for (fault, verdict) in reshuffle.verdicts {
+      (:early(id, form), :blamed_on(blamed)) = (fault, verdict) else continue
       unnamed = reshuffle.steps().filter(step => not blamed.has(step))
       expect unnamed.filter(step => reshuffle.took_a_teacher(step, id, form)) == []
       expect unnamed.filter(step => reshuffle.took_an_excuse(step, id, form)) == []
@@ -356,17 +317,12 @@ test "the changes that are blamed for a gap's lost excuse would take it away, or
 ) {
   var rng = random.new(seed)
   for _ in 0..20 {
-    shelf = Shelf.random(edit rng)
-    next = shelf.reshuffled(edit rng)
-    (before, after) = (shelf.review(), next.review())
-    changes = Changes.between(before, after)
-    reshuffle = Reshuffle.of(shelf, next, changes)
-    comparison = Comparison.of(before, after, changes)
-    for finding in after.findings {
-      :hole(hole) = next.fault(finding) else continue
+    reshuffle = Reshuffle.random(edit rng)
+    shelf = reshuffle.before
+    for (fault, verdict) in reshuffle.verdicts {
+      :hole(hole) = fault else continue
       if not shelf.words().has(hole.word) or not shelf.excuses_same(hole.word, hole) { continue }
-      :caused_by(causes) = comparison.origin(finding) else panic("it has lost its excuse")
-      blamed = causes.map(change => reshuffle.step(change))
+      :blamed_on(blamed) = verdict else panic("it has lost its excuse")
       readings = reshuffle.readings(:hole(hole)).filter(reading => reading.old_word == hole.word)
       rest = reshuffle.steps().filter(step => not blamed.has(step))
       expect readings.any(reading => {

@@ -1,7 +1,8 @@
 import random
 import ./gaps { LessonCount }
-import ./reshuffles { Shelf, continues }
+import ./reshuffles { continues }
 import ./samples { Draft, list_text, random_lines, reviewed }
+import ./verdicts { Reshuffle }
 
 // Gives the origin of each finding, with a gap of more than two lessons counting as long.
 fn explained(
@@ -404,23 +405,18 @@ test "a finding is carried over just when it was there before, and from its own 
 ) {
   var rng = random.new(seed)
   for _ in 0..5 {
-    shelf = Shelf.random(edit rng)
-    next = shelf.reshuffled(edit rng)
-    (before, after) = (shelf.review(), next.review())
-    changes = Changes.between(before, after)
-    expect changes.was_at == next.cards.map(card => shelf.position(card.id))
+    reshuffle = Reshuffle.random(edit rng)
+    (before, after) = (reshuffle.before, reshuffle.after)
+    expect reshuffle.was_at == after.cards.map(card => before.position(card.id))
 
-    comparison = Comparison.of(before, after, changes)
-    old_faults = before.findings.map(finding => shelf.fault(finding))
-    for finding in after.findings {
-      fault = next.fault(finding)
-      sources = old_faults.filter(earlier => continues(shelf, next, earlier, fault))
-      match comparison.origin(finding) {
-        :carried_over(index) => {
-          expect sources.has(old_faults[index])
-          expect old_faults[index] == fault or not sources.has(fault)
+    for (fault, verdict) in reshuffle.verdicts {
+      sources = reshuffle.old_faults.filter(earlier => continues(before, after, earlier, fault))
+      match verdict {
+        :carried_over(source) => {
+          expect sources.has(source)
+          expect source == fault or not sources.has(fault)
         }
-        :caused_by(_) => { expect sources.is_empty() }
+        :blamed_on(_) => { expect sources.is_empty() }
       }
     }
   }

@@ -16,6 +16,9 @@ pub data Shelf {
   last_number: Int = 0,
 }
 
+// One change to a shelf. It names its lesson by id.
+pub type Step = added(Int) | removed(Int) | edited(Int) | moved(Int) | list_edited | known_edited
+
 pub fn Shelf.random(edit rng: random.Rng) -> Shelf {
   var shelf = Shelf {
     cards: [],
