@@ -1,7 +1,7 @@
 import random
 import ./gaps { LessonCount }
-import ./reshuffles { continues }
-import ./samples { Draft, list_text, random_lines, reviewed }
+import ./reshuffles { Card, Shelf, Step, continues }
+import ./samples { Draft, reviewed }
 import ./verdicts { Reshuffle }
 
 // Gives the origin of each finding, with a gap of more than two lessons counting as long.
@@ -261,104 +261,40 @@ test "a lesson that the word could spare isn't blamed along with the one that st
   expect explained(learning, after, learned: 2) == "edited 1/f"
 }
 
-// A lesson's id is its inode, and is in a form that only it previews. Its place is its path.
-data Placed { id: Int, place: Int, draft: Draft }
-data World { lessons: List<Placed> = [], lines: List<List<Text>> = [], next_id: Int = 0 }
-type Act = add | remove | rewrite | move | edit_list
-
-fn World.free_place(self, edit rng: random.Rng) -> Int {
-  loop {
-    place = rng.below(1000)
-    if not @lessons.any(lesson => lesson.place == place) { return place }
-  }
-}
-
-// Returns what was done, in the words that `named` uses.
-fn World.act(edit self, act: Act, edit rng: random.Rng) -> Text {
-  if act is :edit_list {
-    @lines = random_lines(edit rng)
-    return "edit_list"
-  }
-
-  place = @free_place(edit rng)
-  if act is :add or @lessons.is_empty() {
-    @next_id += 1
-    @lessons.push(Placed { id: @next_id, place, draft: Draft.random(edit rng) })
-    return "add {@next_id}"
-  }
-
-  at = rng.below(@lessons.size)
-  done = "{act.name} {@lessons[at].id}"
-  if act is :remove { @lessons.remove(at) }
-  if act is :rewrite { @lessons[at].draft = Draft.random(edit rng) }
-  if act is :move { @lessons[at].place = place }
-  done
-}
-
-fn World.random(edit rng: random.Rng) -> World {
-  var world = World { lines: random_lines(edit rng) }
-  for _ in 0..rng.below(14) { _ = world.act(:add, edit rng) }
-  world
-}
-
-fn World.review(self, longest_gap: Size, renumber: Bool = false) -> Review {
-  var files = List<Text>()
-  for at, lesson in @lessons.sorted_by(each => each.place) {
-    files.push(
-      "1/{if renumber { at } else { lesson.place }}@{lesson.id}={lesson.draft.text()}\npreview: id{lesson.id}"
-    )
-  }
-
-  reviewed(files, list: list_text(@lines), longest_gap: longest_gap)
-}
-
-fn named(change: Change, before: Review, after: Review) -> Text {
-  match change {
-    :added(at) => "add {after.snapshot.lessons[at].inode}"
-    :removed(was) => "remove {before.snapshot.lessons[was].inode}"
-    :edited(at) => "rewrite {after.snapshot.lessons[at].inode}"
-    :moved(at) => "move {after.snapshot.lessons[at].inode}"
-    :list_edited => "edit_list"
-    :known_edited => "edit_known"
-  }
-}
-
 // Returns the causes of each new finding.
-fn blamed(before: Review, after: Review) -> List<List<Text>> {
-  changes = Changes.between(before, after)
-  comparison = Comparison.of(before, after, changes)
-  after.findings.filter_map(finding => match comparison.origin(finding) {
+fn blamed(before: Shelf, after: Shelf) -> List<List<Step>> {
+  Reshuffle.of(before, after).verdicts.filter_map(((_, verdict)) => match verdict {
     :carried_over(_) => none
-    :caused_by(causes) => some(causes.map(change => named(change, before, after)))
+    :blamed_on(steps) => some(steps)
   })
 }
 
 test "every new finding is blamed on something, and only on what was really done" (seed: u64) {
   var rng = random.new(seed)
   for _ in 0..10 {
-    var world = World.random(edit rng), done = List<Text>()
-    longest_gap = rng.below(3)
-    before = world.review(longest_gap)
-    for _ in 0..rng.below(6) { done.push(world.act(Act.all[rng.below(5)], edit rng)) }
+    before = Shelf.random_confusing(edit rng)
+    var after = copy before
+    var done = after.change_files(most: 5, edit rng)
 
     // A lesson that's moved and wholly rewritten at once is fairly told as one out and another in.
-    for id in 1..=world.next_id {
-      if done.has("move {id}") and done.has("rewrite {id}") { done += ["remove {id}", "add {id}"] }
+    for step in copy done {
+      if step is :moved(id) and done.has(:edited(id)) { done += [:removed(id), :added(id)] }
     }
 
     // Putting another lesson at a lesson's path is just what many editors do to save it.
-    after = world.review(longest_gap)
-    for file in after.snapshot.lessons {
-      if before.snapshot.lessons.any(was => was.path == file.path and was.inode != file.inode) {
-        done.push("rewrite {file.inode}")
+    for card in after.cards {
+      if before.cards.any(was => was.name == card.name and was.id != card.id) {
+        done.push(:edited(card.id))
       }
     }
 
     // If the other has the same forms too, the lesson that it displaced is taken for a copy.
-    for was, file in before.snapshot.lessons {
-      if after.lessons.any(now => now.path == file.path and now.has_forms_of(before.lessons[was]))
-          and done.has("move {file.inode}") {
-        done.push("add {file.inode}")
+    (earlier, later) = (before.review(), after.review())
+    for was, lesson in earlier.lessons {
+      id = before.cards[was].id
+      if later.lessons.any(now => now.path == lesson.path and now.has_forms_of(lesson))
+          and done.has(:moved(id)) {
+        done.push(:added(id))
       }
     }
 
@@ -371,32 +307,28 @@ test "every new finding is blamed on something, and only on what was really done
 test "a lesson without the word isn't blamed for making it premature" (seed: u64) {
   var rng = random.new(seed)
   for _ in 0..10 {
-    var world = World.random(edit rng)
-    bystander = Placed {
+    var shelf = Shelf { ..Shelf.random_confusing(edit rng), longest_gap: 100 }
+    bystander = Card {
       id: -1,
-      place: -1,
+      name: -1,
       draft: Draft { taught: ["z"], practiced: [], reviewed: [] },
     }
 
-    world.lessons.push(bystander)
-    before = world.review(100)
-    world.lessons.pop()
-    for _ in 0..rng.below(6) { _ = world.act(Act.all[rng.below(5)], edit rng) }
-    world.lessons.push(Placed { ..bystander, place: 1000 })
-    expect blamed(before, world.review(100)).all(causes => not causes.has("move -1"))
+    before = Shelf { ..shelf, cards: [bystander] + shelf.cards }
+    _ = shelf.change_files(most: 5, edit rng)
+    shelf.cards.push(Card { ..bystander, name: 1000 })
+    expect blamed(before, shelf).all(causes => not causes.has(:moved(bystander.id)))
   }
 }
 
 test "a new finding has a cause even if every lesson is renumbered" (seed: u64) {
   var rng = random.new(seed)
   for _ in 0..10 {
-    var world = World.random(edit rng)
-    longest_gap = rng.below(3)
-    before = world.review(longest_gap)
-    expect blamed(before, world.review(longest_gap, renumber: true)).is_empty()
-    for _ in 0..rng.below(12) { _ = world.act(Act.all[rng.below(5)], edit rng) }
-    expect blamed(before, world.review(longest_gap, renumber: true))
-      .all(causes => not causes.is_empty())
+    before = Shelf.random_confusing(edit rng)
+    expect blamed(before, before.renumbered()).is_empty()
+    var after = copy before
+    _ = after.change_files(most: 11, edit rng)
+    expect blamed(before, after.renumbered()).all(causes => not causes.is_empty())
   }
 }
 

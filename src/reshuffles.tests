@@ -5,56 +5,76 @@ import ./gaps { LessonCount }
 import ./review { Finding, Review }
 import ./samples { Draft, forms, list_text, random_learned, random_lines, reviewed, some_forms }
 
+// A lesson. Its id is its inode, and its name gives its path.
 pub data Card { id: Int, name: Int, draft: Draft }
 
+// Tests need two kinds of shelf. They can only demand an exact cause where the program can't take
+// one lesson for another, but its guesses are only tried where it can.
+pub type Kind =
+  | traceable  // No name is used twice, and a lesson stays like itself through any edit.
+  | confusing  // A lesson may take another's old name, and an edit may leave nothing of it.
+
 pub data Shelf {
-  cards: List<Card>,
+  kind: Kind,
+  cards: List<Card> = [],
   lines: List<List<Text>>,
-  known: List<Text>,
+  known: List<Text> = [],
   longest_gap: Size,
-  learned: LessonCount?,
+  learned: LessonCount? = none,
   last_number: Int = 0,
 }
 
-// One change to a shelf. It names its lesson by id.
+// What a writer may do to a shelf.
+type Act =
+  | add
+  | remove
+  | rewrite
+  | toggle_taught
+  | toggle_practiced
+  | toggle_previewed
+  | toggle_retired
+  | drag
+  | drag_several  // as when a whole unit is moved
+  | toggle_known
+  | edit_line
+  | rewrite_list
+
+// What that comes to. It names its lesson by id.
 pub type Step = added(Int) | removed(Int) | edited(Int) | moved(Int) | list_edited | known_edited
 
+// Returns a traceable shelf, which may have every kind of excuse.
 pub fn Shelf.random(edit rng: random.Rng) -> Shelf {
   var shelf = Shelf {
-    cards: [],
+    kind: :traceable,
     lines: random_lines(edit rng),
     known: some_forms(edit rng, 8),
     longest_gap: rng.below(3),
     learned: random_learned(edit rng),
   }
 
-  for _ in 0..rng.below(12) { shelf.add(edit rng) }
+  for _ in 0..rng.below(12) { _ = shelf.add(edit rng) }
   shelf
 }
 
-fn Shelf.fresh_number(edit self) -> Int {
-  @last_number += 1
-  @last_number
+pub fn Shelf.random_confusing(edit rng: random.Rng) -> Shelf {
+  var shelf = Shelf { kind: :confusing, lines: random_lines(edit rng), longest_gap: rng.below(3) }
+  for _ in 0..rng.below(14) { _ = shelf.add(edit rng) }
+  shelf
 }
 
-fn Shelf.add(edit self, edit rng: random.Rng) {
-  id = @fresh_number()
-  @cards.insert(rng.below(@cards.size + 1), Card { id, name: id, draft: Draft.random(edit rng) })
-}
-
-// Drags some lessons in a row elsewhere, as when a whole unit is moved.
-fn Shelf.drag(edit self, from: Size, count: Size, edit rng: random.Rng) {
-  dragged = copy @cards[from..].first_items(count)
-  @cards.remove_range(from, from + dragged.size)
-  to = rng.below(@cards.size + 1)
-  for at, card in dragged {
-    @cards.insert(to + at, Card { ..card, name: @fresh_number() })
-  }
-}
-
-fn toggle(edit chosen: List<Text>, edit rng: random.Rng) {
-  form = forms[rng.below(forms.size)]
-  if chosen.find(form) is some(at) { chosen.remove(at) } else { chosen.push(form) }
+// Gives the act for a draw below 15, so that some are twice as likely as others.
+table mixed_act(draw: Int) -> Act {
+  0 or 1 => :add
+  2 or 3 => :remove
+  4      => :rewrite
+  5      => :toggle_taught
+  6      => :toggle_practiced
+  7 or 8 => :drag
+  9      => :drag_several
+  10     => :toggle_known
+  11     => :toggle_previewed
+  12     => :toggle_retired
+  else   => :edit_line
 }
 
 // Makes up to four changes, and sometimes renumbers every lesson.
@@ -62,29 +82,109 @@ pub fn Shelf.reshuffled(self, edit rng: random.Rng) -> Shelf {
   var next = copy self
   for _ in 0..rng.below(5) {
     at = rng.below(max(next.cards.size, 1))
-    match if next.cards.is_empty() { 0 } else { rng.below(15) } {
-      0 | 1 => next.add(edit rng)
-      2 | 3 => next.cards.remove(at)
-      4 => next.cards[at].draft = Draft.random(edit rng)
-      5 => toggle(edit next.cards[at].draft.taught, edit rng)
-      6 => toggle(edit next.cards[at].draft.practiced, edit rng)
-      7 | 8 => next.drag(at, 1, edit rng)
-      9 => next.drag(at, 4, edit rng)
-      10 => toggle(edit next.known, edit rng)
-      11 => toggle(edit next.cards[at].draft.previewed, edit rng)
-      12 => toggle(edit next.cards[at].draft.retired, edit rng)
-      else => next.edit_list(edit rng)
-    }
+    act = if next.cards.is_empty() { Act.add } else { mixed_act(rng.below(15)) }
+    _ = next.act(act, at, edit rng)
   }
 
-  if rng.below(5) == 0 {
-    for at in 0..next.cards.size { next.cards[at].name = next.fresh_number() }
+  if rng.below(5) == 0 { next.renumbered() } else { next }
+}
+
+// Each of these concerns the whole of one file.
+const whole_file_acts: List<Act> = [:add, :remove, :rewrite, :drag, :rewrite_list]
+
+// Makes up to `most` changes to whole files, and returns them.
+pub fn Shelf.change_files(edit self, most: Size, edit rng: random.Rng) -> List<Step> {
+  var done = List<Step>()
+  for _ in 0..rng.below(most + 1) {
+    at = rng.below(max(@cards.size, 1))
+    act = whole_file_acts[rng.below(whole_file_acts.size)]
+    needs_lesson = act is :remove | :rewrite | :drag
+    done.push(@act(if needs_lesson and @cards.is_empty() { Act.add } else { act }, at, edit rng))
+  }
+
+  done
+}
+
+// Gives every lesson a new name, in the same order.
+pub fn Shelf.renumbered(self) -> Shelf {
+  var next = copy self
+  for at in 0..next.cards.size {
+    next.cards[at].name = match @kind {
+      :traceable => next.fresh_number()
+      :confusing => at
+    }
   }
 
   next
 }
 
-fn Shelf.edit_list(edit self, edit rng: random.Rng) {
+// If the act needs a lesson, it's the one at `at`.
+fn Shelf.act(edit self, act: Act, at: Size, edit rng: random.Rng) -> Step {
+  match act {
+    :add => return :added(@add(edit rng))
+    :remove => return :removed(@cards.remove(at).id)
+    :drag => return :moved(@drag(at, 1, edit rng))
+    :drag_several => return :moved(@drag(at, 4, edit rng))
+    :rewrite => @cards[at].draft = Draft.random(edit rng)
+    :toggle_taught => toggle(edit @cards[at].draft.taught, edit rng)
+    :toggle_practiced => toggle(edit @cards[at].draft.practiced, edit rng)
+    :toggle_previewed => toggle(edit @cards[at].draft.previewed, edit rng)
+    :toggle_retired => toggle(edit @cards[at].draft.retired, edit rng)
+    :toggle_known => toggle(edit @known, edit rng)
+    :edit_line => @edit_line(edit rng)
+    :rewrite_list => @lines = random_lines(edit rng)
+  }
+
+  match act {
+    :toggle_known => :known_edited
+    :edit_line | :rewrite_list => :list_edited
+    else => :edited(@cards[at].id)
+  }
+}
+
+// Returns the new lesson's id.
+fn Shelf.add(edit self, edit rng: random.Rng) -> Int {
+  (at, name) = @free_place(edit rng)
+  @cards.insert(at, Card { id: @fresh_number(), name, draft: Draft.random(edit rng) })
+  @cards[at].id
+}
+
+// Drags some lessons in a row elsewhere, and returns the first one's id.
+fn Shelf.drag(edit self, from: Size, count: Size, edit rng: random.Rng) -> Int {
+  require count == 1 or @kind is :traceable
+
+  dragged = copy @cards[from..].first_items(count)
+  @cards.remove_range(from, from + dragged.size)
+  (to, name) = @free_place(edit rng)
+  for at, card in dragged {
+    @cards.insert(to + at, Card { ..card, name: if at == 0 { name } else { @fresh_number() } })
+  }
+
+  dragged[0].id
+}
+
+// Returns a position and a name for a lesson. A confusing shelf is in the order of its names.
+fn Shelf.free_place(edit self, edit rng: random.Rng) -> (Size, Int) {
+  if @kind is :traceable { return (rng.below(@cards.size + 1), @fresh_number()) }
+  loop {
+    name = rng.below(1000)
+    if not @cards.any(card => card.name == name) {
+      return (@cards.count(card => card.name < name), name)
+    }
+  }
+}
+
+fn Shelf.fresh_number(edit self) -> Int {
+  @last_number += 1
+  @last_number
+}
+
+fn toggle(edit chosen: List<Text>, edit rng: random.Rng) {
+  form = forms[rng.below(forms.size)]
+  if chosen.find(form) is some(at) { chosen.remove(at) } else { chosen.push(form) }
+}
+
+fn Shelf.edit_line(edit self, edit rng: random.Rng) {
   at = rng.below(@lines.size + 1)
   if at == @lines.size { return @lines.push(some_forms(edit rng, 3)) }
   match rng.below(4) {
@@ -94,15 +194,14 @@ fn Shelf.edit_list(edit self, edit rng: random.Rng) {
   }
 }
 
-// Every lesson also teaches the same five words. Those cause no findings, and leave it so like its
-// earlier self that it can be followed through any move and edit. It previews a form of its own
-// too, since a new lesson with just the forms and labels of a deleted one is that lesson, renamed.
+// Each lesson previews a form with its id, since a new lesson with just the forms and labels of a
+// deleted one is that lesson, renamed. On a traceable shelf, they all teach the same five words
+// too. Those cause no findings, and leave a lesson so like its earlier self that it can be followed
+// through any move and edit.
 pub fn Shelf.review(self) -> Review {
-  files = @cards.map(
-    card => "1/{card.name}@{card.id}={card.draft.text()}\nteach: v w x y z\npreview: id{card.id}"
-  )
+  common = if @kind is :traceable { "teach: v w x y z\n" } else { "" }
   reviewed(
-    files,
+    @cards.map(card => "1/{card.name}@{card.id}={card.draft.text()}\n{common}preview: id{card.id}"),
     list: list_text(@lines),
     longest_gap: @longest_gap,
     known: @known.join(" "),
