@@ -66,9 +66,7 @@ fn scan(curriculum: Path, options: Scan) -> u8 {
 
   thresholds = Thresholds { longest_gap: options.gap, learned: options.learned }
   review = Review.of(Snapshot.read(curriculum), thresholds)
-  io.write_stdout(
-    reports.all_findings(review, lists_excused: options.all, by_word: options.by_word)
-  )
+  io.write_stdout(reports.scan_report(review, lists_excused: options.all, by_word: options.by_word))
   if review.lessons.is_empty() or not review.snapshot.unread.is_empty() { return could_not_check }
   if review.findings.is_empty() { 0 } else { found_something }
 }

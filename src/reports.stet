@@ -20,30 +20,45 @@ fn section_of(finding: Finding) -> Section {
   }
 }
 
-// Lists every finding that isn't excused, and the others if asked. With a history's causes, it
-// gives each known one below its finding, unless that's gathered with the rest of its word's.
-pub fn all_findings(
+type Layout = line_per_finding | line_per_word
+
+table layout_of(section: Section, by_word: Bool) -> Layout {
+  :premature | true => :line_per_word
+  _          | _    => :line_per_finding
+}
+
+// Lists every finding that isn't excused, and the others if asked.
+pub fn scan_report(review: Review, lists_excused: Bool, by_word: Bool) -> Text {
+  long_report(review, lists_excused, (edit out, section, positions) => {
+    _ = add_lines(edit out, "  ", review, positions, layout_of(section, by_word))
+  })
+}
+
+// Lists what `scan --all` does, with each known cause below its finding.
+pub fn findings_with_causes(history: History) -> Text {
+  review = history.review
+  long_report(review, lists_excused: true, (edit out, _, positions) => {
+    for at in positions {
+      out.add("  {wording.finding(review, review.findings[at])}\n")
+      if history.causes[at] is some(cause) {
+        out.add("    since {cause.time}, because {cause.changes}\n")
+      }
+    }
+  })
+}
+
+// `add_findings` is given each section, and the positions of its findings.
+fn long_report(
   review: Review,
   lists_excused: Bool,
-  by_word: Bool = false,
-  causes: [Cause?] = [],
+  add_findings: fn(edit Text, Section, [Size]),
 ) -> Text {
   var out = "{wording.summary(review)}\n"
   add_list(edit out, "Problems", wording.problems(review))
   for section in Section.all {
     positions = positions_in(section, review)
     out.add("\n{section.title}: {positions.size}\n")
-    if by_word and section == :premature {
-      for line in word_lines(review, positions) { out.add("  {wording.gathered(review, line)}\n") }
-      continue
-    }
-
-    for at in positions {
-      out.add("  {wording.finding(review, review.findings[at])}\n")
-      if causes.get(at) is some(some(cause)) {
-        out.add("    since {cause.time}, because {cause.changes}\n")
-      }
-    }
+    add_findings(edit out, section, positions)
   }
 
   add_excused_count(edit out, review)
@@ -70,6 +85,33 @@ fn positions_in(section: Section, review: Review) -> List<Size> {
   }
 
   positions
+}
+
+// Adds the lines for these findings, or just the first few. Returns how many findings they tell of.
+fn add_lines(
+  edit out: Text,
+  indent: Str,
+  review: Review,
+  positions: [Size],
+  layout: Layout,
+  most: Size? = none,
+) -> Int {
+  match layout {
+    :line_per_finding => {
+      shown = positions.first_items(most else positions.size)
+      for at in shown {
+        out.add("{indent}{wording.finding(review, review.findings[at])}\n")
+      }
+
+      shown.size
+    }
+    :line_per_word => {
+      lines = word_lines(review, positions)
+      shown = lines.first_items(most else lines.size)
+      for line in shown { out.add("{indent}{wording.gathered(review, line)}\n") }
+      shown.sum(line => line.size)
+    }
+  }
 }
 
 // Gathers the premature uses that are at these positions among the findings.
@@ -118,7 +160,10 @@ pub fn short_report(history: History, time: Str, by_word: Bool) -> Text {
   review = history.review
   var out = "{time}. {wording.summary(review)}\n"
   add_list(edit out, "Problems", wording.problems(review), most_shown)
-  for section in Section.all { add_latest(edit out, section, history, by_word) }
+  for section in Section.all {
+    add_latest(edit out, section, history, layout_of(section, by_word))
+  }
+
   add_excused_count(edit out, review)
   add_list(
     edit out,
@@ -129,7 +174,7 @@ pub fn short_report(history: History, time: Str, by_word: Bool) -> Text {
   out
 }
 
-fn add_latest(edit out: Text, section: Section, history: History, by_word: Bool) {
+fn add_latest(edit out: Text, section: Section, history: History, layout: Layout) {
   positions = positions_in(section, history.review)
   new_count = positions.count(at => history.is_new(history.causes[at]))
   out.add(
@@ -146,11 +191,10 @@ fn add_latest(edit out: Text, section: Section, history: History, by_word: Bool)
     }
 
     out.add("  {heading}:\n")
-    if by_word and section == :premature {
-      add_first_words(edit out, history.review, group.value)
-    } else {
-      add_first_findings(edit out, history.review, group.value)
-    }
+    shown = add_lines(edit out, "    ", history.review, group.value, layout, most_shown)
+
+    // What's left out is counted in findings, since that's how findings.txt lists it.
+    add_rest(edit out, "    ", group.value.size - shown)
   }
 
   add_rest(
@@ -158,22 +202,6 @@ fn add_latest(edit out: Text, section: Section, history: History, by_word: Bool)
     "  ",
     positions.size - groups.first_items(most_shown).sum(group => group.value.size),
   )
-}
-
-fn add_first_findings(edit out: Text, review: Review, positions: [Size]) {
-  for at in positions.first_items(most_shown) {
-    out.add("    {wording.finding(review, review.findings[at])}\n")
-  }
-
-  add_rest(edit out, "    ", positions.size - most_shown)
-}
-
-// What's left out is counted in uses, since that's how findings.txt lists it.
-fn add_first_words(edit out: Text, review: Review, positions: [Size]) {
-  lines = word_lines(review, positions)
-  shown = lines.first_items(most_shown)
-  for line in shown { out.add("    {wording.gathered(review, line)}\n") }
-  add_rest(edit out, "    ", positions.size - shown.sum(line => line.size))
 }
 
 // Says where each word is taught, practiced and reviewed.

@@ -150,8 +150,8 @@ test "the findings are printed as the files spell them, with the right lessons a
 ) {
   var rng = random.new(seed)
   book = Book.random(edit rng)
-  parts =
-    all_findings(book.reviewed(edit rng), true).split_text("\n\n").list().map(part => copy part)
+  report = scan_report(book.reviewed(edit rng), lists_excused: true, by_word: false)
+  parts = report.split_text("\n\n").list().map(part => copy part)
   (early, long) = (book.premature_lines(), book.gap_lines())
   expect parts.size == 3 and parts[0] == "Checked 9 lessons in 3 units."
   expect sorted_lines(parts[1]) == early.sorted() + ["Used before they're taught: {early.size}"]
@@ -190,13 +190,13 @@ test "a scan by word is a plain scan with its premature lines gathered" (seed: u
   var rng = random.new(seed)
   book = Book.random(edit rng)
   review = book.reviewed(edit rng)
-  plain = all_findings(review, true)
+  plain = scan_report(review, lists_excused: true, by_word: false)
   lines = plain.lines()
   end = 3 + book.premature_lines().size
   expected = lines[..3].map(line => copy line)
     + book.gathered_by_hand(lines[3..end])
     + lines[end..].map(line => copy line)
-  expect all_findings(review, true, by_word: true) == expected.join("\n") + "\n"
+  expect scan_report(review, lists_excused: true, by_word: true) == expected.join("\n") + "\n"
 }
 
 test "the index has each word that's used, and just where it's taught, practiced and reviewed" (

@@ -130,7 +130,6 @@ fn publish(folder: Path, history: History, report: Str, edit lock: io.Lock?) {
   // This comes first, so that a cause that anyone has been shown is never forgotten.
   io.save("{folder}/{memory.file_name}", memory.encode(history))
   io.save("{folder}/words.txt", reports.word_index(history.review))
-  findings = reports.all_findings(history.review, lists_excused: true, causes: history.causes)
-  io.save("{folder}/{reports.findings_file}", findings)
+  io.save("{folder}/{reports.findings_file}", reports.findings_with_causes(history))
   io.save("{folder}/report.txt", report)
 }
