@@ -5,6 +5,15 @@ import ./word_list { Word, WordList, are_linked }
 // The uses that share a line of a report, in the order that they're reported.
 pub type Uses = List<Premature>
 
+// Uses join a line by their form and their ending. A form that's on two lines of the list may be
+// taught sooner than those that it's linked to, so being linked isn't enough.
+data Member { form: Text, ending: Size? }
+
+fn member_of(early: Premature) -> Member { Member { form: early.form, ending: early.taught_later } }
+
+// For each member, the first one on its line, which leads that line and stands for it.
+type Leaders = Map<Member, Member>
+
 pub spec fn is_gathered(lines: [Uses], early: Premature) -> Bool {
   any line in lines { line.has(early) }
 }
@@ -50,100 +59,71 @@ pub fn gather(all: [Premature], list: WordList) -> List<Uses> {
     }
   }
 
-  leaders = leaders_by_ending(all, list)
-  groups = all.group_by(early => line_key(early, leaders))
+  leaders = leaders_of(Set.of(all.map(early => member_of(early))).keys(), list)
+  groups = all.group_by(early => leaders[member_of(early)])
 
-  // A line has just the uses of its leader's forms, so what holds of the forms holds of the lines.
-  prove every (ending, leader), line in groups {
-    leaders.has(ending) and every early in line {
-      early.taught_later == ending
-        and leaders[ending].has(early.form)
-        and leaders[ending][early.form] == leader
+  // A line has just the uses of its leader's members, so what holds of those holds of the lines.
+  prove every leader, line in groups {
+    every early in line {
+      leaders.has(member_of(early)) and leaders[member_of(early)] == leader
     }
   }
 
   prove every _, line in groups {
-    every early in line { fits(line, early.form, list.words) }
+    every early in line {
+      fits(line, early.form, list.words) and early.taught_later == line[0].taught_later
+    }
   }
 
-  prove every (ending, leader), line in groups {
-    every form, its_leader in leaders[ending] {
+  prove every leader, line in groups {
+    every member, its_leader in leaders {
       if its_leader == leader {
-        any early in line { early.form == form }
+        any early in line { member_of(early) == member }
       }
     }
   }
 
-  prove every (ending, leader), line in groups {
-    every form: Text {
-      if fits(line, form, list.words) { not shuts_out(leaders[ending], leader, form, list.words) }
+  prove every leader, line in groups {
+    every member: Member {
+      if member.ending == line[0].taught_later and fits(line, member.form, list.words) {
+        not shuts_out(leaders, leader, member, list.words)
+      }
     }
   }
 
-  prove every key, line in groups {
-    every other_key, other in groups {
-      key == other_key or key.0 != other_key.0 or must_be_apart(line, other, list.words)
+  prove every leader, line in groups {
+    every first, other in groups {
+      leader == first
+        or line[0].taught_later != other[0].taught_later
+        or must_be_apart(line, other, list.words)
     }
   }
 
-  prove every key, line in groups { line == all.filter(early => line_key(early, leaders) == key) }
+  prove every leader, line in groups {
+    line == all.filter(early => leaders[member_of(early)] == leader)
+  }
 
-  prove every key, line in groups {
-    every early in all { line.has(early) == (line_key(early, leaders) == key) }
+  prove every leader, line in groups {
+    every early in all { line.has(early) == (leaders[member_of(early)] == leader) }
   }
 
   groups.values()
 }
 
-// A line is known by its ending and its first form.
-fn line_key(early: Premature, leaders: Map<Size?, Leaders>) -> (Size?, Text) {
-  (early.taught_later, leaders[early.taught_later][early.form])
+spec fn may_share(words: [Word], a: Member, b: Member) -> Bool {
+  a.ending == b.ending and are_linked(words, a.form, b.form)
 }
 
-// A form that's on two lines of the list may be taught sooner than those that it's linked to, so
-// the forms that have each ending are gathered by themselves.
-fn leaders_by_ending(all: [Premature], list: WordList) -> Map<Size?, Leaders> {
-  claim every early in all {
-    result.has(early.taught_later) and result[early.taught_later].has(early.form)
-  }
-
-  claim every _, leaders in result { are_gathered(leaders, list.words) }
-  claim every ending, leaders in result {
-    every form, _ in leaders {
-      any early in all { early.taught_later == ending and early.form == form }
-    }
-  }
-
-  groups = all.group_by(early => early.taught_later)
-  prove every early in all {
-    groups.has(early.taught_later) and groups[early.taught_later].has(early)
-  }
-
-  var by_ending = Map<Size?, Leaders>()
-  for ending, same in groups {
-    invariant every done, group in groups {
-      _rest.has(done)
-        or (by_ending.has(done) and every early in group { by_ending[done].has(early.form) })
-    }
-
-    by_ending[ending] = leaders_of(Set.of(same.map(early => early.form)).keys(), list)
-  }
-
-  by_ending
-}
-
-type Leaders = Map<Text, Text>
-
-// Whether the leader's line has a form that isn't linked to this one.
-spec fn shuts_out(leaders: Leaders, leader: Text, form: Text, words: [Word]) -> Bool {
-  any other, its_leader in leaders { its_leader == leader and not are_linked(words, other, form) }
+// Whether the leader's line has a member that this one may not share a line with.
+spec fn shuts_out(leaders: Leaders, leader: Member, member: Member, words: [Word]) -> Bool {
+  any other, its_leader in leaders { its_leader == leader and not may_share(words, other, member) }
 }
 
 spec fn are_gathered(leaders: Leaders, words: [Word]) -> Bool {
   every a, leader in leaders {
     every b, other in leaders {
       if leader == other {
-        are_linked(words, a, b)
+        may_share(words, a, b)
       } else {
         shuts_out(leaders, leader, b, words) or shuts_out(leaders, other, a, words)
       }
@@ -151,37 +131,39 @@ spec fn are_gathered(leaders: Leaders, words: [Word]) -> Bool {
   }
 }
 
-// Returns, for each form, the first form of its line. A form may be on two lines of the list, and
-// mustn't make one word of them. So it only joins a line if it's linked to every form there.
-fn leaders_of(forms: [Text], list: WordList) -> Leaders {
-  claim every form: Text { result.has(form) == forms.has(form) }
+// Each member that has no line yet begins one, in turn.
+fn leaders_of(members: [Member], list: WordList) -> Leaders {
+  claim every member: Member { result.has(member) == members.has(member) }
   claim are_gathered(result, list.words)
 
-  var turns = Map<Text, Size>(), leaders = Leaders()
-  for turn, form in forms { turns[form] = turn }
-  prove every form: Text { turns.has(form) == forms.has(form) }
-  for index, leader in forms {
-    invariant every done in 0..index { leaders.has(forms[done]) }
-    invariant every form, first in leaders { turns.has(form) and leaders.has(first) }
+  var turns = Map<Member, Size>(), leaders = Leaders()
+  for turn, member in members { turns[member] = turn }
+  prove every member: Member { turns.has(member) == members.has(member) }
+  for index, leader in members {
+    invariant every done in 0..index { leaders.has(members[done]) }
+    invariant every member, first in leaders { turns.has(member) and leaders.has(first) }
     invariant are_gathered(leaders, list.words)
     invariant every _, first in leaders {
-      every form, _ in turns {
-        leaders.has(form) or shuts_out(leaders, first, form, list.words)
+      every member, _ in turns {
+        leaders.has(member) or shuts_out(leaders, first, member, list.words)
       }
     }
 
     if leaders.has(leader) { continue }
     line = line_led_by(leader, turns, leaders, list)
     spec earlier = leaders
-    for at, form in line {
-      invariant every each: Text {
+    for at, member in line {
+      invariant every each: Member {
         leaders.get(each) == if line[..at].has(each) { some(leader) } else { earlier.get(each) }
       }
 
-      leaders[form] = leader
+      leaders[member] = leader
     }
 
     proof new_line_keeps_apart(earlier, leaders, leader, line, list.words)
+    prove every member, _ in turns {
+      leaders.has(member) or shuts_out(leaders, leader, member, list.words)
+    }
   }
 
   leaders
@@ -191,67 +173,75 @@ fn leaders_of(forms: [Text], list: WordList) -> Leaders {
 proof fn new_line_keeps_apart(
   earlier: Leaders,
   leaders: Leaders,
-  leader: Text,
-  line: [Text],
+  leader: Member,
+  line: [Member],
   words: [Word],
 ) {
   require are_gathered(earlier, words)
-  require every form in line { not earlier.has(form) }
+  require every member in line { not earlier.has(member) }
   require every a in line {
-    every b in line { are_linked(words, a, b) }
+    every b in line { may_share(words, a, b) }
   }
 
   require every _, first in earlier {
-    first != leader and every form in line { shuts_out(earlier, first, form, words) }
+    first != leader and every member in line { shuts_out(earlier, first, member, words) }
   }
 
-  require every form: Text {
-    leaders.get(form) == if line.has(form) { some(leader) } else { earlier.get(form) }
+  require every member: Member {
+    leaders.get(member) == if line.has(member) { some(leader) } else { earlier.get(member) }
+  }
+
+  claim every first: Member {
+    every member: Member {
+      if shuts_out(earlier, first, member, words) { shuts_out(leaders, first, member, words) }
+    }
   }
 
   claim are_gathered(leaders, words)
-
-  prove every first: Text {
-    every form: Text {
-      if shuts_out(earlier, first, form, words) { shuts_out(leaders, first, form, words) }
-    }
-  }
 }
 
-// Returns the forms of a new line. Those that have no line yet try to join it in turn.
+// Returns the members of a new line. Those that have its ending and no line yet try to join it in
+// turn. A form may be on two lines of the list, and mustn't make one word of them, so it only joins
+// if it's linked to every form there.
 fn line_led_by(
-  leader: Text,
-  turns: Map<Text, Size>,
+  leader: Member,
+  turns: Map<Member, Size>,
   leaders: Leaders,
   list: WordList,
-) -> List<Text> {
+) -> List<Member> {
   claim result.has(leader)
-  claim every form in result {
-    form == leader or (turns.has(form) and not leaders.has(form))
+  claim every member in result {
+    member == leader or (turns.has(member) and not leaders.has(member))
   }
 
   claim every a in result {
-    every b in result { are_linked(list.words, a, b) }
+    every b in result { may_share(list.words, a, b) }
   }
 
-  claim every form, _ in turns {
-    leaders.has(form)
-      or result.has(form)
-      or any other in result { not are_linked(list.words, other, form) }
+  claim every member, _ in turns {
+    leaders.has(member)
+      or result.has(member)
+      or any other in result { not may_share(list.words, other, member) }
   }
 
-  linked = list.reach(Set.of([leader])).keys()
-  waiting = linked.filter(form => form != leader and turns.has(form) and not leaders.has(form))
+  ending = leader.ending
+  linked = list.reach(Set.of([leader.form])).keys()
+  waiting = linked.filter(form => {
+    member = Member { form, ending }
+    form != leader.form and turns.has(member) and not leaders.has(member)
+  })
+
+  // The sort uses up `waiting`, so the proof keeps its value, to show below that no form was lost.
   spec unsorted = waiting
-  in_turn = [leader] + waiting.sorted_by(form => turns[form])
-  prove every form, _ in turns {
-    if are_linked(list.words, leader, form) { linked.has(form) }
+  in_turn = [leader.form] + waiting.sorted_by(form => turns[Member { form, ending }])
+  prove every member, _ in turns {
+    if may_share(list.words, leader, member) { linked.has(member.form) }
   }
 
   prove every form in unsorted { in_turn.has(form) }
-  prove every form, _ in turns {
-    leaders.has(form) or in_turn.has(form) or not are_linked(list.words, leader, form)
+  prove every member, _ in turns {
+    leaders.has(member) or in_turn.has(member.form) or not may_share(list.words, leader, member)
   }
 
-  list.all_linked(in_turn)
+  list.all_linked(in_turn).map(form => Member { form, ending })
 }
