@@ -12,7 +12,7 @@ fn told(states: [List<Str>]) -> List<Text> {
   }
 
   history.causes.map(cause => match cause {
-    some(known) => "{if history.is_new(cause) { "new" } else { known.time }}: {known.changes}"
+    some(given) => "{if history.is_new(cause) { "new" } else { given.time }}: {given.changes}"
     none => "unknown"
   })
 }

@@ -1,4 +1,4 @@
-// What the watcher keeps between runs: the last lessons that it judged, and the known causes.
+// What the watcher keeps between runs: the last lessons that it judged, and the findings' causes.
 // Findings aren't kept, so nothing here can make them differ from a fresh scan's.
 import bytes { Bytes }
 import crc
@@ -42,8 +42,8 @@ pub fn decode(encoded: [u8], thresholds: Thresholds) -> History? {
   body = encoded[..encoded.size - 4]
   if checksum != crc.crc32(0, body) { return none }
   Memory { snapshot, round, causes } = try bytes.try_decode<Memory>(body)
-  known = Map.of_pairs(causes)
-  History.resume(Review.of(snapshot, thresholds), round, finding => known.get(name_of(finding)))
+  by_name = Map.of_pairs(causes)
+  History.resume(Review.of(snapshot, thresholds), round, finding => by_name.get(name_of(finding)))
 }
 
 // A watcher that's restarted while there are no lessons finds what was saved before they went.

@@ -79,7 +79,7 @@ fn Narrator.describe(self, change: Change) -> Text {
       was = @changes.was_at[at] else panic("a lesson that moved was there before")
       is_unit = @arrived_with.has(at)
       to = if is_unit { @after.lessons[at].unit() } else { @after.lessons[at].path }
-      "{subject(@before, was, is_unit)} moved to {wording.path(to)}"
+      "{subject(@before, was, is_unit)} moved to {wording.quoted(to)}"
     }
     :edited(at) => @edited(@after.lessons[at].path, @after.snapshot.lessons[at].text)
     :list_edited => @edited(word_list.file_name, @after.snapshot.word_list)
@@ -89,21 +89,21 @@ fn Narrator.describe(self, change: Change) -> Text {
 
 fn subject(review: Review, at: Size, is_unit: Bool) -> Text {
   if is_unit {
-    "the lessons in {wording.path(review.lessons[at].unit())} were"
+    "the lessons in {wording.quoted(review.lessons[at].unit())} were"
   } else {
     "{wording.lesson(review, at)} was"
   }
 }
 
 fn Narrator.edited(self, path: Str, text: Text?) -> Text {
-  if text is none and not is_unread(@after, path) { return "{wording.path(path)} was taken out" }
-  @access_changed(path) else "{wording.path(path)} was edited"
+  if text is none and not is_unread(@after, path) { return "{wording.quoted(path)} was taken out" }
+  @access_changed(path) else "{wording.quoted(path)} was edited"
 }
 
 // What can't be read seems to be empty, so it may have changed in nothing else.
 fn Narrator.access_changed(self, path: Str) -> Text? {
-  if is_unread(@after, path) { return "{wording.path(path)} can no longer be read" }
-  if is_unread(@before, path) { return "{wording.path(path)} can be read again" }
+  if is_unread(@after, path) { return "{wording.quoted(path)} can no longer be read" }
+  if is_unread(@before, path) { return "{wording.quoted(path)} can be read again" }
   none
 }
 

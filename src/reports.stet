@@ -66,7 +66,7 @@ fn long_report(
     for each in review.excused { out.add("  {wording.excused(review, each)}\n") }
   }
 
-  add_list(edit out, "Not checked", review.snapshot.left_out.map(name => wording.path(name)))
+  add_list(edit out, "Not checked", review.snapshot.left_out.map(name => wording.quoted(name)))
   out
 }
 
@@ -168,7 +168,7 @@ pub fn short_report(history: History, time: Str, by_word: Bool) -> Text {
   add_list(
     edit out,
     "Not checked",
-    review.snapshot.left_out.map(name => wording.path(name)),
+    review.snapshot.left_out.map(name => wording.quoted(name)),
     most_shown,
   )
   out

@@ -132,7 +132,8 @@ test "the reported and the excused are what there'd be without excuses, each in 
 
   (list, longest) = (list_text(random_lines(edit rng)), rng.below(4))
 
-  // The new lines come first, so that they'd upset the order and the line numbers if they could.
+  // The `preview:` and `retire:` lines come first, so that they'd upset the order and the line
+  // numbers if they could.
   files = drafts.map(draft => "1/x={draft.text().lines().reversed().join("\n")}")
   review = reviewed(
     files,

@@ -45,10 +45,10 @@ pub fn Settler.next_settled(edit self) -> Snapshot {
   }
 }
 
-// Returns once the curriculum may differ from `known`.
-pub fn Settler.wait_for_change(edit self, known: Snapshot) {
+// Returns once the curriculum may differ from `last_judged`.
+pub fn Settler.wait_for_change(edit self, last_judged: Snapshot) {
   while not @hears_change(look_every) {
-    if not (@look() is some(now) and now.looks_like(known)) {
+    if not (@look() is some(now) and now.looks_like(last_judged)) {
       // The path may lead to another folder by now, which the old watch wouldn't follow.
       @events = none
       return

@@ -16,11 +16,11 @@ fn pause(time: Duration) { _ = tasks.sleep(time) }
 // again, and the whole seconds that took.
 fn settled_after(writer: concurrent fn() fails io.Error) -> (Text, Int) {
   var settler = Settler.start("c", 10s)
-  known = settler.next_settled()
+  first = settler.next_settled()
   began = Clock.monotonic()
   (settled, _) = tasks.all(
     () => {
-      settler.wait_for_change(known)
+      settler.wait_for_change(first)
       files = settler.next_settled().lessons.map(file => "{file.path}={file.text else "?"}")
       (files.join(" "), (Clock.monotonic() - began).seconds())
     },
@@ -283,10 +283,10 @@ test "if the path leads to another folder, that one's events are heard from then
   Fs.files["school/c/1/a.txt"] = copy "old".bytes
   Fs.files["restored/c/1/a.txt"] = copy "new".bytes
   var settler = Settler.start("school/c", 10s)
-  known = settler.next_settled()
+  first = settler.next_settled()
   io.rename("school", "school.old")
   io.rename("restored", "school")
-  settler.wait_for_change(known)
+  settler.wait_for_change(first)
   restored = settler.next_settled()
   expect restored.lessons[0].text == "new"
 

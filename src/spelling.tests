@@ -34,7 +34,7 @@ const hyphens = "-\u{2010}\u{2011}"
 const joiners = "{hyphens}:·?\u{ad}\u{200c}\u{200d}\u{2060}"
 const separators = " \t\u{a0}\u{200b},.!;\"“”()/—…⭐{emoji_parts}"
 
-fn is_in(set: Str, c: Char?) -> Bool { c is some(known) and set.char_list().has(known) }
+fn is_in(set: Str, c: Char?) -> Bool { c is some(char) and set.char_list().has(char) }
 
 fn text_of(chars: [Char]) -> Text { chars.map(c => "{c}").join("") }
 

@@ -77,12 +77,12 @@ fn Watcher.judge_and_wait(edit self) {
 
   report = reports.short_report(history, time, @by_word)
   publish(@folder, history, report, edit @lock) catch io.Error(e) { return wait_to_retry(e) }
-  known = copy history.review.snapshot
-  is_unchanged = @published is some(earlier) and known.looks_like(earlier.review.snapshot)
+  judged = copy history.review.snapshot
+  is_unchanged = @published is some(earlier) and judged.looks_like(earlier.review.snapshot)
   if not (@has_printed and is_unchanged) { Console.print(report) }
   @has_printed = true
   @published = history
-  @settler.wait_for_change(known)
+  @settler.wait_for_change(judged)
 }
 
 fn wait_to_retry(failure: io.Error) {

@@ -6,10 +6,10 @@ import ./premature { Premature }
 import ./review { Excused, Finding, Review }
 import ./word_list { Word }
 
-// A file's name may have a line break or a terminal's escape in it.
-pub fn path(name: Str) -> Text { "\"{printf.replace_control_chars(name)}\"" }
+// Quotes a path or an entry of the list, which may have a line break or a terminal's escape in it.
+pub fn quoted(text: Str) -> Text { "\"{printf.replace_control_chars(text)}\"" }
 
-pub fn lesson(review: Review, at: Size) -> Text { path(review.lessons[at].path) }
+pub fn lesson(review: Review, at: Size) -> Text { quoted(review.lessons[at].path) }
 
 // A verb may have hundreds of forms, so a word is named by its first few.
 fn word_name(word: Word) -> Text {
@@ -74,20 +74,22 @@ pub fn problems(review: Review) -> List<Text> {
     all.push("No lessons were found. A lesson is a .txt file directly in a numbered folder")
   }
 
-  for each in snapshot.unread { all.push("{path(each.path)} can't be read: {each.reason}") }
+  for each in snapshot.unread { all.push("{quoted(each.path)} can't be read: {each.reason}") }
   if snapshot.word_list is none {
     all.push("No forms are linked, without {word_list.file_name}")
   }
 
   for entry in review.list.bad_entries {
     place = "{word_list.file_name}, line {entry.line}"
-    all.push("{place}: {path(entry.text)} isn't one word form, so it isn't linked")
+    all.push("{place}: {quoted(entry.text)} isn't one word form, so it isn't linked")
   }
 
   for at in 1..snapshot.units.size {
     (first, second) = (snapshot.units[at - 1][..], snapshot.units[at][..])
     if names.unit_number(first) == names.unit_number(second) {
-      all.push("{path(first)} and {path(second)} have the same number, and are taken in that order")
+      all.push(
+        "{quoted(first)} and {quoted(second)} have the same number, and are taken in that order"
+      )
     }
   }
 
