@@ -6,7 +6,10 @@ import ./premature { Premature, is_first_teacher }
 import ./review { Finding, Review }
 import ./wording
 
+// The files that the watcher keeps up to date.
+pub const short_report_file = "report.txt"
 pub const findings_file = "findings.txt"
+pub const words_file = "words.txt"
 
 table Section | title: Str {
   premature   | "Used before they're taught"

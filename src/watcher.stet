@@ -21,14 +21,13 @@ const retry_after = 30s
 type Watcher {
   folder: Path,
   lock: io.Lock?,
-  thresholds: Thresholds,
-  by_word: Bool,
+  options: Options,
   local: zone.Zone,
   settler: Settler,
   published: History?,
   has_printed: Bool = false,
 }
-  claim if @published is some(history) { history.review.thresholds == @thresholds }
+  claim if @published is some(history) { history.review.thresholds == @options.thresholds }
 
 // This only ends by failing, as it does when the curriculum has gone.
 pub fn run(curriculum: Path, folder: Path, options: Options) {
@@ -40,8 +39,7 @@ pub fn run(curriculum: Path, folder: Path, options: Options) {
   var watcher = Watcher {
     folder,
     lock,
-    thresholds: options.thresholds,
-    by_word: options.by_word,
+    options,
     local: zone.local(system.time_zone()),
     settler: Settler.start(curriculum, options.quiet),
     published: recall(folder, options.thresholds),
@@ -60,7 +58,7 @@ fn Watcher.judge_and_wait(edit self) {
   claim before publish(_, history, _, _) {
     last Settler.next_settled returned settled
       and history.review.snapshot == settled
-      and history.review.thresholds == old @thresholds
+      and history.review.thresholds == old @options.thresholds
   }
 
   // The short report is laid out from that same history.
@@ -72,10 +70,10 @@ fn Watcher.judge_and_wait(edit self) {
   time = minute(@local.to_local(Clock.now()))
   history = match @published {
     some(earlier) => earlier.next(settled, time)
-    none => History.begin(Review.of(settled, @thresholds))
+    none => History.begin(Review.of(settled, @options.thresholds))
   }
 
-  report = reports.short_report(history, time, @by_word)
+  report = reports.short_report(history, time, @options.by_word)
   publish(@folder, history, report, edit @lock) catch io.Error(e) { return wait_to_retry(e) }
   judged = copy history.review.snapshot
   is_unchanged = @published is some(earlier) and judged.looks_like(earlier.review.snapshot)
@@ -129,7 +127,7 @@ fn publish(folder: Path, history: History, report: Str, edit lock: io.Lock?) {
 
   // This comes first, so that a cause that anyone has been shown is never forgotten.
   io.save("{folder}/{memory.file_name}", memory.encode(history))
-  io.save("{folder}/words.txt", reports.word_index(history.review))
+  io.save("{folder}/{reports.words_file}", reports.word_index(history.review))
   io.save("{folder}/{reports.findings_file}", reports.findings_with_causes(history))
-  io.save("{folder}/report.txt", report)
+  io.save("{folder}/{reports.short_report_file}", report)
 }
