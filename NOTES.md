@@ -9,70 +9,54 @@ None.
 2. I'm told of every long gap in a taught word's practice, and of no other. It's either reported or
    excused.
 3. Two forms count as one word only if one line of our list has both.
-4. Our spelling is never altered, in our files or in a report.
+4. Our spelling is never altered, in our files or in a report. A word with signs inside it is taught,
+   linked and reported whole, and no part of an emoji that README.md lists is ever part of one.
 5. A reshuffle isn't judged until it has finished.
 6. Once things have settled, the watcher's findings are those of a fresh scan.
 7. Each new finding names the change that caused it, and not one that had nothing to do with it.
-8. A word written with signs inside it is taught, linked and reported whole, exactly as we typed it.
+8. A finding never loses its cause to a spell with no lessons, or to copying, retitling or
+   renumbering within README.md's rules for telling lessons apart.
 9. A check that found no lessons is never passed off as a clean one.
-10. A spell with no lessons in the folder changes no finding's cause.
-11. Excusing never loses or invents a finding. The reported and the excused together are exactly what
-    we'd get without known-words.txt and `--learned`, and with `preview:` and `retire:` lines as notes.
-12. A finding is excused just when it's known, previewed, retired or learned, wherever the lessons
-    have been moved.
-13. A scan with `--by-word` leaves out no reported use, and adds none.
-14. `--by-word` changes no finding and no cause.
-15. Copying, retitling or renumbering a lesson, within README.md's rules for telling lessons apart,
-    never costs an old finding its cause.
-16. U+FE0E, U+FE0F, the keycap U+20E3 and the skin tones U+1F3FB to U+1F3FF are never part of a word.
-17. A `--by-word` line's ending is true of every use on it.
+10. A finding is excused just when it's known, previewed, retired or learned, wherever the lessons
+    have been moved. The reported and the excused together are exactly what we'd get without
+    known-words.txt and `--learned`, and with `preview:` and `retire:` lines as notes.
+11. `--by-word` only gathers. It leaves out no reported use, adds none, and changes no finding and no
+    cause. Each line's ending is true of every use on it.
 
 ## Other rules
+These are the ones that neither SPEC.md nor README.md gives.
+
 Words
-- A form is a run of letters, accents, digits and apostrophes with at least one letter. A run of
-  hyphens, colons, middle dots, question marks and invisible joiners inside it is part of it, unless
-  the run has two or more hyphens. A soft hyphen is invisible, and doesn't count as a hyphen.
-- The eight characters of rule 16 may stand around a label or an entry of the list, as a space may.
-  An entry with the rest of an emoji in it isn't one form.
-- An apostrophe may be straight, or curled either way: `'`, `’` or `‘`. It's always kept, so speech
-  in single quotes sticks to its first and last words.
-- A capital, an accent typed another way or a curly apostrophe makes another spelling. Such forms
-  are only linked if the teachers' list links them.
+- A form is a run of letters, accents, digits and apostrophes with at least one letter. An apostrophe
+  may be `'`, `’` or `‘`. Each of those makes another spelling, as does an accent typed another way.
+- Invisible joiners are part of a form where a colon would be. A soft hyphen is one of them, and
+  doesn't count as a hyphen.
+- The parts of emoji in rule 4 may stand around a label or an entry of the list, as a space may.
 - A form on two lines of the list, as ᎠᎹ may be for water and for salt, belongs to both words.
   Teaching or practicing it counts for both, and the other forms of the two lines stay apart.
-- Only a line that begins `teach:` teaches. Merely appearing in a story teaches nothing.
-- A name, or English outside a `#` note, is a word like any other, and has to be taught or excused.
+- An entry of the list that isn't one form, such as a phrase or one with an emoji in it, is reported
+  and links nothing.
 - A line ends at any of Unicode's line and page breaks, as word processors make them.
-- The labels `teach:`, `review:`, `practice:`, `preview:` and `retire:` may be in any case. A review
-  teaches nothing.
-- An entry of the list that isn't one form, such as a phrase, is reported and links nothing.
-- A gap is long if it's more than 10 lessons in a row, unless `--gap` says otherwise. The stretch from
-  a word's last appearance to the end of the curriculum counts too.
-- Teaching a word again, practicing it or reviewing it ends a gap. A word never taught has no gaps.
+- A line of practice may begin `practice:`. All five labels may be in any case.
 
 Excuses
-- Knowing, previewing or retiring a form reaches just the forms and words that teaching it would.
-  An entry that excuses nothing is no error.
+- An entry that excuses nothing is no error.
 - known-words.txt has no labels, so `Review:` there is just the word `Review`. If the file can't be
   read, it excuses nothing, and is reported as a lesson would be.
-- `preview:` and `retire:` lines are like notes for line numbers, gaps and words.txt.
+- `preview:` and `retire:` lines are like notes for line numbers and words.txt.
 - A rest begins after the first `retire:` line in or since the last lesson that taught the word, and
-  "retired in" names that lesson. Only teaching the word in a later lesson ends it.
-- A gap that would still be long without the lessons in which the word rests is reported whole.
+  "retired in" names that lesson.
+- A gap that a rest doesn't excuse is reported whole, with the lessons in which the word rests.
 - For `--learned`, a lesson counts once, however many of the word's forms it has.
-- If two reasons apply, known comes before previewed, and retired before learned.
 
 One line for each word
-- With `--by-word`, each form goes, with all its uses, on the first line whose forms are all linked
-  to it and have its ending, or else begins a line. Forms take their turns in the order that they're
-  first reported.
-- Only the uses that are being gathered have a say in that: those that are reported, and in the short
-  report just those that have one cause.
+- Forms join their lines in the order that they're first reported, each with all its uses. Only the
+  uses that are being gathered have a say in which line that is.
 
 Files
 - A name that begins with `.` or `~`, ends with `~` or is wrapped in `#` is ignored without a word.
-- The word before a unit's number may have accents, apostrophes and the characters of rule 16, but no
-  hyphen or other joiner.
+- The word before a unit's number may have accents, apostrophes and the parts of emoji in rule 4, but
+  no hyphen or other joiner.
 - A number in a name includes letters that touch it and further numbers after a dot, so the order
   is `3. Birds`, `3.1 Owls`, `3b Bats`.
 - Units with the same number are reported, and go by the rest of their names.
@@ -87,8 +71,6 @@ Causes
 - Lessons that come back after a spell without any are compared with the last curriculum that had
   some. If nothing differs, what was marked as new still is. A finding that's new on their return
   has the time of that report. If the watcher has never seen a lesson, the first ones count as added.
-- An excused finding has no cause, and counts as mended. One that loses its excuse is new, and its
-  cause names what took the excuse away.
 - A gap that was reported isn't new if it has only grown between the same two ends, or is what's left
   of a longer one. Two words that share a form each have their own gaps and causes.
 - A change is only blamed if it brought a finding about, took away a lesson that taught the word in
@@ -103,6 +85,10 @@ Causes
 - A finding that an earlier version reported with part of an emoji in its form has no known cause.
 - A lesson that was only renumbered isn't blamed. If several renamings could explain the new order,
   the fewest are blamed, and in a tie those that went to another unit.
+- A cause names at most three changes, and counts the rest. Each section of the short report shows
+  at most four causes, with four lines each.
+
+Telling lessons apart
 - A lesson keeps its forms if it has the same ones under any labels. It may also gain or lose forms
   that are only previewed or retired.
 - A lesson counts as having changed its path if its exact text has turned up at another, and its own
@@ -112,17 +98,14 @@ Causes
   reshuffle or after it. Their order and how often they come make no difference.
 - A lesson that's moved and mostly rewritten in one reshuffle is told as one taken out and another
   added. One that's put at another's path may be told as an edit of it.
-- A cause names at most three changes, and counts the rest. Each section of the short report shows
-  at most four causes, with four lines each.
 
 Watching
-- A reshuffle has finished after 10 seconds without a change, unless `--settle` says otherwise. A
-  longer pause makes two reshuffles of one, and each is judged.
-- The first report also waits for the quiet period.
+- The quiet period is the time that `--settle` gives. A longer pause makes two reshuffles of one, and
+  each is judged. The first report also waits for the quiet period.
 - If a lesson, the list or known-words.txt has been written to and is still open, the quiet period
   begins a minute after that write, even if it or its unit is then renamed. That needs the system to
   have told of the write, which it doesn't for one made before the file was a lesson, in a folder
-  that has only just arrived, or from another machine.
+  that has only just arrived, or from another machine. README.md's "Limits" has one more case.
 - Writing to any other file that's already there holds nothing up.
 - Changes that cause no event, as from another machine on a shared disk, are looked for each minute.
 - If the disk fails or the reports can't be saved, the watcher says so and tries again in 30 seconds.

@@ -303,7 +303,8 @@ pub fn Hole.has_ends_of(self, other: Hole) -> Bool {
   @last_seen == other.last_seen and @until == other.until
 }
 
-// Whether a finding is one that was reported before the reshuffle, as NOTES.md tells that.
+// Whether a finding is one that was reported before the reshuffle, as "Causes" in NOTES.md tells
+// that.
 pub fn continues(before: Shelf, after: Shelf, earlier: Fault, fault: Fault) -> Bool {
   (:hole(old_hole), :hole(hole)) = (earlier, fault) else return earlier == fault
   is_remnant = old_hole.inside.size >= hole.inside.size

@@ -1,4 +1,5 @@
-// Compares the findings with those of a slow model, which is written from the rules in NOTES.md.
+// Compares the findings with those of a slow model, which is written from the rules in README.md,
+// and those in NOTES.md under "Rules that must always hold", "Words" and "Excuses".
 import random
 import ./reports
 import ./samples { Draft, forms, list_text, random_learned, random_lines, reviewed, some_forms }

@@ -27,7 +27,8 @@ test "lines end in any system's way, and lose their notes" {
   expect lines_without_notes("\u{feff}a\r\nb # c\rd\n#e").join("|") == "a|b |d|"
 }
 
-// What NOTES.md says of each character, written out here so that it doesn't come from `kind_of`.
+// What README.md says of each character under "Signs in and around a word", and NOTES.md under
+// "Words". It's written out here so that it doesn't come from `kind_of`.
 const some_letters = "aAeáʔʼᏩᏯꮹᏸ"
 const marks = "\u{301}\u{323}3²˥´'’‘"
 const hyphens = "-\u{2010}\u{2011}"
