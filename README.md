@@ -131,11 +131,11 @@ what took the excuse away.
 - Hyphens, colons, middle dots and question marks inside a word are part of it, as in `o-si-yo` or
   `ge:?i`. But a run of them with two or more hyphens is a dash, as in `ama--osiyo` or `ama?--osiyo`,
   and separates words.
+- **At the start or end of a word, those signs are punctuation,** so `ama:` is read as `ama`. For a
+  long vowel or a glottal stop there, write `ː` or `ʔ`, which are safe anywhere.
 - The characters that end or color an emoji separate words as a space does, so `❤️waya` is read as
   `waya`. They're U+FE0E, U+FE0F, the keycap U+20E3 and the five skin tones. Accents and other marks
   are part of a word.
-- **At the start or end of a word, those signs are punctuation,** so `ama:` is read as `ama`. For a
-  long vowel or a glottal stop there, write `ː` or `ʔ`, which are safe anywhere.
 
 ## One line for each word
 Moving one lesson can make a word premature in dozens of others, and `--by-word` gathers those uses.
@@ -195,9 +195,9 @@ only tested has been tried on examples, and often on random curricula too. `stet
 proofs, and `stet test --scripts` runs the tests. Those in src/scenes/ run the whole program, with a
 file for each subject.
 
-The rules in bold below are proved, as far as "The rest is only tested". The proofs begin once the
-files have been read and split into forms, and end before the reports are worded. So for all of
-them, these jobs are only tested:
+The rules under the next three headings are proved. The proofs begin once the files have been read
+and split into forms, and end before the reports are worded. So for all of them, these jobs are only
+tested:
 - telling which files are lessons, which can't be read, and what order they go in
 - finding the forms, labels and notes in a lesson, the list or known-words.txt
 - passing on the options, such as `--gap` and `--learned`
